@@ -1,0 +1,71 @@
+// A filled crossword grid, and how to find one's way around it.
+
+pub type Letter = u8 where 'A' <= it <= 'Z'
+
+// Rows and columns count from 0 here, and from 1 wherever a person reads them.
+pub data Square { row: Int, column: Int }
+
+pub Square is Shown {
+  fn text(self) -> Text { "r{@row + 1}c{@column + 1}" }
+}
+
+pub table Direction | title: Str {
+  across            | "Across"
+  down              | "Down"
+}
+
+// Returns the square that's `count` squares further on, or further back if that's negative.
+pub fn Square.step(self, direction: Direction, count: Int) -> Square {
+  match direction {
+    :across => Square { row: @row, column: @column + count }
+    :down => Square { row: @row + count, column: @column }
+  }
+}
+
+// A cell that's none is a block.
+pub type Grid { pub readonly width: Size, cells: List<List<Letter?>> }
+  where width > 0 and cells.size > 0 and every row in cells { row.size == width }
+
+pub type GridError = no_letters | uneven_row(Int) | not_filled(Square)
+
+pub GridError is Shown {
+  fn text(self) -> Text {
+    match self {
+      :no_letters => "the grid has no letters"
+      :uneven_row(row) => "row {row + 1} of the grid isn't as wide as row 1"
+      :not_filled(square) => "square {square} must be a letter from A to Z, or # for a block"
+    }
+  }
+}
+
+// Reads rows such as "CAT#DOG", in either case.
+pub fn Grid.parse(rows: [Str]) -> Grid {
+  var cells = List<List<Letter?>>()
+  for row, text in rows { cells.push(parse_row(row, text)) }
+
+  if not cells.any(row => row.any(cell => cell is not none)) { fail GridError.no_letters }
+  width = cells[0].size
+  if cells.find_where(row => row.size != width) is some(row) { fail GridError.uneven_row(row) }
+  Grid { width, cells }
+}
+
+fn parse_row(row: Int, text: Str) -> List<Letter?> {
+  var cells = List<Letter?>()
+  for column, byte in text.upper_ascii().bytes {
+    letter = Letter.of(byte)
+    if letter is none and byte != '#' { fail GridError.not_filled(Square { row, column }) }
+    cells.push(letter)
+  }
+
+  cells
+}
+
+pub fn Grid.height(self) -> Size { @cells.size }
+
+// Returns none for a block, and for a square that's outside the grid.
+pub fn Grid.letter(self, square: Square) -> Letter? {
+  if not (0 <= square.row < @height() and 0 <= square.column < @width) { return none }
+  @cells[square.row][square.column]
+}
+
+pub fn Grid.has_letter(self, square: Square) -> Bool { @letter(square) is not none }
