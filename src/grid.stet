@@ -64,8 +64,19 @@ pub fn Grid.height(self) -> Size { @cells.size }
 
 // Returns none for a block, and for a square that's outside the grid.
 pub fn Grid.letter(self, square: Square) -> Letter? {
+  claim result == @letter_at(square.row, square.column)
+
   if not (0 <= square.row < @height() and 0 <= square.column < @width) { return none }
   @cells[square.row][square.column]
 }
 
 pub fn Grid.has_letter(self, square: Square) -> Bool { @letter(square) is not none }
+
+// `letter` and `has_letter` for claims, whose numbers may be of any size.
+pub spec fn Grid.letter_at(self, row: Int, column: Int) -> Letter? {
+  if 0 <= row < @cells.size and 0 <= column < @width { @cells[row][column] } else { none }
+}
+
+pub spec fn Grid.is_open(self, row: Int, column: Int) -> Bool {
+  @letter_at(row, column) is not none
+}

@@ -1,5 +1,5 @@
 // Finds a grid's entries, and numbers them as they'd be printed.
-import ./grid { Direction, Grid, Square }
+import ./grid { Direction, Grid, Letter, Square }
 
 // What an entry or a clue is called, such as 17-Across.
 pub data Label { number: Int, direction: Direction }
@@ -13,16 +13,27 @@ pub data Entry { label: Label, start: Square, answer: Text }
 
 // Returns the entries by number, with an Across before the Down that shares its number.
 pub fn number_entries(grid: Grid) -> List<Entry> {
+  claim is_numbering(grid, result)
+
   var entries = List<Entry>(), number = 0
   for row in 0..grid.height() {
+    invariant number == numbered_above(grid, row)
+    invariant is_numbered_up_to(grid, entries, row, 0, number)
+
     for column in 0..grid.width {
+      invariant number == numbered_above(grid, row) + numbered_in_row(grid, row, column)
+      invariant is_numbered_up_to(grid, entries, row, column, number)
+
       start = Square { row, column }
-      if starts_entry(grid, start, :across) or starts_entry(grid, start, :down) { number += 1 }
-      for direction in Direction.all {
-        if starts_entry(grid, start, direction) {
-          answer = read_answer(grid, start, direction)
-          entries.push(Entry { label: Label { number, direction }, start, answer })
-        }
+      starts_across = starts_entry(grid, start, :across)
+      starts_down = starts_entry(grid, start, :down)
+      if starts_across or starts_down { number += 1 }
+      if starts_across {
+        entries.push(read_entry(grid, start, Label { number, direction: :across }))
+      }
+
+      if starts_down {
+        entries.push(read_entry(grid, start, Label { number, direction: :down }))
       }
     }
   }
@@ -36,8 +47,98 @@ fn starts_entry(grid: Grid, square: Square, direction: Direction) -> Bool {
     and not grid.has_letter(square.step(direction, -1))
 }
 
-fn read_answer(grid: Grid, start: Square, direction: Direction) -> Text {
+fn read_entry(grid: Grid, start: Square, label: Label) -> Entry {
+  claim result.label == label and result.start == start
+  claim spells_answer(grid, result)
+
   var answer = ""
-  while grid.letter(start.step(direction, answer.size)) is some(letter) { answer.push(letter) }
-  answer
+  while grid.letter(start.step(label.direction, answer.size)) is some(letter) {
+    invariant every i in 0..answer.size {
+      letter_along(grid, start, label.direction, i) == answer[i]
+    }
+
+    answer.push(letter)
+  }
+
+  Entry { label, start, answer }
+}
+
+// The rest of this file says what a correct numbering is, for the claims above.
+
+pub spec fn is_numbering(grid: Grid, entries: [Entry]) -> Bool {
+  (every entry in entries { is_correct(grid, entry) })
+    and (every row: Int, column: Int, direction: Direction {
+      if is_start(grid, row, column, direction) { is_listed(entries, row, column, direction) }
+    })
+    and is_in_order(entries)
+}
+
+spec fn is_correct(grid: Grid, entry: Entry) -> Bool {
+  Square { row, column } = entry.start
+  is_start(grid, row, column, entry.label.direction)
+    and spells_answer(grid, entry)
+    and entry.label.number == numbered_above(grid, row) + numbered_in_row(grid, row, column) + 1
+}
+
+spec fn is_listed(entries: [Entry], row: Int, column: Int, direction: Direction) -> Bool {
+  any entry in entries {
+    entry.start.row == row and entry.start.column == column and entry.label.direction == direction
+  }
+}
+
+// So no two entries have the same label.
+spec fn is_in_order(entries: [Entry]) -> Bool {
+  every j in 0..entries.size {
+    every i in 0..j { rank(entries[i].label) < rank(entries[j].label) }
+  }
+}
+
+spec fn rank(label: Label) -> Int { 2 * label.number + Int(label.direction) }
+
+spec fn is_start(grid: Grid, row: Int, column: Int, direction: Direction) -> Bool {
+  grid.is_open(row, column) and match direction {
+    :across => grid.is_open(row, column + 1) and not grid.is_open(row, column - 1)
+    :down => grid.is_open(row + 1, column) and not grid.is_open(row - 1, column)
+  }
+}
+
+// The answer is the grid's letters, as far as the next block or the edge.
+spec fn spells_answer(grid: Grid, entry: Entry) -> Bool {
+  Entry { label, start, answer } = entry
+  (every i in 0..answer.size { letter_along(grid, start, label.direction, i) == answer[i] })
+    and letter_along(grid, start, label.direction, answer.size) is none
+}
+
+spec fn letter_along(grid: Grid, start: Square, direction: Direction, count: Int) -> Letter? {
+  match direction {
+    :across => grid.letter_at(start.row, start.column + count)
+    :down => grid.letter_at(start.row + count, start.column)
+  }
+}
+
+// How many of a row's first `columns` squares get a number.
+spec fn numbered_in_row(grid: Grid, row: Int, columns: Int) -> Int {
+  range_list(0, columns).count(column => {
+    is_start(grid, row, column, :across) or is_start(grid, row, column, :down)
+  })
+}
+
+spec fn numbered_above(grid: Grid, rows: Int) -> Int {
+  range_list(0, rows).sum(row => numbered_in_row(grid, row, grid.width))
+}
+
+spec fn is_numbered_up_to(
+  grid: Grid,
+  entries: [Entry],
+  row: Int,
+  column: Int,
+  number: Int,
+) -> Bool {
+  (every entry in entries { is_correct(grid, entry) and entry.label.number <= number })
+    and (every r: Int, c: Int, direction: Direction {
+      if is_start(grid, r, c, direction) and (r < row or (r == row and c < column)) {
+        is_listed(entries, r, c, direction)
+      }
+    })
+    and is_in_order(entries)
 }
