@@ -2,17 +2,16 @@
 import cli
 import io
 import system
-import ./grid { Grid }
-import ./numbering
+import ./puzzle_file
 
-// Lists a grid's entries, with their numbers.
+// Lists a puzzle's entries, with their numbers.
 data Options { file: cli.File }
 
-Options is cli.Cli { file as "GRID" }
+Options is cli.Cli { file as "PUZZLE" }
 
 fn list_entries(file: cli.File) -> Text {
   text = io.read_text(file.path())
-  entries = numbering.number_entries(Grid.parse(text.lines()))
+  entries = puzzle_file.parse(text).puzzle.entries
   entries.map(entry => "{entry.label} {entry.answer}\n").join("")
 }
 

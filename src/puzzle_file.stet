@@ -1,0 +1,76 @@
+// Reads a puzzle's file, which has any headers, then the grid, a blank line, and the clues.
+//
+//     Title: Tiny
+//
+//     AT
+//     #O
+//
+//     A1. Located in ~ AT
+//     D2. Toward
+import unicode
+import ./grid { Direction, Grid }
+import ./numbering { Label }
+import ./puzzle { Clue, Puzzle }
+import ./wording
+
+pub data PuzzleFile { title: Text?, puzzle: Puzzle }
+
+pub data BadLine { line_number: Int, problem: Problem }
+
+pub table Problem | message: Str {
+  unknown_header  | "expected Title, Author, Editor, Copyright, Date or Notes before the colon"
+  not_a_clue      | "expected a clue, such as A1. Text or D2. Text ~ ANSWER"
+}
+
+pub BadLine is Shown {
+  fn text(self) -> Text { "line {@line_number}: {@problem.message}" }
+}
+
+type Section = headers | grid | clues
+
+pub fn parse(text: Str) -> PuzzleFile {
+  var section = Section.headers, title: Text? = none, rows = List<Str>(), clues = List<Clue>()
+  for index, line in wording.trimmed_lines(text) {
+    line_number = index + 1
+    if line.is_empty() {
+      if section is :grid { section = :clues }
+    } else if section is :clues {
+      clues.push(parse_clue(line) else fail BadLine { line_number, problem: :not_a_clue })
+    } else if section is :headers and line.cut(':') is (name, some(value)) {
+      match name.trim().lower_ascii() {
+        "title" => title = unicode.trim(value)
+        "author" | "editor" | "copyright" | "date" | "notes" => {}
+        else => fail BadLine { line_number, problem: :unknown_header }
+      }
+    } else {
+      section = :grid
+      rows.push(line)
+    }
+  }
+
+  PuzzleFile { title, puzzle: Puzzle.new(Grid.parse(rows), clues) }
+}
+
+fn parse_clue(line: Str) -> Clue? {
+  (name, rest) = line.cut('.')
+  label = try parse_label(name)
+  body = try rest
+
+  // A tilde with no word after it is part of the clue.
+  if body.cut_last('~') is (text, some(written)) {
+    answer = wording.as_answer(written)
+    if not answer.is_empty() { return Clue { label, text: unicode.trim(text), answer } }
+  }
+
+  Clue { label, text: unicode.trim(body) }
+}
+
+fn parse_label(name: Str) -> Label? {
+  direction: Direction = match try name.get(0) {
+    'A' | 'a' => :across
+    'D' | 'd' => :down
+    else => return none
+  }
+
+  Label { number: try Int.of(try name[1..].parse_digits(10)), direction }
+}
