@@ -72,6 +72,20 @@ pub fn Grid.letter(self, square: Square) -> Letter? {
 
 pub fn Grid.has_letter(self, square: Square) -> Bool { @letter(square) is not none }
 
+// Says whether a letter has another beside it, so that it's part of an entry in that direction.
+pub fn Grid.is_in_entry(self, square: Square, direction: Direction) -> Bool {
+  @has_letter(square.step(direction, -1)) or @has_letter(square.step(direction, 1))
+}
+
+// Returns every square, in reading order.
+pub fn Grid.squares(self) -> List<Square> {
+  List.filled_by(@height() * @width, at => Square { row: at / @width, column: at % @width })
+}
+
+pub fn Grid.letter_squares(self) -> List<Square> {
+  @squares().filter(square => @has_letter(square))
+}
+
 // `letter` and `has_letter` for claims, whose numbers may be of any size.
 pub spec fn Grid.letter_at(self, row: Int, column: Int) -> Letter? {
   if 0 <= row < @cells.size and 0 <= column < @width { @cells[row][column] } else { none }

@@ -1,0 +1,35 @@
+import ./samples
+
+// The entries are 1-Across AT and 2-Down TO.
+fn faults_of(clues: [Str]) -> List<Text> { samples.shown(faults(samples.puzzle("AT #O", clues))) }
+
+test "one clue for each entry passes, in any order and with or without its answer" {
+  expect faults_of(["D2. Toward ~ to", "A1. Located in"]).is_empty()
+}
+
+test "an entry needs exactly one clue" {
+  expect faults_of(["A1. Located in"]) == ["TO has no clue [2-Down]"]
+  expect faults_of(["A1. x", "D2. y", "A1. x"]) == ["there are 2 clues for one entry [1-Across]"]
+  expect faults_of(["A1. x", "D2. ~ TO"]) == ["the clue is blank [2-Down]"]
+}
+
+test "a clue needs its entry's number and direction" {
+  expect faults_of(["A1. x", "A2. y"])
+    == ["TO has no clue [2-Down]", "there's a clue, but the grid has no such entry [2-Across]"]
+  expect faults_of(["A1. x", "D3. y ~ TO"])
+    == ["TO has no clue [2-Down]", "the clue is for TO, which is 2-Down [3-Down]"]
+}
+
+test "clues that are swapped, or were written for an older fill, are caught by their answers" {
+  expect faults_of(["A1. x ~ TO", "D2. y ~ AT"]) == [
+    "the clue is for TO, which is 2-Down [1-Across]",
+    "the clue is for AT, which is 1-Across [2-Down]",
+  ]
+  expect faults_of(["A1. x ~ IT", "D2. y"])
+    == ["the clue is for IT, but the grid has AT [1-Across]"]
+}
+
+test "a letter that's in no entry is a fault, so a grid with no entries can't pass" {
+  expect samples.shown(faults(samples.puzzle("A# #B")))
+    == ["a letter that's in no entry can't be clued [r1c1, r2c2]"]
+}

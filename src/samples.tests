@@ -1,0 +1,11 @@
+// Puzzles for the tests of several modules.
+import ./findings { Finding }
+import ./puzzle { Puzzle }
+import ./puzzle_file
+
+// Takes the grid's rows with spaces between them, and the clues' lines.
+pub fn puzzle(rows: Str, clues: [Str] = []) -> Puzzle {
+  puzzle_file.parse("{rows.replace(" ", "\n")}\n\n{clues.join("\n")}").puzzle
+}
+
+pub fn shown(findings: [Finding]) -> List<Text> { findings.map(finding => "{finding}") }
