@@ -1,6 +1,7 @@
 // What can be wrong with a puzzle, and where.
 import ./grid { Square }
 import ./numbering { Label }
+import ./shape { Dimensions, Symmetry }
 
 // One fault, with the squares and the clues that the constructor should look at.
 pub data Finding { problem: Problem, squares: List<Square> = [], clues: List<Label> = [] }
@@ -13,6 +14,13 @@ pub type Problem =
   | misnumbered(answer: Text, belongs_at: Label)
   | wrong_answer(written: Text, in_grid: Text)
   | in_no_entry
+  | wrong_size(size: Dimensions, allowed: List<Dimensions>)
+  | asymmetric(closest: Symmetry)
+  | cut_off
+  | unchecked
+  | too_many_blocks(count: Int, limit: Int)
+  | too_many_entries(count: Int, limit: Int)
+  | too_short(answer: Text, min_length: Int)
 
 pub Problem is Shown {
   fn text(self) -> Text {
@@ -24,6 +32,16 @@ pub Problem is Shown {
       :misnumbered(answer, belongs_at) => "the clue is for {answer}, which is {belongs_at}"
       :wrong_answer(written, in_grid) => "the clue is for {written}, but the grid has {in_grid}"
       :in_no_entry => "a letter that's in no entry can't be clued"
+      :wrong_size(size, allowed) =>
+        "the grid is {size}, and must be {allowed.map(each => "{each}").join(" or ")}"
+      :asymmetric(closest) => "these squares break {closest.name} symmetry"
+      :cut_off => "these squares are cut off from the rest"
+      :unchecked => "these letters aren't in both an Across and a Down"
+      :too_many_blocks(count, limit) =>
+        "the grid has {count.with_noun("block", "blocks")}, and the limit is {limit}"
+      :too_many_entries(count, limit) =>
+        "the grid has {count.with_noun("entry", "entries")}, and the limit is {limit}"
+      :too_short(answer, min_length) => "{answer} has fewer than {min_length} letters"
     }
   }
 }

@@ -62,11 +62,15 @@ fn parse_row(row: Int, text: Str) -> List<Letter?> {
 
 pub fn Grid.height(self) -> Size { @cells.size }
 
+pub fn Grid.contains(self, square: Square) -> Bool {
+  0 <= square.row < @height() and 0 <= square.column < @width
+}
+
 // Returns none for a block, and for a square that's outside the grid.
 pub fn Grid.letter(self, square: Square) -> Letter? {
   claim result == @letter_at(square.row, square.column)
 
-  if not (0 <= square.row < @height() and 0 <= square.column < @width) { return none }
+  if not @contains(square) { return none }
   @cells[square.row][square.column]
 }
 
