@@ -11,6 +11,10 @@ pub Label is Shown {
 // A run of two or more letters, with a block or the grid's edge at each end.
 pub data Entry { label: Label, start: Square, answer: Text }
 
+pub fn Entry.squares(self) -> List<Square> {
+  List.filled_by(@answer.size, at => @start.step(@label.direction, at))
+}
+
 // Returns the entries by number, with an Across before the Down that shares its number.
 pub fn number_entries(grid: Grid) -> List<Entry> {
   claim is_numbering(grid, result)

@@ -1,0 +1,55 @@
+// The editor's ratings of words. A higher rating is a better or more familiar word.
+import ./wording
+
+// The scale is the list's own, though 0 to 100 is usual.
+pub type Rating = u32
+
+pub type WordList { ratings: Map<Text, Rating> = Map() }
+
+pub fn WordList.new() -> WordList { WordList {} }
+
+// Spellings such as "us" and "U.S." are one answer, which could be clued as the better of them.
+pub fn WordList.add(edit self, word: Str, rating: Rating) {
+  edit best = @ratings.get_or_insert(wording.as_answer(word), rating)
+  best = max(best, rating)
+}
+
+// A word that isn't listed is rated 0.
+pub fn WordList.rating(self, answer: Str) -> Rating { @ratings.get(answer) else 0 }
+
+pub data BadLine { line_number: Int }
+
+pub BadLine is Shown {
+  fn text(self) -> Text {
+    "line {@line_number}: expected a word and its rating, such as OREO;50"
+  }
+}
+
+// Reads a line such as OREO;50 for each word. Anything after a second semicolon is a comment.
+pub fn parse(text: Str) -> WordList {
+  var words = WordList.new()
+  for index, line in wording.trimmed_lines(text) {
+    if line.is_empty() { continue }
+    (word, rating) = parse_line(line) else fail BadLine { line_number: index + 1 }
+    words.add(word, rating)
+  }
+
+  words
+}
+
+fn parse_line(line: Str) -> (Str, Rating)? {
+  (word, some(rest)) = line.cut(';') else return none
+  if word.is_empty() { return none }
+  (digits, _) = rest.cut(';')
+  (word, try Rating.of(try digits.trim().parse_digits(10)))
+}
+
+test "words are looked up as they'd be written in a grid" {
+  words = parse("Ice cream;60\r\n\r\nus ; 50;pronoun\nU.S.;40\ncafé;20\nCAFE;55\nB2B;30")
+  expect ["ICECREAM", "US", "CAFE", "BB"].map(word => words.rating(word)) == [60, 50, 55, 0]
+}
+
+test "a line without a word and a whole rating is refused" {
+  line = each("CAT", "CAT;", "CAT;-1", "CAT;5.5", "CAT;4294967296", ";50")
+  expect parse("DOG;50\n{line}") fails BadLine { line_number: 2 }
+}
