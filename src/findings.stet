@@ -24,6 +24,9 @@ pub type Problem =
   | low_rated(answer: Text, rating: Int, min_rating: Int)
   | obscure_crossing(across: Text, down: Text)
   | duplicate(answer: Text)
+  | gives_away_own(answer: Text)
+  | gives_away(answer: Text)
+  | long_clue(length: Int, limit: Int)
 
 pub Problem is Shown {
   fn text(self) -> Text {
@@ -49,6 +52,9 @@ pub Problem is Shown {
         "{answer} is rated {rating}, and the minimum is {min_rating}"
       :obscure_crossing(across, down) => "obscure {across} crosses obscure {down}"
       :duplicate(answer) => "{answer} is in the grid more than once"
+      :gives_away_own(answer) => "the clue gives away its own answer, {answer}"
+      :gives_away(answer) => "the first clue gives away the second's answer, {answer}"
+      :long_clue(length, limit) => "the clue has {length} characters, and the limit is {limit}"
     }
   }
 }
