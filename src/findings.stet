@@ -1,4 +1,5 @@
 // What can be wrong with a puzzle, and where.
+import time { Date }
 import ./grid { Square }
 import ./numbering { Label }
 import ./shape { Dimensions, Symmetry }
@@ -27,6 +28,7 @@ pub type Problem =
   | gives_away_own(answer: Text)
   | gives_away(answer: Text)
   | long_clue(length: Int, limit: Int)
+  | repeat(answer: Text, ran_on: Date)
 
 pub Problem is Shown {
   fn text(self) -> Text {
@@ -55,6 +57,7 @@ pub Problem is Shown {
       :gives_away_own(answer) => "the clue gives away its own answer, {answer}"
       :gives_away(answer) => "the first clue gives away the second's answer, {answer}"
       :long_clue(length, limit) => "the clue has {length} characters, and the limit is {limit}"
+      :repeat(answer, ran_on) => "{answer} is in this paper's puzzle of {ran_on}"
     }
   }
 }

@@ -1,24 +1,29 @@
 // Reads a puzzle's file, which has any headers, then the grid, a blank line, and the clues.
 //
 //     Title: Tiny
+//     Published: Valley Gazette 2026-12-01
 //
 //     AT
 //     #O
 //
 //     A1. Located in ~ AT
 //     D2. Toward
+import time { Date }
 import unicode
 import ./grid { Direction, Grid }
+import ./history { PaperId, Printing }
 import ./numbering { Label }
 import ./puzzle { Clue, Puzzle }
 import ./wording
 
-pub data PuzzleFile { title: Text?, puzzle: Puzzle }
+pub data PuzzleFile { title: Text?, printings: List<Printing>, puzzle: Puzzle }
 
 pub data BadLine { line_number: Int, problem: Problem }
 
 pub table Problem | message: Str {
-  unknown_header  | "expected Title, Author, Editor, Copyright, Date or Notes before the colon"
+  // If other headers were skipped, a misspelled Published would hide a puzzle from its paper.
+  unknown_header  | "expected Title, Published, Author, Editor, Copyright, Date or Notes"
+  not_a_printing  | "expected a paper and a date, such as Published: Gazette 2026-12-01"
   not_a_clue      | "expected a clue, such as A1. Text or D2. Text ~ ANSWER"
 }
 
@@ -29,7 +34,8 @@ pub BadLine is Shown {
 type Section = headers | grid | clues
 
 pub fn parse(text: Str) -> PuzzleFile {
-  var section = Section.headers, title: Text? = none, rows = List<Str>(), clues = List<Clue>()
+  var section = Section.headers, title: Text? = none, printings = List<Printing>()
+  var rows = List<Str>(), clues = List<Clue>()
   for index, line in wording.trimmed_lines(text) {
     line_number = index + 1
     if line.is_empty() {
@@ -39,6 +45,8 @@ pub fn parse(text: Str) -> PuzzleFile {
     } else if section is :headers and line.cut(':') is (name, some(value)) {
       match name.trim().lower_ascii() {
         "title" => title = unicode.trim(value)
+        "published" => printings.push(parse_printing(value)
+          else fail BadLine { line_number, problem: :not_a_printing })
         "author" | "editor" | "copyright" | "date" | "notes" => {}
         else => fail BadLine { line_number, problem: :unknown_header }
       }
@@ -48,7 +56,14 @@ pub fn parse(text: Str) -> PuzzleFile {
     }
   }
 
-  PuzzleFile { title, puzzle: Puzzle.new(Grid.parse(rows), clues) }
+  PuzzleFile { title, printings, puzzle: Puzzle.new(Grid.parse(rows), clues) }
+}
+
+fn parse_printing(text: Str) -> Printing? {
+  var words = unicode.words(text)
+  date = try Date.parse(try words.pop())
+  if words.is_empty() { return none }
+  Printing { paper: PaperId.of(words.join(" ")), date }
 }
 
 fn parse_clue(line: Str) -> Clue? {

@@ -33,3 +33,13 @@ test "a line that can't be read is named" {
   expect parse("AT\n\nGO") fails BadLine { line_number: 3, problem: :not_a_clue }
   expect parse("AT\n\nA99999999999999999999. x") fails BadLine { problem: :not_a_clue, .. }
 }
+
+test "each Published header has a paper and a date" {
+  file = parse("Published: Le Matin 2026-12-01\npublished: Herald\t2027-01-02\nAT")
+  expect file.printings.map(printing => "{printing.paper.key}, {printing.date}")
+    == ["le matin, 2026-12-01", "herald, 2027-01-02"]
+  expect parse("Published: {each("Herald", "2026-12-01", "Herald 2026-02-30")}\nAT") fails BadLine {
+    line_number: 1,
+    problem: :not_a_printing,
+  }
+}

@@ -1,4 +1,5 @@
 // Puzzles for the tests of several modules.
+import time { Date }
 import ./findings { Finding }
 import ./puzzle { Puzzle }
 import ./puzzle_file
@@ -7,5 +8,7 @@ import ./puzzle_file
 pub fn puzzle(rows: Str, clues: [Str] = []) -> Puzzle {
   puzzle_file.parse("{rows.replace(" ", "\n")}\n\n{clues.join("\n")}").puzzle
 }
+
+pub fn date(text: Str) -> Date { Date.parse(text) else panic("not a date") }
 
 pub fn shown(findings: [Finding]) -> List<Text> { findings.map(finding => "{finding}") }

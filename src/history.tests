@@ -1,0 +1,36 @@
+import ./samples { date, shown }
+
+fn run(paper: Str, day: Str, answer: Str) -> Run {
+  Run { paper: PaperId.of(paper), date: date(day), answers: Frozen.of(Set.of([copy answer])) }
+}
+
+// Judges CAT for the Gazette of 10 March 2027.
+fn repeats_in(archive: [Run], rule: Repeats = Repeats { days: 9 }) -> List<Text> {
+  entries = samples.puzzle("CAT").entries
+  shown(repeats(entries, archive, PaperId.of("The Gazette"), date("2027-03-10"), rule))
+}
+
+test "only the paper's own history counts, however its name was typed" {
+  expect repeats_in([run("The Herald", "2027-03-09", "CAT")]).is_empty()
+  expect repeats_in([run("The Gazette", "2027-03-09", "CATS")]).is_empty()
+  expect repeats_in([run(" the  GAZETTE", "2027-03-09", "CAT")])
+    == ["CAT is in this paper's puzzle of 2027-03-09 [1-Across]"]
+}
+
+test "the window includes its last day, both before and after" {
+  near = each("2027-03-01", "2027-03-10", "2027-03-19")
+  expect repeats_in([run("The Gazette", near, "CAT")]).size == 1
+  far = each("0000-01-01", "2027-02-28", "2027-03-20", "9999-12-31")
+  expect repeats_in([run("The Gazette", far, "CAT")]).is_empty()
+}
+
+test "the nearest run is named, and the earlier of two that are as near" {
+  archive = ["2027-03-12", "2027-03-02", "2027-03-08"].map(day => run("The Gazette", day, "CAT"))
+  expect repeats_in(archive) == ["CAT is in this paper's puzzle of 2027-03-08 [1-Across]"]
+}
+
+test "a paper may let short answers repeat" {
+  archive = [run("The Gazette", "2027-03-09", "CAT")]
+  expect repeats_in(archive, Repeats { days: 9, min_length: 3 }).size == 1
+  expect repeats_in(archive, Repeats { days: 9, min_length: 4 }).is_empty()
+}
