@@ -10,6 +10,17 @@ pub Dimensions is Shown {
   fn text(self) -> Text { "{@rows}x{@columns}" }
 }
 
+pub Dimensions is FromText {
+  // Reads rows and then columns, as in "15x16".
+  fn read(text: Str) -> Dimensions? {
+    (rows, some(columns)) = text.cut('x') else return none
+    Dimensions {
+      rows: try Size.of(try rows.parse_digits(10)),
+      columns: try Size.of(try columns.parse_digits(10)),
+    }
+  }
+}
+
 pub fn dimensions(grid: Grid) -> Dimensions {
   Dimensions { rows: grid.height(), columns: grid.width }
 }

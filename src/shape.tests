@@ -9,6 +9,7 @@ fn symmetries(rows: Str) -> List<Symmetry> {
 test "size is rows and then columns" {
   wide = Dimensions { rows: 1, columns: 2 }
   tall = Dimensions { rows: 2, columns: 1 }
+  expect Dimensions.read("1x2") == wide
   expect wrong_size(grid_of("AT"), [tall, wide]).is_empty()
   expect shown(wrong_size(grid_of("AT"), [tall])) == ["the grid is 1x2, and must be 2x1"]
 }

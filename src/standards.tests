@@ -1,0 +1,47 @@
+import ./samples { date }
+
+fn with_rule(rule: Str) -> Text {
+  `{"papers": [{"name": "Gazette", "editions": [], "rules": [` + rule + "]}]}"
+}
+
+fn refusal(text: Str) -> Text {
+  _ = parse(text) catch e { return "{e}" }
+  "accepted"
+}
+
+test "a rule is mandatory unless it has a penalty" {
+  rules = parse(
+    with_rule(`{"rule": "connected"}, {"rule": "no_repeats", "days": 30, "penalty": 2}`)
+  ).papers[0].rules
+  expect rules == [
+    Rule { check: Flat(Check.connected) },
+    Rule { check: Flat(Check.no_repeats(Repeats { days: 30 })), penalty: 2 },
+  ]
+}
+
+test "a rule that's misspelled, incomplete or out of range is refused" {
+  rule = each(
+    `{"rule": "conected"}`,
+    `{"rule": "connected", "penalti": 1}`,
+    `{"rule": "connected", "penalty": -1}`,
+    `{"rule": "no_repeats"}`,
+    `{"rule": "no_repeats", "days": 30, "min_lenght": 4}`,
+    `{"rule": "max_blocks", "percent": 101}`,
+    `{"rule": "symmetry", "any_of": []}`,
+    `{"rule": "size", "allowed": []}`,
+    `{"rule": "size", "allowed": ["15"]}`,
+  )
+  expect refusal(with_rule(rule)).starts_with(`"papers[0].rules[0]`)
+}
+
+test "a paper or a day can't be listed twice" {
+  expect refusal(
+    `{"papers": [{"name": "Post", "editions": []}, {"name": "POST ", "editions": []}]}`
+  ).contains("has two papers with the same name")
+  monday = `{"days": ["monday"], "pass_mark": 0}`
+  expect refusal(`{"papers": [{"name": "Post", "editions": [` + "{monday}, {monday}]}]}")
+    .contains("lists a day twice")
+}
+
+expect Weekday.of_date(date("2027-01-10")) == :sunday
+expect Weekday.of_date(date("2027-01-11")) == :monday
