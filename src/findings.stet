@@ -29,6 +29,7 @@ pub type Problem =
   | gives_away(answer: Text)
   | long_clue(length: Int, limit: Int)
   | repeat(answer: Text, ran_on: Date)
+  | low_score(score: Int, penalties: Int, pass_mark: Int)
 
 pub Problem is Shown {
   fn text(self) -> Text {
@@ -58,6 +59,9 @@ pub Problem is Shown {
       :gives_away(answer) => "the first clue gives away the second's answer, {answer}"
       :long_clue(length, limit) => "the clue has {length} characters, and the limit is {limit}"
       :repeat(answer, ran_on) => "{answer} is in this paper's puzzle of {ran_on}"
+      :low_score(score, 0, pass_mark) => "the score is {score}, and the pass mark is {pass_mark}"
+      :low_score(score, penalties, pass_mark) =>
+        "the score is {score} less {penalties} in penalties, and the pass mark is {pass_mark}"
     }
   }
 }

@@ -1,0 +1,67 @@
+import ./history { Printing }
+import ./samples { date, shown }
+import ./standards
+import ./word_list
+
+// Its entries are 1-Across AT and 2-Down TO, and it has two unchecked letters.
+const tiny = samples.puzzle("AT #O", ["A1. Located in", "D2. Toward"])
+const week = week_from(date("2027-01-08")) else panic("a week")
+
+// Two papers with the same rules, which both run a crossword on Mondays and Fridays.
+fn syndicate_with(rules: Str, pass_mark: Int, words: Str = "AT;40\nTO;60") -> Syndicate {
+  edition = `{"days": ["monday", "friday"], "pass_mark": ` + "{pass_mark}}"
+  papers = ["Gazette", "Herald"].map(name => {
+    "\{\"name\": \"{name}\", \"rules\": [{rules}], \"editions\": [{edition}]}"
+  })
+
+  Syndicate {
+    standards: standards.parse("\{\"papers\": [{papers.join(", ")}]}"),
+    words: word_list.parse(words),
+    archive: [],
+  }
+}
+
+fn suited(puzzle: Puzzle, syndicate: Syndicate) -> List<Text> {
+  judge(puzzle, syndicate, week).verdicts
+    .filter(verdict => verdict.suits)
+    .map(verdict => "{verdict.paper} {verdict.date}")
+}
+
+test "each paper is judged on its own days of the coming week" {
+  expect suited(tiny, syndicate_with("", 50))
+    == ["Gazette 2027-01-08", "Gazette 2027-01-11", "Herald 2027-01-08", "Herald 2027-01-11"]
+  expect week_from(date("9999-12-26")) is none
+}
+
+test "a low score blocks, and points to the entries that are below the mark" {
+  verdict = judge(tiny, syndicate_with("", 51), week).verdicts[0]
+  expect not verdict.suits
+  expect shown(verdict.blockers) == ["the score is 50, and the pass mark is 51 [1-Across]"]
+}
+
+test "a high score can outweigh penalties, which are for each finding" {
+  rule = `{"rule": "min_length", "length": 3, "penalty": 5}`
+  expect suited(tiny, syndicate_with(rule, 40)).size == 4
+
+  verdict = judge(tiny, syndicate_with(rule, 41), week).verdicts[0]
+  expect not verdict.suits and verdict.warnings.size == 2
+  expect shown(verdict.blockers)
+    == ["the score is 50 less 10 in penalties, and the pass mark is 41 [1-Across]"]
+}
+
+test "the highest score doesn't outweigh a mandatory rule, or a missing clue" {
+  best = "AT;4294967295\nTO;4294967295"
+  expect suited(tiny, syndicate_with(`{"rule": "all_checked"}`, 0, best)).is_empty()
+  expect suited(samples.puzzle("AT #O", ["A1. x"]), syndicate_with("", 0, best)).is_empty()
+}
+
+test "a repeat blocks only the paper that ran it, and only until it's old enough" {
+  var syndicate = syndicate_with(`{"rule": "no_repeats", "days": 7}`, 0)
+  syndicate.archive = history.runs_of(samples.puzzle("TO").entries, [
+    Printing { paper: PaperId.of("gazette"), date: date("2027-01-01") },
+    Printing { paper: PaperId.of("Courier"), date: date("2027-01-07") },
+  ])
+
+  expect suited(tiny, syndicate) == ["Gazette 2027-01-11", "Herald 2027-01-08", "Herald 2027-01-11"]
+  expect syndicate.unknown_papers() == [PaperId.of("Courier")]
+}
