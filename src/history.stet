@@ -49,6 +49,11 @@ pub fn repeats(
   }
 
   recent = archive.filter(run => run.paper == paper and days_apart(run.date, date) <= rule.days)
+  prove every entry in entries {
+    is_repeat(entry.answer, archive, paper, date, rule)
+      == (entry.answer.size >= rule.min_length and any run in recent { run.answers.has(entry.answer) })
+  }
+
   entries.filter_map(entry => {
     if entry.answer.size < rule.min_length { return none }
     ran_on = try nearest_use(entry.answer, recent, date)
@@ -80,4 +85,4 @@ fn nearest_use(answer: Str, runs: [Run], date: Date) -> Date? {
   dates.min_by(ran_on => (days_apart(ran_on, date), ran_on.day_number()))
 }
 
-fn days_apart(first: Date, second: Date) -> Int { time.days_between(first, second).abs() }
+fn days_apart(first: Date, second: Date) -> Int { (first.day_number() - second.day_number()).abs() }

@@ -38,6 +38,23 @@ pub fn week_from(first: Date) -> List<Date>? { first.through(try first.plus_days
 
 // Gives a verdict for each paper, on each of these dates on which it runs a crossword.
 pub fn judge(puzzle: Puzzle, syndicate: Syndicate, dates: [Date]) -> Judgment {
+  claim every verdict in result.verdicts { is_right(verdict, puzzle, syndicate) }
+  claim every paper in syndicate.standards.papers {
+    every date in dates {
+      if runs_on(paper, date) { has_verdict(result.verdicts, paper, date) }
+    }
+  }
+
+  // No paper is sent a puzzle with a clue that's missing, doubled or misnumbered.
+  claim every verdict in result.verdicts {
+    if verdict.suits { cluing.is_fully_clued(puzzle) }
+  }
+
+  // A puzzle is never turned away without a reason.
+  claim every verdict in result.verdicts {
+    verdict.suits == (result.faults.is_empty() and verdict.blockers.is_empty())
+  }
+
   score = vocabulary.score(puzzle.entries, syndicate.words)
   faults = cluing.faults(puzzle)
   var verdicts = List<Verdict>()
@@ -60,8 +77,16 @@ fn judge_edition(
   score: Int,
   faults: [Finding],
 ) -> Verdict {
+  claim result.paper == paper.name and result.date == date
+  claim result.suits == (faults.is_empty() and result.blockers.is_empty())
+  claim result.blockers.is_empty() == meets(puzzle, syndicate, paper, edition, date, score)
+
+  rules = paper.rules + edition.rules
   var blockers = List<Finding>(), warnings = List<Warning>(), penalties = 0
-  for rule in paper.rules + edition.rules {
+  for at, rule in rules {
+    invariant blockers.is_empty() == keeps_mandatory(rules[..at], puzzle, syndicate, paper, date)
+    invariant penalties == total_penalty(rules[..at], puzzle, syndicate, paper, date)
+
     found = breaches(rule.check.value, puzzle, syndicate, paper.id(), date)
     if rule.penalty is some(penalty) {
       penalties += found.size * penalty
@@ -90,6 +115,12 @@ fn breaches(
   paper: PaperId,
   date: Date,
 ) -> List<Finding> {
+  claim if check is :no_repeats(rule) {
+    result.is_empty() == every entry in puzzle.entries {
+      not history.is_repeat(entry.answer, syndicate.archive, paper, date, rule)
+    }
+  }
+
   Puzzle { grid, entries, clues } = puzzle
   match check {
     :size(rule) => shape.wrong_size(grid, rule.allowed)
@@ -113,4 +144,65 @@ fn breaches(
 pub fn Syndicate.unknown_papers(self) -> List<PaperId> {
   known = Set.of(@standards.papers.map(paper => paper.id()))
   Set.of(@archive.map(run => run.paper)).difference(known).keys()
+}
+
+// The rest of this file says what the right verdict is, for the claims above.
+
+spec fn is_right(verdict: Verdict, puzzle: Puzzle, syndicate: Syndicate) -> Bool {
+  score = vocabulary.score(puzzle.entries, syndicate.words)
+  any paper in syndicate.standards.papers {
+    paper.name == verdict.paper and any edition in paper.editions {
+      edition.days.has(Weekday.of_date(verdict.date))
+        and verdict.suits
+          == (cluing.faults(puzzle).is_empty()
+            and meets(puzzle, syndicate, paper, edition, verdict.date, score))
+    }
+  }
+}
+
+spec fn meets(
+  puzzle: Puzzle,
+  syndicate: Syndicate,
+  paper: Paper,
+  edition: Edition,
+  date: Date,
+  score: Int,
+) -> Bool {
+  rules = paper.rules + edition.rules
+  keeps_mandatory(rules, puzzle, syndicate, paper, date)
+    and score - total_penalty(rules, puzzle, syndicate, paper, date) >= edition.pass_mark
+}
+
+spec fn keeps_mandatory(
+  rules: [Rule],
+  puzzle: Puzzle,
+  syndicate: Syndicate,
+  paper: Paper,
+  date: Date,
+) -> Bool {
+  every rule in rules {
+    if rule.penalty is none {
+      breaches(rule.check.value, puzzle, syndicate, paper.id(), date).is_empty()
+    }
+  }
+}
+
+spec fn total_penalty(
+  rules: [Rule],
+  puzzle: Puzzle,
+  syndicate: Syndicate,
+  paper: Paper,
+  date: Date,
+) -> Int {
+  rules.sum(rule => {
+    breaches(rule.check.value, puzzle, syndicate, paper.id(), date).size * (rule.penalty else 0)
+  })
+}
+
+spec fn runs_on(paper: Paper, date: Date) -> Bool {
+  any edition in paper.editions { edition.days.has(Weekday.of_date(date)) }
+}
+
+spec fn has_verdict(verdicts: [Verdict], paper: Paper, date: Date) -> Bool {
+  any verdict in verdicts { verdict.paper == paper.name and verdict.date == date }
 }
