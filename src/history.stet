@@ -51,7 +51,8 @@ pub fn repeats(
   recent = archive.filter(run => run.paper == paper and days_apart(run.date, date) <= rule.days)
   prove every entry in entries {
     is_repeat(entry.answer, archive, paper, date, rule)
-      == (entry.answer.size >= rule.min_length and any run in recent { run.answers.has(entry.answer) })
+      == (entry.answer.size >= rule.min_length
+        and any run in recent { run.answers.has(entry.answer) })
   }
 
   entries.filter_map(entry => {

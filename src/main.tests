@@ -1,8 +1,93 @@
-// These tests run the real main on a simulated machine.
-import server/scenarios { CommandResult, run_command }
+// These tests run the real main on a simulated machine that has the sample's files.
+import server/scenarios { CommandResult, run_command, write_file }
 
-test "a grid's entries are listed" with scenarios {
-  scenarios.run(main, autostart: false, files: [("grid", "AT\n#O\n")], () => {
-    expect run_command("grid") == CommandResult { stdout: "1-Across AT\n2-Down TO\n" }
+const sample_puzzle: Str = embed "../sample/puzzle.txt"
+const sample_standards: Str = embed "../sample/standards.json"
+const sample_words: Str = embed "../sample/words.txt"
+const sample_past: Str = embed "../sample/past/paddle.txt"
+const sample_report: Str = embed "../sample/report.txt"
+
+fn with_sample(scene: fn()) {
+  files = [
+    ("puzzle", sample_puzzle),
+    ("standards", sample_standards),
+    ("words", sample_words),
+    ("past/2026/paddle", sample_past),
+    ("past/.hidden", "not a puzzle"),
+  ]
+
+  scenarios.run(main, autostart: false, files: files.map(x => (x.0, x.1.bytes)), scene)
+}
+
+fn run_judge(from: Str = "2027-01-11", past: Str = "past") -> CommandResult {
+  run_command("judge puzzle --standards standards --words words --past {past} --from {from}")
+}
+
+fn refused(message: Str) -> CommandResult {
+  CommandResult { exit_code: 2, stderr: "crossword: {message}\n" }
+}
+
+test "the sample is judged" with scenarios {
+  with_sample(() => {
+    expect run_judge() == CommandResult { stdout: sample_report }
+  })
+}
+
+test "a puzzle's entries are listed" with scenarios {
+  with_sample(() => {
+    write_file("grid", "AT\n#O\n")
+    expect run_command("number grid")
+      == CommandResult { stdout: "1-Across AT at r1c1\n2-Down TO at r1c2\n" }
+  })
+}
+
+test "a misnumbered clue blocks every paper, and the exit code is 1" with scenarios {
+  with_sample(() => {
+    write_file("puzzle", sample_puzzle.replace("A6.", "A2."))
+    result = run_judge()
+    expect result.exit_code == 1 and not result.stdout.contains("\nSuits")
+    expect result.stdout.starts_with("""
+      Five Square
+      Vocabulary score 51. Suits 0 of 8.
+
+      Blocked everywhere
+        must fix: CANOE has no clue [6-Across]
+        must fix: the clue is for CANOE, which is 6-Across [2-Across]
+      """)
+  })
+}
+
+test "a puzzle isn't offered again to a paper that has just run it" with scenarios {
+  with_sample(() => {
+    write_file("puzzle", "Published: Valley Gazette 2027-01-01\n{sample_puzzle}")
+    report = run_judge().stdout
+    expect not report.contains("Suits Valley Gazette") and report.contains("Suits Harbor Herald")
+  })
+}
+
+test "a history that belongs to no paper gets a warning" with scenarios {
+  with_sample(() => {
+    write_file("past/typo", "Published: Harbour Herald 2027-01-01\nSCENT")
+    expect run_judge() == CommandResult {
+      stdout: sample_report,
+      stderr: "crossword: warning: \"harbour herald\" has past puzzles but no standards\n",
+    }
+  })
+}
+
+test "input that can't be used is refused, with its file's name" with scenarios {
+  with_sample(() => {
+    expect run_judge(from: "9999-12-31") == refused("--from is too late")
+    expect run_judge(past: "nowhere") == refused("nowhere: no such file or folder")
+
+    write_file("past/draft", "SCENT")
+    expect run_judge() == refused("past/draft: a past puzzle needs a Published header")
+    write_file("words", "SCENT")
+    expect run_judge() == refused("words: line 1: expected a word and its rating, such as OREO;50")
+    write_file("standards", "\{}")
+    expect run_judge() == refused(`standards: "papers": is needed`)
+    write_file("puzzle", "SC.NT")
+    expect run_judge()
+      == refused("puzzle: square r1c3 must be a letter from A to Z, or # for a block")
   })
 }

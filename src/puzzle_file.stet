@@ -11,12 +11,14 @@
 import time { Date }
 import unicode
 import ./grid { Direction, Grid }
-import ./history { PaperId, Printing }
+import ./history { PaperId, Printing, Run }
 import ./numbering { Label }
 import ./puzzle { Clue, Puzzle }
 import ./wording
 
 pub data PuzzleFile { title: Text?, printings: List<Printing>, puzzle: Puzzle }
+
+pub fn PuzzleFile.runs(self) -> List<Run> { history.runs_of(@puzzle.entries, @printings) }
 
 pub data BadLine { line_number: Int, problem: Problem }
 

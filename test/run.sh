@@ -1,30 +1,17 @@
 #!/bin/sh
-# Tests the output and exit codes of the built program, $PROGRAM. It runs in an empty folder.
-set -eu
+# Runs the built program, $PROGRAM, on the sample.
+set -e
+cp -R "$(dirname "$0")/../sample" sample
+cd sample
 
-# Runs a command, saves what it prints in the files out and err, and checks its exit code.
-expect_exit() {
-  expected_code=$1
-  shift
-  code=0
-  "$@" > out 2> err || code=$?
-  if [ "$code" != "$expected_code" ]; then
-    echo "$*: expected exit code $expected_code, but got $code: $(cat err)"
-    exit 1
-  fi
-}
+"$PROGRAM" judge puzzle.txt --standards standards.json --words words.txt --past past \
+  --from 2027-01-11 > out
+diff report.txt out
 
-expect_text() {
-  grep -qF -- "$2" "$1" || { echo "expected '$2' in $1, but got: $(cat "$1")"; exit 1; }
-}
+"$PROGRAM" number puzzle.txt > out
+grep -qx '4-Down NOOSE at r1c4' out
 
-printf 'AT\n#O\n' > in
-printf '1-Across AT\n2-Down TO\n' > expected
-expect_exit 0 "$PROGRAM" in
-diff expected out
-
-expect_exit 2 "$PROGRAM" missing
-expect_text err 'no such file or folder'
-
-expect_exit 0 "$PROGRAM" --help
-expect_text out usage
+code=0
+"$PROGRAM" number missing.txt 2> err || code=$?
+test "$code" = 2
+grep -q 'no such file or folder' err

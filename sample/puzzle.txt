@@ -1,0 +1,20 @@
+Title: Five Square
+Author: A. Setter
+
+SCENT
+CANOE
+ARSON
+ROUSE
+FLEET
+
+A1. What a bloodhound follows ~ SCENT
+A6. Boat with a paddle ~ CANOE
+A7. Firebug's crime ~ ARSON
+A8. Wake from a nap ~ ROUSE
+A9. All of a navy's ships ~ FLEET
+
+D1. Snowman's neckwear ~ SCARF
+D2. Song for December ~ CAROL
+D3. Come next ~ ENSUE
+D4. Loop in a lasso ~ NOOSE
+D5. Article of faith ~ TENET
