@@ -13,3 +13,22 @@ SPEC.md is a short brief, so these were decided without the owner.
 4. A repeated answer counts against a paper only if that same paper ran it.
 5. I get an answer for every day on which a paper runs a crossword, and a puzzle that meets its standards isn't turned away.
 6. When a puzzle is blocked, I'm told why, and which squares or clues to mend.
+
+## Other rules
+- An entry has at least two letters. A letter that's in no entry blocks every paper, since nothing clues it.
+- A square holds one letter from A to Z. A rebus, a digit or an empty square is refused, in past puzzles too.
+- A clue with only an answer, or with nothing, is blank, and blocks every paper.
+- A clue's answer is what follows its last `~`, so a clue with a `~` of its own has to give its answer.
+- References inside a clue, such as "See 17-Across", aren't checked.
+- Words are compared without case, accents, spaces or punctuation. If the list has two spellings of an answer, the higher rating counts.
+- In the word list, anything after a second semicolon is ignored.
+- A clue gives an answer away as a whole word or several in a row, so "go at" gives away GOAT, but "catalog" doesn't give away CAT. "Cat's" has CAT in it, but "don't" doesn't have DON.
+- An ending is only added to or taken from a stem of three letters or more, with no change of spelling.
+- An asymmetric grid is reported against the allowed symmetry that it's closest to. A disconnected one is reported by the regions outside its largest.
+- A low score points to the entries that are rated below the pass mark.
+- A paper's rules and its edition's both apply. An edition can't relax its paper's rule.
+- A repeat window includes its last day. The nearest run is named, and the earlier of two that are as near.
+- The command counts the submitted puzzle's own Published headers as history.
+- Papers' names are compared without case or extra spaces. A name that has past puzzles but no standards gets a warning, and counts against nobody.
+- The past folder includes its subfolders, and names that begin with a dot are skipped. Any other file there has to be a puzzle with a Published header.
+- A puzzle's headers are Title, Published, Author, Editor, Copyright, Date and Notes. Any other is refused, as is an unknown name in the standards, or a paper or a day that's listed twice.
