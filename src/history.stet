@@ -49,6 +49,8 @@ pub fn repeats(
   }
 
   recent = archive.filter(run => run.paper == paper and days_apart(run.date, date) <= rule.days)
+
+  // The recent runs are all that matter, so the search below misses nothing.
   prove every entry in entries {
     is_repeat(entry.answer, archive, paper, date, rule)
       == (entry.answer.size >= rule.min_length

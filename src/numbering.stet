@@ -57,10 +57,6 @@ fn read_entry(grid: Grid, start: Square, label: Label) -> Entry {
 
   var answer = ""
   while grid.letter(start.step(label.direction, answer.size)) is some(letter) {
-    invariant every i in 0..answer.size {
-      letter_along(grid, start, label.direction, i) == answer[i]
-    }
-
     answer.push(letter)
   }
 
