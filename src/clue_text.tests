@@ -11,6 +11,7 @@ test gives_away {
   "___ au café", "CAFE"          => true
   "Ice-cream holder", "ICECREAM" => true
   "Part of the U.S.A.", "USA"    => true
+  "Go at", "GOAT"                => true
   "Catalog", "CAT"               => false
   "Two cats", "CAT"              => false
   "Basic attire", "CAT"          => false
@@ -25,6 +26,38 @@ test "a paper's endings work in both directions, on stems of three letters or mo
   expect gives_away("Eat up", "EATING", rule)
   expect not gives_away("Place to be", "BED", rule)
   expect not gives_away("Get out of bed", "BE", rule)
+}
+
+// Takes answers with spaces between them, and keeps those that the clue gives away.
+fn given_away(clue: Str, answers: Str, rule: Giveaways = Giveaways {}) -> Text {
+  answers.words().filter(answer => gives_away(clue, answer, rule)).join(" ")
+}
+
+test "a giveaway never begins at a tail" {
+  expect given_away("Reader's aid", "SAID AID") == "AID"
+  expect given_away("Miner’s tool", "STOOL TOOL") == "TOOL"
+  expect given_away("THEY'RE SOLD BY THE DOZEN", "RE RESOLD SOLD") == "SOLD"
+  expect given_away("{each("Murphy", "___", "1960")}'s law", "SLAW LAW") == "LAW"
+  expect given_away("R.E.M.'s pin", "SPIN PIN") == "PIN"
+  expect given_away("I'd one, once", "DONE ONE") == "ONE"
+  expect given_away("I'm in E", "MINE IN") == "IN"
+}
+
+test "an ending doesn't let a giveaway begin at a tail" {
+  rule = Giveaways { endings: ["s"] }
+  expect given_away("One of a carpenter's tools", "STOOL TOOL", rule) == "TOOL"
+  expect given_away("Chef's pot stand", "SPOTS POTS", rule) == "POTS"
+}
+
+test "a giveaway may stop before a tail, end with it, go through it or follow it" {
+  expect given_away("Cat's paw", "CAT CATS CATSPAW PAW SPAW CATPAW") == "CAT CATS CATSPAW PAW"
+  expect gives_away("Reader's aid, it's said", "SAID")
+}
+
+test "other apostrophes start no tail" {
+  expect given_away("Jeanne d'Arc and O'Shea", "ARC SHEA") == "ARC SHEA"
+  expect given_away("Don't say 's wonderful", "DON SWONDERFUL") == "SWONDERFUL"
+  expect gives_away("'S wonderful", "SWONDERFUL")
 }
 
 test "a paper may let short answers appear" {

@@ -65,6 +65,21 @@ test "a puzzle isn't offered again to a paper that has just run it" with scenari
   })
 }
 
+test "a clue's tail neither blocks a puzzle nor costs it anything" with scenarios {
+  clue = each("Reader's aid", "Miner’s tool")
+  rule = each(`{"rule": "no_giveaways"}`, `{"rule": "no_giveaways", "penalty": 5}`)
+  with_sample(() => {
+    edition = `{"days": ["monday"], "pass_mark": 50, "rules": [` + "{rule}]}"
+    write_file("standards", `{"papers": [{"name": "Post", "editions": [` + "{edition}]}]}")
+    write_file("words", "STOOL;50\nSAID;50\nLAMP;50")
+    write_file("past/2026/paddle", "Published: Post 2020-01-06\nOLD")
+    write_file("puzzle", "STOOL\nA###A\nI###M\nD###P\n\nA1. Seat at a bar\nD1. Spoke\nD2. {clue}")
+    expect run_judge() == CommandResult {
+      stdout: "Vocabulary score 50. Suits 1 of 1.\n\nSuits Post: Monday 2027-01-11\n",
+    }
+  })
+}
+
 test "a history that belongs to no paper gets a warning" with scenarios {
   with_sample(() => {
     write_file("past/typo", "Published: Harbour Herald 2027-01-01\nSCENT")
