@@ -1,3 +1,4 @@
+import ./findings { Problem }
 import ./samples { shown }
 
 fn gives_away(clue: Str, answer: Str, rule: Giveaways = Giveaways {}) -> Bool {
@@ -77,4 +78,94 @@ test "a clue's length counts characters and not bytes" {
   clues = samples.puzzle("AT", ["A1. Cafe\u{301} ~ AT"]).clues
   expect long_clues(clues, 4).is_empty()
   expect shown(long_clues(clues, 3)) == ["the clue has 4 characters, and the limit is 3 [1-Across]"]
+}
+
+// Generated clues are built from these, so the right answer is known without splitting any text.
+table Spelling | written: Str  | letters: Str | can_be_tail: Bool {
+  s            | "s"           | "S"          | true
+  re           | "re"          | "RE"         | true
+  ll           | "lL"          | "LL"         | true
+  d            | "d"           | "D"          | true
+  ve           | "Ve"          | "VE"         | true
+  m            | "m"           | "M"          | true
+  cat          | "cat"         | "CAT"        | false
+  tools        | "tools"       | "TOOLS"      | false
+  em           | "em"          | "EM"         | false
+  dont         | "don't"       | "DONT"       | false
+  year         | "1960"        | "1960"       | false
+  letter_next  | "Shea"        | "SHEA"       | false
+  digit_next   | "d2"          | "D2"         | false
+  accent_next  | "sé"          | "SE"         | false
+  soft_hyphen  | "Re\u{ad}gan" | "REGAN"      | false
+  accented     | "ré"          | "RE"         | false
+  combining    | "re\u{301}"   | "RE"         | false
+}
+
+// What comes before a word, and whether it can start a tail later in a clue, or at its start.
+table Gap          | written: Str | tail_after_word: Bool | tail_at_start: Bool {
+  space            | " "          | false                 | false
+  straight         | "'"          | true                  | false
+  curly            | "’"          | true                  | false
+  hyphen           | "-"          | false                 | false
+  after_period     | ".'"         | true                  | true
+  after_blank      | " ___’"      | true                  | true
+  doubled          | "''"         | true                  | true
+  after_space      | " '"         | false                 | false
+  after_hard_space | "\u{a0}’"    | false                 | false
+  before_space     | "' "         | false                 | false
+  before_hyphen    | "’-"         | false                 | false
+}
+
+data Piece { gap: Gap, word: Spelling, is_upper: Bool }
+type Pieces = List<Piece> where it.size <= 6
+
+fn Piece.written(self) -> Text {
+  text = @gap.written + @word.written
+  if @is_upper { text.upper_ascii() } else { text }
+}
+
+fn is_tail(pieces: [Piece], at: Int) -> Bool {
+  Piece { gap, word, .. } = pieces[at]
+  word.can_be_tail and if at == 0 { gap.tail_at_start } else { gap.tail_after_word }
+}
+
+// Lists the answers that a run of words spells, as it is and with an ending put on or taken off.
+fn spelled_by(run: [Piece], endings: [Text]) -> List<Text> {
+  phrase = run.map(piece => piece.word.letters).join("")
+  var answers: List<Text> = [phrase]
+  for ending in endings {
+    if phrase.size >= 3 { answers.push(phrase + ending) }
+    if phrase.size - ending.size >= 3 { answers.push(phrase.trim_suffix(ending)) }
+  }
+
+  answers.filter(answer => answer.size >= 2 and answer.bytes.all(byte => byte.is_letter()))
+}
+
+fn expect_right_giveaways(pieces: [Piece], rule: Giveaways) {
+  // The grid has the clue's own answer, and then every run, wherever it begins.
+  var answers = Set.of([Text("ZZ")]), expected = Set<Text>()
+  for end in 0..=pieces.size {
+    for start in 0..end {
+      spelled = spelled_by(pieces[start..end], rule.endings)
+      answers.extend(spelled)
+      if not is_tail(pieces, start) { expected.extend(spelled) }
+    }
+  }
+
+  clue = pieces.map(piece => piece.written()).join("")
+  found = giveaways(samples.puzzle(answers.keys().join("#"), ["A1. {clue}"]), rule)
+  given = answers.keys().filter(answer => expected.has(answer))
+  expect found.map(finding => finding.problem) == given.map(answer => Problem.gives_away(answer))
+}
+
+test "a clue gives away just the runs of words that don't begin at a tail" (pieces: Pieces) {
+  expect_right_giveaways(pieces, each(Giveaways {}, Giveaways { endings: ["S", "D"] }))
+}
+
+test "each word is rightly taken for a tail or not, after each gap and in either case" {
+  cat = Piece { gap: :space, word: :cat, is_upper: false }
+  piece = Piece { gap: each(Gap.all), word: each(Spelling.all), is_upper: each(false, true) }
+  expect_right_giveaways([piece, cat], Giveaways {})
+  expect_right_giveaways([cat, piece], Giveaways {})
+  expect_right_giveaways([cat, piece, cat], Giveaways {})
 }
