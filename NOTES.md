@@ -5,6 +5,7 @@ SPEC.md is a short brief, so these were decided without the owner.
 - **Which rules are mandatory?** Each paper chooses. A rule is mandatory unless the paper gives it a penalty, and only then can a high vocabulary score make up for it. No paper can waive the rules on clues and numbers.
 - **Recent as of when?** A weekday is judged for its first date on or after the day that the editor gives. A puzzle that's booked for after that date counts too, since readers would see the repeat either way.
 - **How obscure is a word that isn't in the list?** It's rated 0, so that a misspelling can't pass for a good word.
+- **Should an apostrophe after an opening quotation mark or bracket start a tail?** It does, since only the start of a clue and a space are excepted. So `"'S Wonderful" composer` doesn't give away SWONDERFUL, though it does without its quotation marks.
 
 ## Rules that must always hold
 1. My entries get the numbers that a solver would see in the printed grid.
@@ -13,6 +14,8 @@ SPEC.md is a short brief, so these were decided without the owner.
 4. A repeated answer counts against a paper only if that same paper ran it.
 5. I get an answer for every day on which a paper runs a crossword, and a puzzle that meets its standards isn't turned away.
 6. When a puzzle is blocked, I'm told why, and which squares or clues to mend.
+7. A puzzle is never blocked or penalized for a giveaway that begins at a tail, such as the 's of "Reader's aid".
+8. A tail never hides a giveaway that begins anywhere else.
 
 ## Other rules
 - An entry has at least two letters. A letter that's in no entry blocks every paper, since nothing clues it.
@@ -22,7 +25,8 @@ SPEC.md is a short brief, so these were decided without the owner.
 - References inside a clue, such as "See 17-Across", aren't checked.
 - Words are compared without case, accents, spaces or punctuation. If the list has two spellings of an answer, the higher rating counts.
 - In the word list, anything after a second semicolon is ignored.
-- A clue gives an answer away as a whole word or several in a row, so "go at" gives away GOAT, but "catalog" doesn't give away CAT. "Cat's" has CAT in it, but "don't" doesn't have DON.
+- A clue gives an answer away as a whole word or several in a row, so "go at" gives away GOAT, but "catalog" doesn't give away CAT. A word isn't split at n't, so "don't" doesn't give away DON, nor "gin'n'tonic" TONIC.
+- A tail's apostrophe may curl either way, or be the modifier letter ʼ or the full-width ＇. Its letters have no accents, so "d'Ré" has no tail.
 - An ending is only added to or taken from a stem of three letters or more, with no change of spelling.
 - An asymmetric grid is reported against the allowed symmetry that it's closest to. A disconnected one is reported by the regions outside its largest.
 - A low score points to the entries that are rated below the pass mark.

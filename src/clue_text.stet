@@ -52,13 +52,15 @@ fn forms_of(answer: Str, endings: [Text]) -> List<Text> {
   forms
 }
 
-// Passes on each run of words that has at most `max_length` letters, written as an answer.
+// Passes on each run of words that has at most `max_length` letters, written as an answer. A run
+// may have tails in it, but never begins at one, or "reader's aid" would have SAID.
 fn each_phrase(text: Str, max_length: Int, visit: fn(Str)) {
-  words = wording.words_in(text)
+  words = wording.clue_words(text)
   for first in 0..words.size {
+    if words[first].is_tail { continue }
     var phrase = ""
     for word in words[first..] {
-      phrase.add(word)
+      phrase.add(word.letters)
       if phrase.size > max_length { break }
       visit(phrase)
     }

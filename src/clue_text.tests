@@ -18,6 +18,7 @@ test gives_away {
   "Basic attire", "CAT"          => false
   "Ice or cream", "ICECREAM"     => false
   "They don't retire", "DON"     => false
+  "Regan’tools", "TOOLS"         => false
   "Meower ~ CAT", "CAT"          => false
 }
 
@@ -42,6 +43,11 @@ test "a giveaway never begins at a tail" {
   expect given_away("R.E.M.'s pin", "SPIN PIN") == "PIN"
   expect given_away("I'd one, once", "DONE ONE") == "ONE"
   expect given_away("I'm in E", "MINE IN") == "IN"
+}
+
+test "an apostrophe starts a tail however it's typed" {
+  apostrophe = each("‘", "\u{2bc}", "\u{ff07}")
+  expect given_away("Reader{apostrophe}s aid", "SAID AID") == "AID"
 }
 
 test "an ending doesn't let a giveaway begin at a tail" {
@@ -129,6 +135,14 @@ fn is_tail(pieces: [Piece], at: Int) -> Bool {
   word.can_be_tail and if at == 0 { gap.tail_at_start } else { gap.tail_after_word }
 }
 
+// An n't stays whole, even where two pieces happen to make one.
+fn splits_nt(pieces: [Piece], at: Int) -> Bool {
+  0 < at < pieces.size
+    and pieces[at - 1].word.letters.ends_with("N")
+    and (pieces[at].gap is :straight | :curly)
+    and pieces[at].word.letters.starts_with("T")
+}
+
 // Lists the answers that a run of words spells, as it is and with an ending put on or taken off.
 fn spelled_by(run: [Piece], endings: [Text]) -> List<Text> {
   phrase = run.map(piece => piece.word.letters).join("")
@@ -148,6 +162,7 @@ fn expect_right_giveaways(pieces: [Piece], rule: Giveaways) {
     for start in 0..end {
       spelled = spelled_by(pieces[start..end], rule.endings)
       answers.extend(spelled)
+      if splits_nt(pieces, start) or splits_nt(pieces, end) { continue }
       if not is_tail(pieces, start) { expected.extend(spelled) }
     }
   }

@@ -11,6 +11,50 @@ pub fn words_in(text: Str) -> List<Text> {
     .filter_map(word => if word.is_empty() { none } else { copy word })
 }
 
+// A tail, such as the S of "cat's", belongs to what comes before it.
+pub data ClueWord { letters: Text, is_tail: Bool }
+
+const tails: List<Text> = ["S", "RE", "LL", "D", "VE", "M"]
+
+// Returns the same words as `words_in`, and says which of them are tails.
+pub fn clue_words(clue: Str) -> List<ClueWord> {
+  var words = List<ClueWord>()
+  for part_index, part in split_before_tails(clue) {
+    for index, letters in words_in(part) {
+      words.push(ClueWord { letters, is_tail: part_index > 0 and index == 0 })
+    }
+  }
+
+  words
+}
+
+fn split_before_tails(clue: Str) -> List<Str> {
+  var parts = List<Str>(), start = 0, can_start_tail = false
+  for (at, c) in unicode.char_indices(clue) {
+    if can_start_tail and is_apostrophe(c) and spells_tail(clue[at + c.utf8_size()..]) {
+      parts.push(clue[start..at])
+      start = at
+    }
+
+    can_start_tail = not c.is_space()
+  }
+
+  parts.push(clue[start..])
+  parts
+}
+
+fn spells_tail(after_apostrophe: Str) -> Bool {
+  // Stopping at the next apostrophe saves reading the rest of a long clue for each one.
+  (text, _) = unicode.split_prefix_where(after_apostrophe, c => not is_apostrophe(c))
+  [word, ..] = words_in(text) else return false
+
+  // The word has to come straight after the apostrophe, and have no accent.
+  tails.has(word) and unicode.first_graphemes(text, word.size).equals_no_case_ascii(word)
+}
+
+// The last two are the modifier letter, which looks curly, and the full-width straight one.
+fn is_apostrophe(c: Char) -> Bool { c is '\'' | '’' | '‘' | '\u{2bc}' | '\u{ff07}' }
+
 // Writes a word or a phrase as an answer, so that "Ice cream" is ICECREAM.
 pub fn as_answer(text: Str) -> Text { words_in(text).join("") }
 
