@@ -1,3 +1,6 @@
+import random
+import ./grid { Square }
+
 fn across(number: Int) -> Label { Label { number, direction: :across } }
 
 test "a file has headers, a grid and clues" {
@@ -42,4 +45,142 @@ test "each Published header has a paper and a date" {
     line_number: 1,
     problem: :not_a_printing,
   }
+}
+
+// Generated files are written from these parts, so what they hold is known without reading them.
+table Header | written: Str                            | title: Str?   | printing: Text? {
+  titled     | "Title: Five Square"                    | "Five Square" | none
+  subtitled  | "TITLE :Café: No. 2"                    | "Café: No. 2" | none
+  gazette    | "Published: Valley  GAZETTE 2026-12-01" | none          | "valley gazette 2026-12-01"
+  dated_name | "published:Post 2000\t2028-02-29"       | none          | "post 2000 2028-02-29"
+  author     | "Author: A1. Setter"                    | none          | none
+  editor     | "editor:"                               | none          | none
+  copyright  | "Copyright: © 2027"                     | none          | none
+  date       | "Date: 2027-01-11"                      | none          | none
+  notes      | "Notes: Published: Herald 2026-12-01"   | none          | none
+}
+
+// What follows a clue's label.
+table Body    | written: Str              | text: Str         | answer: Str? {
+  plain       | " Toward"                 | "Toward"          | none
+  unspaced    | "3.14, roughly"           | "3.14, roughly"   | none
+  answered    | " Located in ~ at"        | "Located in"      | "AT"
+  phrase      | "Dr. ___~Café au-lait "   | "Dr. ___"         | "CAFEAULAIT"
+  like_header | " Title: e.g. Sir ~ RANK" | "Title: e.g. Sir" | "RANK"
+  like_clue   | " D2. and 3-Down"         | "D2. and 3-Down"  | none
+  two_tildes  | " A ~ is one ~ MARK"      | "A ~ is one"      | "MARK"
+  bare_tilde  | " Name for ~ ?"           | "Name for ~ ?"    | none
+  hard_spaces | "\u{a0}# sign\u{a0}~HASH" | "# sign"          | "HASH"
+  only_answer | " ~ CAT"                  | ""                | "CAT"
+  nothing     | ""                        | ""                | none
+}
+
+table Margin | text: Str {
+  flush      | ""
+  spaces     | "  "
+  tab        | "\t"
+  hard_space | "\u{a0}"
+}
+
+data Layout { margin: Margin, follows_blank: Bool }
+data HeaderLine { header: Header, layout: Layout }
+data ClueLine { direction: Direction, number: Size, body: Body, layout: Layout }
+
+type Side = Int where 1 <= it <= 23
+
+data Draft {
+  headers: List<HeaderLine>,
+  height: Side,
+  width: Side,
+  letter_seed: u64,
+  grid_margin: Margin,
+  clues: List<ClueLine>,
+  is_lower: Bool,
+  has_byte_order_mark: Bool,
+  has_carriage_returns: Bool,
+  has_last_newline: Bool,
+}
+
+// One square is always a letter, since a grid with none is refused.
+fn Draft.rows(self) -> List<Text> {
+  var rng = random.new(@letter_seed)
+  lettered = rng.below(@height * @width)
+  List.filled_by(
+    @height,
+    row => List
+      .filled_by(@width, column => {
+        is_block = rng.below(4) == 0 and row * @width + column != lettered
+        if is_block { "#" } else { "{Char(u8(Int('A') + rng.below(26)))}" }
+      })
+      .join(""),
+  )
+}
+
+fn Draft.cased(self, text: Str) -> Text {
+  if @is_lower { text.lower_ascii() } else { text }
+}
+
+fn Layout.lines(self, text: Str) -> List<Text> {
+  line = "{@margin.text}{text}{@margin.text}"
+  if @follows_blank { [@margin.text, line] } else { [line] }
+}
+
+fn Draft.header_lines(self) -> List<Text> {
+  @headers.flat_map(line => line.layout.lines(line.header.written))
+}
+
+fn Draft.lines(self) -> List<Text> {
+  rows = @rows().map(row => "{@grid_margin.text}{@cased(row)}")
+  clues = @clues.flat_map(line => {
+    ClueLine { direction, number, body, .. } = line
+    line.layout.lines("{@cased(direction.title[..1])}{number}.{body.written}")
+  })
+
+  @header_lines() + rows + [Text(@grid_margin.text)] + clues
+}
+
+fn Draft.saved(self, lines: [Text]) -> Text {
+  newline = if @has_carriage_returns { "\r\n" } else { "\n" }
+  start = if @has_byte_order_mark { "\u{feff}" } else { "" }
+  "{start}{lines.join(newline)}{if @has_last_newline { newline } else { "" }}"
+}
+
+fn rows_of(grid: Grid) -> List<Text> {
+  List.filled_by(
+    grid.height(),
+    row => List
+      .filled_by(grid.width, column => { "{Char(grid.letter(Square { row, column }) else '#')}" })
+      .join(""),
+  )
+}
+
+test "a file reads back as it was written, however it's laid out" (draft: Draft) {
+  file = parse(draft.saved(draft.lines()))
+  expect file.title == draft.headers.filter_map(line => line.header.title).last()
+  expect file.printings.map(printing => "{printing.paper.key} {printing.date}")
+    == draft.headers.filter_map(line => line.header.printing)
+  expect rows_of(file.puzzle.grid) == draft.rows()
+  expect file.puzzle.clues == draft.clues.map(line => {
+    ClueLine { direction, number, body, .. } = line
+    Clue { label: Label { number, direction }, text: body.text, answer: body.answer }
+  })
+}
+
+test "a bad header is never skipped, wherever it is" (draft: Draft, place: Size) {
+  (bad, problem) = each(
+    ("Publised: Post 2027-01-01", Problem.unknown_header),
+    ("Published: Post 2027-02-29", Problem.not_a_printing),
+  )
+  var lines = draft.lines()
+  at = place % (draft.header_lines().size + 1)
+  lines.insert(at, bad)
+  expect parse(draft.saved(lines)) fails BadLine { line_number: at + 1, problem }
+}
+
+test "a line among the clues is never skipped, wherever it is" (draft: Draft, place: Size) {
+  var lines = draft.lines()
+  first = draft.header_lines().size + draft.height + 1
+  at = first + place % (lines.size - first + 1)
+  lines.insert(at, each("the rest of a clue.", "Published: Post 2027-01-01", "CAT"))
+  expect parse(draft.saved(lines)) fails BadLine { line_number: at + 1, problem: :not_a_clue }
 }
