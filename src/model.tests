@@ -1,9 +1,11 @@
-// Compares the rules that aren't proved with slow, plain versions, on small generated puzzles.
+// Compares the rules with slow, plain versions, on generated puzzles that are tiny or of real size.
 // Each goes through the standards' JSON and `judge`, so it also tests which check a rule names.
+import random
 import ./findings { Finding }
 import ./grid { Square }
 import ./judging { Syndicate }
 import ./samples
+import ./shape { Symmetry }
 import ./standards
 import ./word_list
 
@@ -14,15 +16,56 @@ table Cell | text: Str {
   block    | "#"
 }
 
-type Side = Int where 1 <= it <= 5
 type Small = Int where 0 <= it <= 12
-data Board { height: Side, width: Side, cells: [Cell; 25] }
+data Board { height: Size, width: Size, cells: List<List<Cell>> }
 data Word { text: Text, squares: List<Square> }
 
+type Side = Int where 1 <= it <= 5
+data Tiny { height: Side, width: Side, cells: [Cell; 25] }
+
 // The first square is always a letter, since a grid with none is refused as it's read.
-fn Board.cell(self, square: Square) -> Cell {
-  if square == Square { row: 0, column: 0 } { :a } else { @cells[square.row * 5 + square.column] }
+fn Tiny.board(self) -> Board {
+  var cells = List.filled_by(@height, row => copy @cells[row * 5..row * 5 + @width])
+  cells[0][0] = :a
+  Board { height: @height, width: @width, cells }
 }
+
+table Format | height: Size | width: Size {
+  daily      | 15           | 15
+  tall       | 16           | 15
+  sunday     | 21           | 21
+  wide       | 21           | 23
+}
+
+// Random blocks would nearly always break a rule in many places. So these are laid symmetrically,
+// and then a few squares are changed, to give grids that keep a rule or only just break it.
+data RealSized { format: Format, symmetry: Symmetry, density: Small, slips: Slips, seed: u64 }
+type Slips = Int where 0 <= it <= 2
+
+fn RealSized.board(self) -> Board {
+  var rng = random.new(@seed)
+  height = @format.height
+  width = if @symmetry is :diagonal | :antidiagonal { height } else { @format.width }
+  cells = List.filled_by(height, _ => List.filled_by(width, _ => {
+    if rng.below(50) < @density { Cell.block } else { Cell.all[rng.below(2)] }
+  }))
+
+  var board = Board { height, width, cells }
+  for row, images in image(board.rows(), @symmetry) {
+    for column, other in images {
+      if board.cell(other) is :block { board.cells[row][column] = :block }
+    }
+  }
+
+  for _ in 0..@slips {
+    edit cell = board.cells[rng.below(height)][rng.below(width)]
+    cell = if cell is :block { :a } else { :block }
+  }
+
+  board
+}
+
+fn Board.cell(self, square: Square) -> Cell { @cells[square.row][square.column] }
 
 fn Board.rows(self) -> List<List<Square>> {
   List.filled_by(@height, row => List.filled_by(@width, column => Square { row, column }))
@@ -38,6 +81,17 @@ fn Board.spell(self, squares: [Square]) -> Text {
 
 fn transposed(rows: [List<Square>]) -> List<List<Square>> {
   List.filled_by(rows[0].size, column => rows.map(row => row[column]))
+}
+
+fn image(rows: [List<Square>], symmetry: Symmetry) -> List<List<Square>> {
+  turned = rows.reversed().map(row => row.reversed())
+  match symmetry {
+    :rotational => turned
+    :left_right => rows.map(row => row.reversed())
+    :up_down => rows.reversed()
+    :diagonal => transposed(rows)
+    :antidiagonal => transposed(turned)
+  }
 }
 
 fn Board.words(self) -> List<Word> {
@@ -61,16 +115,17 @@ fn rating(word: Word) -> Int {
     "AB" => 4
     "ABA" => 7
     "BB" => 12
-    else => 0
+    else => if word.text.size <= 3 { 0 } else { word.text.count("A") * 5 % 13 }
   }
 }
 
 fn Board.judged(self, rule: Str, clues: [Str] = []) -> judging.Judgment {
   puzzle = samples.puzzle(@rows().map(row => @spell(row)).join(" "), clues)
   edition = `{"days": ["monday"], "pass_mark": 0, "rules": [{"rule": ` + "{rule}}]}"
+  listed = @words().filter(word => rating(word) > 0)
   syndicate = Syndicate {
     standards: standards.parse(`{"papers": [{"name": "Post", "editions": [` + "{edition}]}]}"),
-    words: word_list.parse("AA;9\nAB;4\nABA;7\nBB;12"),
+    words: word_list.parse(listed.map(word => "{word.text};{rating(word)}").join("\n")),
     archive: [],
   }
 
@@ -83,73 +138,94 @@ fn Board.blamed(self, rule: Str) -> Set<Square> {
   Set.of(@found(rule).flat_map(finding => finding.squares))
 }
 
-test "a symmetric grid looks the same when it's turned or flipped" (board: Board) {
-  rows = board.rows()
-  turned = rows.reversed().map(row => row.reversed())
-  images = [
-    ("rotational", turned),
-    ("left_right", rows.map(row => row.reversed())),
-    ("up_down", rows.reversed()),
-    ("diagonal", transposed(rows)),
-    ("antidiagonal", transposed(turned)),
-  ]
+// A symmetric grid looks the same when it's turned or flipped.
+fn Board.expect_right_symmetry(self) {
+  rows = @rows()
+  for symmetry in Symmetry.all {
+    rule = "\"symmetry\", \"any_of\": [\"{symmetry.name}\"]"
+    moved = image(rows, symmetry)
+    expect @found(rule).is_empty() == (@pattern(moved) == @pattern(rows))
+    if moved.size == rows.size {
+      changed = rows.flat_map(row => row.filter(square => {
+        (@cell(square) is :block) != (@cell(moved[square.row][square.column]) is :block)
+      }))
 
-  for (name, image) in images {
-    expect board.found("\"symmetry\", \"any_of\": [\"{name}\"]").is_empty()
-      == (board.pattern(image) == board.pattern(rows))
+      expect @blamed(rule) == Set.of(changed)
+    }
   }
 }
 
-fn Board.region(self, start: Square) -> Set<Square> {
+fn region(start: Square, words: [Word]) -> Set<Square> {
   var reached = Set.of([start])
-  words = @words()
-  for _ in words {
+  loop {
+    size_before = reached.size
     for word in words {
       if word.squares.any(square => reached.has(square)) { reached.extend(word.squares) }
     }
+
+    if reached.size == size_before { return reached }
+  }
+}
+
+// The regions that are cut off are those other than the largest.
+fn Board.expect_right_regions(self) {
+  words = @words()
+  var regions = List<Set<Square>>()
+  for square in @letters() {
+    if not regions.any(each => each.has(square)) { regions.push(region(square, words)) }
   }
 
-  reached
+  _ = regions.remove(regions.find_min_by(each => -each.size) else panic("there's a letter"))
+  expect @found(`"connected"`).map(finding => Set.of(finding.squares)) == regions
 }
 
-test "the squares that are cut off are those outside the largest region" (board: Board) {
-  regions = board.letters().map(square => board.region(square))
-  largest = regions.min_by(region => -region.size) else panic("there's a letter")
-  expect board.blamed(`"connected"`) == Set.of(board.letters()).difference(largest)
-}
-
-test "unchecked squares and obscure crossings are found by counting words" (
-  board: Board,
-  below: Small,
-) {
-  words = board.words()
-  unchecked = board.letters().filter(square => words.count(word => word.squares.has(square)) < 2)
-  expect board.blamed(`"all_checked"`) == Set.of(unchecked)
+// Unchecked squares and obscure crossings are found by counting words.
+fn Board.expect_right_crossings(self, below: Small) {
+  words = @words()
+  unchecked = @letters().filter(square => words.count(word => word.squares.has(square)) < 2)
+  expect @blamed(`"all_checked"`) == Set.of(unchecked)
 
   obscure = words.filter(word => rating(word) < below)
-  guesses = board.letters().filter(square => obscure.count(word => word.squares.has(square)) == 2)
-  expect board.blamed(`"no_obscure_crossings", "below": ` + "{below}") == Set.of(guesses)
+  guesses = @letters().filter(square => obscure.count(word => word.squares.has(square)) == 2)
+  expect @blamed(`"no_obscure_crossings", "below": ` + "{below}") == Set.of(guesses)
 }
 
-test "the score and the limits agree with plain counts" (board: Board, limit: Small) {
-  words = board.words()
-  expect board.judged(`"connected"`).score == words.sum(word => rating(word)) / max(words.size, 1)
-  expect board.found(`"min_rating", "rating": ` + "{limit}").size
+fn Board.expect_right_counts(self, limit: Small) {
+  words = @words()
+  expect @judged(`"connected"`).score == words.sum(word => rating(word)) / max(words.size, 1)
+  expect @found(`"min_rating", "rating": ` + "{limit}").size
     == words.count(word => rating(word) < limit)
-  expect board.found(`"min_length", "length": ` + "{limit}").size
+  expect @found(`"min_length", "length": ` + "{limit}").size
     == words.count(word => word.text.size < limit)
-  expect board.found(`"max_entries", "count": ` + "{limit}").is_empty() == (words.size <= limit)
-  expect board.found(`"no_duplicates"`).sum(finding => finding.clues.size)
+  expect @found(`"max_entries", "count": ` + "{limit}").is_empty() == (words.size <= limit)
+  expect @found(`"max_entries", "count": ` + "{words.size}").is_empty()
+  expect @found(`"no_duplicates"`).sum(finding => finding.clues.size)
     == words.count(word => words.count(other => other.text == word.text) > 1)
-  expect board.found(`"size", "allowed": ["2x3"]`).is_empty()
-    == (board.height == 2 and board.width == 3)
+  expect @found(`"size", "allowed": ["2x3"]`).is_empty() == (@height == 2 and @width == 3)
 
-  area = board.height * board.width
-  expect board.found(`"max_blocks", "percent": ` + "{limit * 5}").is_empty()
-    == ((area - board.letters().size) * 100 <= limit * 5 * area)
+  area = @height * @width
+  expect @found(`"max_blocks", "percent": ` + "{limit * 5}").is_empty()
+    == ((area - @letters().size) * 100 <= limit * 5 * area)
 }
 
-test "a clue gives away the answers that its words spell" (board: Board, clue: [Cell; 8]) {
+fn Board.expect_right_findings(self, limit: Small) {
+  @expect_right_symmetry()
+  @expect_right_regions()
+  @expect_right_crossings(limit)
+  @expect_right_counts(limit)
+}
+
+test "the rules agree with plain versions on tiny grids" (tiny: Tiny, limit: Small) {
+  tiny.board().expect_right_findings(limit)
+}
+
+test "the rules agree with plain versions on grids of real size" (real: RealSized, limit: Small) {
+  set_time_limit(120s)
+  real.board().expect_right_findings(limit)
+}
+
+test "a clue gives away the answers that its words spell" (tiny: Tiny, clue: [Cell; 8]) {
+  board = tiny.board()
   text = clue.map(cell => cell.text).join("").replace("#", " ").lower_ascii()
   spelled = text.upper_ascii()
   parts = spelled.words().list()
