@@ -1,4 +1,6 @@
+import random
 import ./findings { Problem }
+import ./numbering { Label }
 import ./samples { shown }
 
 fn gives_away(clue: Str, answer: Str, rule: Giveaways = Giveaways {}) -> Bool {
@@ -112,6 +114,9 @@ table Gap          | written: Str | tail_after_word: Bool | tail_at_start: Bool 
   space            | " "          | false                 | false
   straight         | "'"          | true                  | false
   curly            | "’"          | true                  | false
+  curled_back      | "‘"          | true                  | false
+  modifier         | "\u{2bc}"    | true                  | false
+  full_width       | "\u{ff07}"   | true                  | false
   hyphen           | "-"          | false                 | false
   after_period     | ".'"         | true                  | true
   after_blank      | " ___’"      | true                  | true
@@ -139,7 +144,7 @@ fn is_tail(pieces: [Piece], at: Int) -> Bool {
 fn splits_nt(pieces: [Piece], at: Int) -> Bool {
   0 < at < pieces.size
     and pieces[at - 1].word.letters.ends_with("N")
-    and (pieces[at].gap is :straight | :curly)
+    and (pieces[at].gap is :straight | :curly | :curled_back | :modifier | :full_width)
     and pieces[at].word.letters.starts_with("T")
 }
 
@@ -155,18 +160,32 @@ fn spelled_by(run: [Piece], endings: [Text]) -> List<Text> {
   answers.filter(answer => answer.size >= 2 and answer.bytes.all(byte => byte.is_letter()))
 }
 
-fn expect_right_giveaways(pieces: [Piece], rule: Giveaways) {
-  // The grid has the clue's own answer, and then every run, wherever it begins.
-  var answers = Set.of([Text("ZZ")]), expected = Set<Text>()
+// Lists what every run spells, wherever it begins.
+fn all_spelled(pieces: [Piece], endings: [Text]) -> List<Text> {
+  var answers = List<Text>()
+  for end in 0..=pieces.size {
+    for start in 0..end { answers.append(spelled_by(pieces[start..end], endings)) }
+  }
+
+  answers
+}
+
+fn rightly_given(pieces: [Piece], endings: [Text]) -> Set<Text> {
+  var answers = Set<Text>()
   for end in 0..=pieces.size {
     for start in 0..end {
-      spelled = spelled_by(pieces[start..end], rule.endings)
-      answers.extend(spelled)
-      if splits_nt(pieces, start) or splits_nt(pieces, end) { continue }
-      if not is_tail(pieces, start) { expected.extend(spelled) }
+      if splits_nt(pieces, start) or splits_nt(pieces, end) or is_tail(pieces, start) { continue }
+      answers.extend(spelled_by(pieces[start..end], endings))
     }
   }
 
+  answers
+}
+
+fn expect_right_giveaways(pieces: [Piece], rule: Giveaways) {
+  // The grid has the clue's own answer, and then every run.
+  answers = Set.of([Text("ZZ")] + all_spelled(pieces, rule.endings))
+  expected = rightly_given(pieces, rule.endings)
   clue = pieces.map(piece => piece.written()).join("")
   found = giveaways(samples.puzzle(answers.keys().join("#"), ["A1. {clue}"]), rule)
   given = answers.keys().filter(answer => expected.has(answer))
@@ -183,4 +202,53 @@ test "each word is rightly taken for a tail or not, after each gap and in either
   expect_right_giveaways([piece, cat], Giveaways {})
   expect_right_giveaways([cat, piece], Giveaways {})
   expect_right_giveaways([cat, piece, cat], Giveaways {})
+}
+
+// A clue's label is that of one of the first few entries, or of none, and clues may share one.
+data DraftClue { number: Few, is_down: Bool, pieces: Pieces }
+type Few = Int where 0 <= it <= 8
+type DraftClues = List<DraftClue> where it.size <= 4
+
+table Endings | written: List<Text> | letters: List<Text> {
+  no_endings  | []                  | []
+  plural      | ["s"]               | ["S"]
+  several     | ["'S", "d", "em"]   | ["S", "D", "EM"]
+}
+
+fn DraftClue.label(self) -> Label {
+  Label { number: @number, direction: if @is_down { :down } else { :across } }
+}
+
+fn DraftClue.line(self) -> Text {
+  "{if @is_down { "D" } else { "A" }}{@number}. {@pieces.map(piece => piece.written()).join("")}"
+}
+
+test "each clue is blamed for just its own giveaways, within the paper's scope and length" (
+  clues: DraftClues,
+  scope: Scope,
+  min_length: Few,
+  endings: Endings,
+  seed: u64,
+) {
+  // The grid has every run of every clue, so an answer may be in it several times.
+  var answers = clues.flat_map(clue => all_spelled(clue.pieces, endings.letters)) + [Text("CAT")]
+  var rng = random.new(seed)
+  rng.shuffle(edit answers)
+  puzzle = samples.puzzle(answers.join("#"), [clues.map(clue => clue.line()).join("\n")])
+
+  var expected = List<Finding>()
+  for clue in clues {
+    given = rightly_given(clue.pieces, endings.letters)
+    for index, answer in answers {
+      if answer.size < min_length or not given.has(answer) { continue }
+      label = Label { number: index + 1, direction: :across }
+      if label == clue.label() {
+        expected.push(Finding { problem: :gives_away_own(answer), clues: [label] })
+      } else if scope is :any_clue {
+        expected.push(Finding { problem: :gives_away(answer), clues: [clue.label(), label] })
+      }
+    }
+  }
+
+  expect giveaways(puzzle, Giveaways { scope, min_length, endings: endings.written }) == expected
 }
