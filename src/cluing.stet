@@ -1,32 +1,24 @@
 // The rules that no paper can waive: each entry has exactly one clue, under the right number.
-import ./findings { Finding, Problem }
-import ./numbering { Entry, Label }
+import ./findings { Finding, Problem, blames_clue, blames_square }
+import ./grid { Direction, Square }
+import ./numbering { Entry, Label, is_entered }
 import ./puzzle { Clue, Puzzle }
 
 pub fn faults(puzzle: Puzzle) -> List<Finding> {
-  claim result.is_empty() == (is_fully_clued(puzzle) and stray_letters(puzzle).is_empty())
+  claim result.is_empty() == (is_fully_clued(puzzle) and has_no_strays(puzzle))
+  claim are_the_faults(result, puzzle)
 
   entries_without_one_clue(puzzle.entries, puzzle.clues)
     + clues_that_do_not_fit(puzzle.entries, puzzle.clues)
     + stray_letters(puzzle)
 }
 
-pub spec fn is_fully_clued(puzzle: Puzzle) -> Bool {
-  (every entry in puzzle.entries { puzzle.clues.count(clue => clue.label == entry.label) == 1 })
-    and (every clue in puzzle.clues {
-      any entry in puzzle.entries { fits(clue, entry) }
-    })
-}
-
-spec fn fits(clue: Clue, entry: Entry) -> Bool {
-  clue.label == entry.label
-    and not clue.text.is_blank()
-    and (clue.answer is none or clue.answer == entry.answer)
-}
-
 fn entries_without_one_clue(entries: [Entry], clues: [Clue]) -> List<Finding> {
-  claim result.is_empty()
-    == every entry in entries { clues.count(clue => clue.label == entry.label) == 1 }
+  claim result.is_empty() == every entry in entries { clue_count(clues, entry) == 1 }
+  claim every finding in result { is_miscount(finding, entries, clues) }
+  claim every entry in entries {
+    clue_count(clues, entry) == 1 or blames_clue(result, entry.label)
+  }
 
   var counts = Map<Label, Int>()
   for at, clue in clues {
@@ -46,9 +38,9 @@ fn entries_without_one_clue(entries: [Entry], clues: [Clue]) -> List<Finding> {
 
 fn clues_that_do_not_fit(entries: [Entry], clues: [Clue]) -> List<Finding> {
   proved require entries.all_distinct(entry => entry.label)
-  claim result.is_empty() == every clue in clues {
-    any entry in entries { fits(clue, entry) }
-  }
+  claim result.is_empty() == every clue in clues { has_entry(clue, entries) }
+  claim every finding in result { is_misfit(finding, entries, clues) }
+  claim every clue in clues { has_entry(clue, entries) or blames_clue(result, clue.label) }
 
   answers = Map.of(entries, entry => (entry.label, entry.answer))
   labels = Map.of(entries, entry => (entry.answer, entry.label))
@@ -70,10 +62,111 @@ fn misfit(clue: Clue, answers: Map<Label, Text>, labels: Map<Text, Label>) -> Pr
 
 // Finds the letters that no clue could lead a solver to.
 fn stray_letters(puzzle: Puzzle) -> List<Finding> {
+  claim result.is_empty() == has_no_strays(puzzle)
+  claim every finding in result { lists_strays(finding, puzzle) }
+
   grid = puzzle.grid
+  prove every square: Square, direction: Direction {
+    is_entered(puzzle.entries, square, direction) == grid.is_in_run(square, direction)
+  } by {
+    numbering.entered_if_beside_a_letter(grid, puzzle.entries, square, direction)
+  }
+
   squares = grid.letter_squares().filter(square => {
     not grid.is_in_entry(square, :across) and not grid.is_in_entry(square, :down)
   })
 
+  prove every square in squares { is_stray(square, puzzle) }
+  prove every square: Square {
+    if is_stray(square, puzzle) { squares.has(square) }
+  }
+
   findings.at_squares(:in_no_entry, squares)
+}
+
+// The rest of this file says what the faults are, for the claims above.
+
+pub spec fn is_fully_clued(puzzle: Puzzle) -> Bool {
+  (every entry in puzzle.entries { clue_count(puzzle.clues, entry) == 1 })
+    and (every clue in puzzle.clues { has_entry(clue, puzzle.entries) })
+}
+
+spec fn fits(clue: Clue, entry: Entry) -> Bool {
+  clue.label == entry.label
+    and not clue.text.is_blank()
+    and (clue.answer is none or clue.answer == entry.answer)
+}
+
+spec fn has_entry(clue: Clue, entries: [Entry]) -> Bool {
+  any entry in entries { fits(clue, entry) }
+}
+
+spec fn clue_count(clues: [Clue], entry: Entry) -> Int {
+  clues.count(clue => clue.label == entry.label)
+}
+
+pub spec fn has_no_strays(puzzle: Puzzle) -> Bool {
+  every square: Square { not is_stray(square, puzzle) }
+}
+
+spec fn is_stray(square: Square, puzzle: Puzzle) -> Bool {
+  puzzle.grid.is_open(square.row, square.column)
+    and not is_entered(puzzle.entries, square, :across)
+    and not is_entered(puzzle.entries, square, :down)
+}
+
+// Each finding is true, and each entry, clue or letter that's at fault is pointed to.
+pub spec fn are_the_faults(found: [Finding], puzzle: Puzzle) -> Bool {
+  opaque
+
+  Puzzle { entries, clues, .. } = puzzle
+  (every finding in found {
+    is_miscount(finding, entries, clues)
+      or is_misfit(finding, entries, clues)
+      or lists_strays(finding, puzzle)
+  })
+    and (every entry in entries {
+      clue_count(clues, entry) == 1 or blames_clue(found, entry.label)
+    })
+    and (every clue in clues { has_entry(clue, entries) or blames_clue(found, clue.label) })
+    and (every square: Square { blames_square(found, square) == is_stray(square, puzzle) })
+}
+
+spec fn is_miscount(finding: Finding, entries: [Entry], clues: [Clue]) -> Bool {
+  finding.squares.is_empty() and any entry in entries {
+    finding.clues == [entry.label] and match finding.problem {
+      :no_clue(answer) => answer == entry.answer and clue_count(clues, entry) == 0
+      :several_clues(count) => count == clue_count(clues, entry) and count > 1
+      else => false
+    }
+  }
+}
+
+spec fn is_misfit(finding: Finding, entries: [Entry], clues: [Clue]) -> Bool {
+  finding.squares.is_empty() and any clue in clues {
+    finding.clues == [clue.label] and is_wrong_with(finding.problem, clue, entries)
+  }
+}
+
+spec fn is_wrong_with(problem: Problem, clue: Clue, entries: [Entry]) -> Bool {
+  match problem {
+    :blank_clue => clue.text.is_blank()
+    :no_such_entry => every entry in entries { entry.label != clue.label }
+    :misnumbered(answer, belongs_at) => clue.answer == answer
+      and is_at(entries, belongs_at, answer)
+      and not is_at(entries, clue.label, answer)
+    :wrong_answer(written, in_grid) =>
+      clue.answer == written and written != in_grid and is_at(entries, clue.label, in_grid)
+    else => false
+  }
+}
+
+spec fn is_at(entries: [Entry], label: Label, answer: Text) -> Bool {
+  any entry in entries { entry.label == label and entry.answer == answer }
+}
+
+spec fn lists_strays(finding: Finding, puzzle: Puzzle) -> Bool {
+  finding.problem is :in_no_entry
+    and finding.clues.is_empty()
+    and every square: Square { finding.squares.has(square) == is_stray(square, puzzle) }
 }

@@ -77,3 +77,11 @@ pub Finding is Shown {
 pub fn at_squares(take problem: Problem, take squares: List<Square>) -> List<Finding> {
   if squares.is_empty() { [] } else { [Finding { problem, squares }] }
 }
+
+pub spec fn blames_square(findings: [Finding], square: Square) -> Bool {
+  any finding in findings { finding.squares.has(square) }
+}
+
+pub spec fn blames_clue(findings: [Finding], label: Label) -> Bool {
+  any finding in findings { finding.clues.has(label) }
+}

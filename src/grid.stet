@@ -78,15 +78,29 @@ pub fn Grid.has_letter(self, square: Square) -> Bool { @letter(square) is not no
 
 // Says whether a letter has another beside it, so that it's part of an entry in that direction.
 pub fn Grid.is_in_entry(self, square: Square, direction: Direction) -> Bool {
+  claim if @is_open(square.row, square.column) { result == @is_in_run(square, direction) }
+
   @has_letter(square.step(direction, -1)) or @has_letter(square.step(direction, 1))
 }
 
 // Returns every square, in reading order.
 pub fn Grid.squares(self) -> List<Square> {
-  List.filled_by(@height() * @width, at => Square { row: at / @width, column: at % @width })
+  claim every square: Square { result.has(square) == @is_inside(square) }
+  claim result.size == @height() * @width
+  claim result.all_distinct(square => square)
+
+  squares =
+    List.filled_by(@height() * @width, at => Square { row: at / @width, column: at % @width })
+  prove every square: Square {
+    if @is_inside(square) { squares[square.row * @width + square.column] == square }
+  }
+
+  squares
 }
 
 pub fn Grid.letter_squares(self) -> List<Square> {
+  claim every square: Square { result.has(square) == @is_open(square.row, square.column) }
+
   @squares().filter(square => @has_letter(square))
 }
 
@@ -97,4 +111,17 @@ pub spec fn Grid.letter_at(self, row: Int, column: Int) -> Letter? {
 
 pub spec fn Grid.is_open(self, row: Int, column: Int) -> Bool {
   @letter_at(row, column) is not none
+}
+
+pub spec fn Grid.is_inside(self, square: Square) -> Bool {
+  0 <= square.row < @cells.size and 0 <= square.column < @width
+}
+
+// Whether the square has a letter, with another beside it in that direction.
+pub spec fn Grid.is_in_run(self, square: Square, direction: Direction) -> Bool {
+  Square { row, column } = square
+  @is_open(row, column) and match direction {
+    :across => @is_open(row, column - 1) or @is_open(row, column + 1)
+    :down => @is_open(row - 1, column) or @is_open(row + 1, column)
+  }
 }

@@ -45,10 +45,15 @@ pub fn judge(puzzle: Puzzle, syndicate: Syndicate, dates: [Date]) -> Judgment {
     }
   }
 
-  // No paper is sent a puzzle with a clue that's missing, doubled or misnumbered.
+  // No paper is sent a puzzle with a clue that's missing, doubled or misnumbered, or a letter that
+  // no clue leads to.
   claim every verdict in result.verdicts {
-    if verdict.suits { cluing.is_fully_clued(puzzle) }
+    if verdict.suits {
+      cluing.is_fully_clued(puzzle) and cluing.has_no_strays(puzzle)
+    }
   }
+
+  claim cluing.are_the_faults(result.faults, puzzle)
 
   // A puzzle is never turned away without a reason.
   claim every verdict in result.verdicts {

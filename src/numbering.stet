@@ -73,6 +73,40 @@ pub spec fn is_numbering(grid: Grid, entries: [Entry]) -> Bool {
     and is_in_order(entries)
 }
 
+// Whether the square holds one of the entry's letters.
+pub spec fn Entry.covers(self, square: Square) -> Bool {
+  match @label.direction {
+    :across => square.row == @start.row and 0 <= square.column - @start.column < @answer.size
+    :down => square.column == @start.column and 0 <= square.row - @start.row < @answer.size
+  }
+}
+
+pub spec fn is_entered(entries: [Entry], square: Square, direction: Direction) -> Bool {
+  any entry in entries { entry.label.direction == direction and entry.covers(square) }
+}
+
+// So a letter's neighbors are enough to tell whether it's in an entry.
+pub proof fn entered_if_beside_a_letter(
+  grid: Grid,
+  entries: [Entry],
+  square: Square,
+  direction: Direction,
+) {
+  require is_numbering(grid, entries)
+  claim is_entered(entries, square, direction) == grid.is_in_run(square, direction)
+  decreases max(square.row + square.column, 0)
+
+  if grid.is_in_run(square, direction)
+      and not is_start(grid, square.row, square.column, direction) {
+    before = match direction {
+      :across => Square { row: square.row, column: square.column - 1 }
+      :down => Square { row: square.row - 1, column: square.column }
+    }
+
+    entered_if_beside_a_letter(grid, entries, before, direction)
+  }
+}
+
 spec fn is_correct(grid: Grid, entry: Entry) -> Bool {
   Square { row, column } = entry.start
   is_start(grid, row, column, entry.label.direction)
