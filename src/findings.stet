@@ -85,3 +85,7 @@ pub spec fn blames_square(findings: [Finding], square: Square) -> Bool {
 pub spec fn blames_clue(findings: [Finding], label: Label) -> Bool {
   any finding in findings { finding.clues.has(label) }
 }
+
+pub spec fn Finding.is_about_only(self, label: Label) -> Bool {
+  @clues == [label] and @squares.is_empty()
+}

@@ -131,7 +131,7 @@ fn breaches(
     :size(rule) => shape.wrong_size(grid, rule.allowed)
     :symmetry(rule) => shape.asymmetry(grid, rule.any_of)
     :connected => shape.cut_off_regions(grid)
-    :all_checked => shape.unchecked_letters(grid)
+    :all_checked => shape.unchecked_letters(puzzle)
     :max_blocks(rule) => shape.too_many_blocks(grid, rule.percent)
     :max_entries(rule) => shape.too_many_entries(entries, rule.count)
     :min_length(rule) => shape.short_entries(entries, rule.length)

@@ -2,7 +2,8 @@
 import graph { UnionFind }
 import ./findings { Finding }
 import ./grid { Direction, Grid, Square }
-import ./numbering { Entry }
+import ./numbering { Entry, is_entered }
+import ./puzzle { Puzzle }
 
 pub data Dimensions { rows: Size, columns: Size }
 
@@ -26,6 +27,9 @@ pub fn dimensions(grid: Grid) -> Dimensions {
 }
 
 pub fn wrong_size(grid: Grid, allowed: [Dimensions]) -> List<Finding> {
+  claim result.is_empty() == has_allowed_size(grid, allowed)
+  claim reports_size(result, grid, allowed)
+
   size = dimensions(grid)
   if allowed.has(size) { [] } else { [Finding { problem: :wrong_size(size, allowed) }] }
 }
@@ -36,12 +40,18 @@ pub type Symmetries = List<Symmetry> where not it.is_empty(), "must name a symme
 
 // If the grid has none of these symmetries, this reports the one that it's closest to.
 pub fn asymmetry(grid: Grid, any_of: Symmetries) -> List<Finding> {
+  claim result.is_empty() == any symmetry in any_of { is_symmetric(grid, symmetry) }
+  claim reports_asymmetry(result, grid, any_of)
+
   attempts = any_of.map(symmetry => (symmetry, unmatched_squares(grid, symmetry)))
   (closest, squares) = attempts.min_by(attempt => attempt.1.size) else panic("any_of isn't empty")
   findings.at_squares(:asymmetric(closest), squares)
 }
 
 fn unmatched_squares(grid: Grid, symmetry: Symmetry) -> List<Square> {
+  claim result.is_empty() == is_symmetric(grid, symmetry)
+  claim every square: Square { result.has(square) == is_unmatched(grid, square, symmetry) }
+
   grid.squares().filter(square => {
     // In a grid that isn't square, a diagonal puts some partners outside it.
     other = partner(grid, square, symmetry)
@@ -85,10 +95,25 @@ pub fn cut_off_regions(grid: Grid) -> List<Finding> {
 fn position(grid: Grid, square: Square) -> Size { square.row * grid.width + square.column }
 
 // A letter is checked if it's in both an Across and a Down.
-pub fn unchecked_letters(grid: Grid) -> List<Finding> {
+pub fn unchecked_letters(puzzle: Puzzle) -> List<Finding> {
+  claim result.is_empty() == every square: Square { not is_unchecked(square, puzzle) }
+  claim reports_unchecked(result, puzzle)
+
+  grid = puzzle.grid
+  prove every square: Square, direction: Direction {
+    is_entered(puzzle.entries, square, direction) == grid.is_in_run(square, direction)
+  } by {
+    numbering.entered_if_beside_a_letter(grid, puzzle.entries, square, direction)
+  }
+
   squares = grid.letter_squares().filter(square => {
     not (grid.is_in_entry(square, :across) and grid.is_in_entry(square, :down))
   })
+
+  prove every square in squares { is_unchecked(square, puzzle) }
+  prove every square: Square {
+    if is_unchecked(square, puzzle) { squares.has(square) }
+  }
 
   findings.at_squares(:unchecked, squares)
 }
@@ -96,20 +121,126 @@ pub fn unchecked_letters(grid: Grid) -> List<Finding> {
 pub type Percent = Int where 0 <= it <= 100
 
 pub fn too_many_blocks(grid: Grid, max_percent: Percent) -> List<Finding> {
+  claim result.is_empty() == has_few_blocks(grid, max_percent)
+  claim reports_blocks(result, grid)
+
   squares = grid.squares()
   blocks = squares.filter(square => not grid.has_letter(square))
   limit = squares.size * max_percent / 100
+  prove blocks.size == squares.count(square => not grid.is_open(square.row, square.column))
+  prove (blocks.size <= limit) == (blocks.size * 100 <= max_percent * (grid.height() * grid.width))
   if blocks.size <= limit { return [] }
   [Finding { problem: :too_many_blocks(blocks.size, limit), squares: blocks }]
 }
 
 pub fn too_many_entries(entries: [Entry], limit: Size) -> List<Finding> {
+  claim result.is_empty() == (entries.size <= limit)
+  claim reports_entry_count(result, entries, limit)
+
   if entries.size <= limit { return [] }
   [Finding { problem: :too_many_entries(entries.size, limit) }]
 }
 
 pub fn short_entries(entries: [Entry], min_length: Size) -> List<Finding> {
+  claim result.is_empty() == every entry in entries { entry.answer.size >= min_length }
+  claim reports_short_entries(result, entries, min_length)
+
   entries
     .filter(entry => entry.answer.size < min_length)
     .map(entry => Finding { problem: :too_short(entry.answer, min_length), clues: [entry.label] })
+}
+
+// The rest of this file says what each rule asks and what it reports, for the claims above.
+
+pub spec fn has_allowed_size(grid: Grid, allowed: [Dimensions]) -> Bool {
+  any size in allowed { size.rows == grid.height() and size.columns == grid.width }
+}
+
+pub spec fn reports_size(found: [Finding], grid: Grid, allowed: [Dimensions]) -> Bool {
+  found.size <= 1 and every finding in found {
+    finding.problem is :wrong_size(size, sizes)
+      and size.rows == grid.height()
+      and size.columns == grid.width
+      and sizes == allowed
+  }
+}
+
+pub spec fn is_symmetric(grid: Grid, symmetry: Symmetry) -> Bool {
+  every square: Square { not is_unmatched(grid, square, symmetry) }
+}
+
+spec fn is_unmatched(grid: Grid, square: Square, symmetry: Symmetry) -> Bool {
+  Square { row, column } = square
+  last_row = grid.height() - 1
+  last_column = grid.width - 1
+  (image_row, image_column) = match symmetry {
+    :rotational => (last_row - row, last_column - column)
+    :left_right => (row, last_column - column)
+    :up_down => (last_row - row, column)
+    :diagonal => (column, row)
+    :antidiagonal => (last_column - column, last_row - row)
+  }
+
+  grid.is_inside(square)
+    and not (0 <= image_row <= last_row
+      and 0 <= image_column <= last_column
+      and grid.is_open(image_row, image_column) == grid.is_open(row, column))
+}
+
+pub spec fn reports_asymmetry(found: [Finding], grid: Grid, any_of: [Symmetry]) -> Bool {
+  found.size <= 1 and every finding in found {
+    finding.problem is :asymmetric(symmetry)
+      and any_of.has(symmetry)
+      and finding.clues.is_empty()
+      and every square: Square {
+        finding.squares.has(square) == is_unmatched(grid, square, symmetry)
+      }
+  }
+}
+
+pub spec fn is_unchecked(square: Square, puzzle: Puzzle) -> Bool {
+  puzzle.grid.is_open(square.row, square.column)
+    and not (is_entered(puzzle.entries, square, :across)
+      and is_entered(puzzle.entries, square, :down))
+}
+
+pub spec fn reports_unchecked(found: [Finding], puzzle: Puzzle) -> Bool {
+  found.size <= 1 and every finding in found {
+    finding.problem is :unchecked
+      and finding.clues.is_empty()
+      and every square: Square { finding.squares.has(square) == is_unchecked(square, puzzle) }
+  }
+}
+
+pub spec fn has_few_blocks(grid: Grid, max_percent: Int) -> Bool {
+  blocks = grid.squares().count(square => not grid.is_open(square.row, square.column))
+  blocks * 100 <= max_percent * (grid.height() * grid.width)
+}
+
+pub spec fn reports_blocks(found: [Finding], grid: Grid) -> Bool {
+  found.size <= 1 and every finding in found {
+    finding.problem is :too_many_blocks(count, _)
+      and count == finding.squares.size
+      and finding.clues.is_empty()
+      and every square: Square {
+        finding.squares.has(square)
+          == (grid.is_inside(square) and not grid.is_open(square.row, square.column))
+      }
+  }
+}
+
+pub spec fn reports_entry_count(found: [Finding], entries: [Entry], limit: Int) -> Bool {
+  found.size <= 1 and every finding in found {
+    finding.problem is :too_many_entries(count, most) and count == entries.size and most == limit
+  }
+}
+
+pub spec fn reports_short_entries(found: [Finding], entries: [Entry], min_length: Int) -> Bool {
+  short = entries.filter(entry => entry.answer.size < min_length)
+  found.size == short.size and every i, entry in short {
+    found[i].is_about_only(entry.label)
+      and found[i].problem is :too_short(answer, least)
+      and answer == entry.answer
+      and least == min_length
+  }
 }

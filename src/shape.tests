@@ -43,8 +43,8 @@ test "regions that only touch at a corner are cut off from the largest" {
 }
 
 test "a letter in only one entry is unchecked" {
-  expect unchecked_letters(grid_of("AB CD")).is_empty()
-  expect shown(unchecked_letters(grid_of("AT #O")))
+  expect unchecked_letters(samples.puzzle("AB CD")).is_empty()
+  expect shown(unchecked_letters(samples.puzzle("AT #O")))
     == ["these letters aren't in both an Across and a Down [r1c1, r2c2]"]
 }
 
