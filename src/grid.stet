@@ -100,6 +100,7 @@ pub fn Grid.squares(self) -> List<Square> {
 
 pub fn Grid.letter_squares(self) -> List<Square> {
   claim every square: Square { result.has(square) == @is_open(square.row, square.column) }
+  claim result.all_distinct(square => square)
 
   @squares().filter(square => @has_letter(square))
 }

@@ -5,6 +5,7 @@ import ./cluing
 import ./findings { Finding }
 import ./history { PaperId, Run }
 import ./puzzle { Puzzle }
+import ./regions
 import ./shape
 import ./standards { Check, Edition, Paper, Rule, Standards, Weekday }
 import ./vocabulary
@@ -130,7 +131,7 @@ fn breaches(
   match check {
     :size(rule) => shape.wrong_size(grid, rule.allowed)
     :symmetry(rule) => shape.asymmetry(grid, rule.any_of)
-    :connected => shape.cut_off_regions(grid)
+    :connected => regions.cut_off(grid)
     :all_checked => shape.unchecked_letters(puzzle)
     :max_blocks(rule) => shape.too_many_blocks(grid, rule.percent)
     :max_entries(rule) => shape.too_many_entries(entries, rule.count)

@@ -1,5 +1,4 @@
 // The rules about a grid's pattern of blocks, whatever its letters are.
-import graph { UnionFind }
 import ./findings { Finding }
 import ./grid { Direction, Grid, Square }
 import ./numbering { Entry, is_entered }
@@ -71,28 +70,6 @@ fn partner(grid: Grid, square: Square, symmetry: Symmetry) -> Square {
     :antidiagonal => Square { row: from_right, column: from_bottom }
   }
 }
-
-// Reports each region of letters apart from the largest, or the first of the largest.
-pub fn cut_off_regions(grid: Grid) -> List<Finding> {
-  squares = grid.letter_squares()
-  var joined = UnionFind.new()
-  for square in squares {
-    for direction in Direction.all {
-      next = square.step(direction, 1)
-      if grid.has_letter(next) {
-        _ = joined.union(position(grid, square), position(grid, next))
-      }
-    }
-  }
-
-  roots = joined.labels(grid.height() * grid.width)
-  var regions = squares.group_by(square => roots[position(grid, square)]).values()
-  largest = regions.find_min_by(region => -region.size) else panic("a grid has a letter")
-  _ = regions.remove(largest)
-  regions.map(region => Finding { problem: :cut_off, squares: region })
-}
-
-fn position(grid: Grid, square: Square) -> Size { square.row * grid.width + square.column }
 
 // A letter is checked if it's in both an Across and a Down.
 pub fn unchecked_letters(puzzle: Puzzle) -> List<Finding> {

@@ -34,14 +34,6 @@ test "an asymmetric grid is compared with the symmetry that it's closest to" {
   expect asymmetry(grid_of("#A# BCD EFG"), [:rotational, :left_right]).is_empty()
 }
 
-test "regions that only touch at a corner are cut off from the largest" {
-  expect cut_off_regions(grid_of("A#B C#D EFG")).is_empty()
-  expect shown(cut_off_regions(grid_of("AB### ##CDE FG###"))) == [
-    "these squares are cut off from the rest [r1c1, r1c2]",
-    "these squares are cut off from the rest [r3c1, r3c2]",
-  ]
-}
-
 test "a letter in only one entry is unchecked" {
   expect unchecked_letters(samples.puzzle("AB CD")).is_empty()
   expect shown(unchecked_letters(samples.puzzle("AT #O")))
