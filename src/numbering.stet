@@ -12,7 +12,17 @@ pub Label is Shown {
 pub data Entry { label: Label, start: Square, answer: Text }
 
 pub fn Entry.squares(self) -> List<Square> {
-  List.filled_by(@answer.size, at => @start.step(@label.direction, at))
+  claim every square: Square { result.has(square) == @covers(square) }
+  claim result.all_distinct(square => square)
+
+  squares = List.filled_by(@answer.size, at => @start.step(@label.direction, at))
+  prove every square: Square {
+    if @covers(square) {
+      squares[square.row - @start.row + square.column - @start.column] == square
+    }
+  }
+
+  squares
 }
 
 // Returns the entries by number, with an Across before the Down that shares its number.

@@ -6,10 +6,23 @@ pub type Rating = u32
 
 pub type WordList { ratings: Map<Text, Rating> = Map() }
 
-pub fn WordList.new() -> WordList { WordList {} }
+pub fn WordList.new() -> WordList {
+  claim every answer: Text { result.rating(answer) == 0 }
+
+  WordList {}
+}
 
 // Spellings such as "us" and "U.S." are one answer, which could be clued as the better of them.
 pub fn WordList.add(edit self, word: Str, rating: Rating) {
+  claim every answer: Text {
+    @rating(answer)
+      == if answer == wording.as_answer(word) {
+        max((old self).rating(answer), rating)
+      } else {
+        (old self).rating(answer)
+      }
+  }
+
   edit best = @ratings.get_or_insert(wording.as_answer(word), rating)
   best = max(best, rating)
 }
