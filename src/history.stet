@@ -19,6 +19,13 @@ pub data Printing { paper: PaperId, date: Date }
 pub data Run { paper: PaperId, date: Date, answers: Frozen<Set<Text>> }
 
 pub fn runs_of(entries: [Entry], printings: [Printing]) -> List<Run> {
+  claim result.size == printings.size
+  claim every i, run in result {
+    run.paper == printings[i].paper and run.date == printings[i].date and every answer: Text {
+      run.answers.has(answer) == any entry in entries { entry.answer == answer }
+    }
+  }
+
   answers = Frozen.of(Set.of(entries.map(entry => entry.answer)))
   printings.map(printing => Run { paper: printing.paper, date: printing.date, answers })
 }
@@ -40,6 +47,7 @@ pub fn repeats(
 ) -> List<Finding> {
   claim result.is_empty()
     == every entry in entries { not is_repeat(entry.answer, archive, paper, date, rule) }
+  claim reports_repeats(result, entries, archive, paper, date, rule)
 
   // No puzzle is blamed for what another paper ran.
   claim every finding in result {
@@ -57,25 +65,20 @@ pub fn repeats(
         and any run in recent { run.answers.has(entry.answer) })
   }
 
-  entries.filter_map(entry => {
-    if entry.answer.size < rule.min_length { return none }
-    ran_on = try nearest_use(entry.answer, recent, date)
-    Finding { problem: :repeat(entry.answer, ran_on), clues: [entry.label] }
-  })
-}
+  var found = List<Finding>()
+  for at, entry in entries {
+    invariant reports_repeats(found, entries[..at], archive, paper, date, rule)
 
-pub spec fn is_repeat(
-  answer: Text,
-  archive: [Run],
-  paper: PaperId,
-  date: Date,
-  rule: Repeats,
-) -> Bool {
-  answer.size >= rule.min_length and any run in archive {
-    run.paper == paper
-      and run.answers.has(answer)
-      and date.day_number() - rule.days <= run.date.day_number() <= date.day_number() + rule.days
+    if entry.answer.size < rule.min_length { continue }
+    ran_on = nearest_use(entry.answer, recent, date) else continue
+    prove any run in archive {
+      run.date == ran_on and is_recent_use(run, entry.answer, paper, date, rule)
+    }
+
+    found.push(Finding { problem: :repeat(entry.answer, ran_on), clues: [entry.label] })
   }
+
+  found
 }
 
 fn nearest_use(answer: Str, runs: [Run], date: Date) -> Date? {
@@ -89,3 +92,41 @@ fn nearest_use(answer: Str, runs: [Run], date: Date) -> Date? {
 }
 
 fn days_apart(first: Date, second: Date) -> Int { (first.day_number() - second.day_number()).abs() }
+
+// The rest of this file says what a repeat is, for the claims above.
+
+pub spec fn is_repeat(
+  answer: Text,
+  archive: [Run],
+  paper: PaperId,
+  date: Date,
+  rule: Repeats,
+) -> Bool {
+  answer.size >= rule.min_length
+    and any run in archive { is_recent_use(run, answer, paper, date, rule) }
+}
+
+spec fn is_recent_use(run: Run, answer: Text, paper: PaperId, date: Date, rule: Repeats) -> Bool {
+  run.paper == paper
+    and run.answers.has(answer)
+    and date.day_number() - rule.days <= run.date.day_number() <= date.day_number() + rule.days
+}
+
+pub spec fn reports_repeats(
+  found: [Finding],
+  entries: [Entry],
+  archive: [Run],
+  paper: PaperId,
+  date: Date,
+  rule: Repeats,
+) -> Bool {
+  repeated = entries.filter(entry => is_repeat(entry.answer, archive, paper, date, rule))
+  found.size == repeated.size and every i, entry in repeated {
+    found[i].is_about_only(entry.label)
+      and found[i].problem is :repeat(answer, ran_on)
+      and answer == entry.answer
+      and any run in archive {
+        run.date == ran_on and is_recent_use(run, answer, paper, date, rule)
+      }
+  }
+}
