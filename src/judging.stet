@@ -35,16 +35,25 @@ pub data Verdict {
 pub data Warning { finding: Finding, penalty: u32 }
 
 // Returns a date for each weekday, starting at `first`, or none if the calendar ends too soon.
-pub fn week_from(first: Date) -> List<Date>? { first.through(try first.plus_days(6)) }
+pub fn week_from(first: Date) -> List<Date>? {
+  claim (result is none) == (first.plus_days(6) is none)
+  claim if result is some(week) {
+    week.size == 7 and every i, date in week { date.day_number() == first.day_number() + i }
+  }
+
+  first.through(try first.plus_days(6))
+}
 
 // Gives a verdict for each paper, on each of these dates on which it runs a crossword.
 pub fn judge(puzzle: Puzzle, syndicate: Syndicate, dates: [Date]) -> Judgment {
   claim every verdict in result.verdicts { is_right(verdict, puzzle, syndicate) }
   claim every paper in syndicate.standards.papers {
-    every date in dates {
-      if runs_on(paper, date) { has_verdict(result.verdicts, paper, date) }
-    }
+    answers_each_date(result.verdicts, paper, dates)
   }
+
+  // No paper gets two answers for one date, or an answer for a date that wasn't asked about.
+  claim result.verdicts.all_distinct(verdict => (verdict.paper, verdict.date))
+  claim every verdict in result.verdicts { dates.has(verdict.date) }
 
   // No paper is sent a puzzle with a clue that's missing, doubled or misnumbered, or a letter that
   // no clue leads to.
@@ -63,15 +72,63 @@ pub fn judge(puzzle: Puzzle, syndicate: Syndicate, dates: [Date]) -> Judgment {
 
   score = vocabulary.score(puzzle.entries, syndicate.words)
   faults = cluing.faults(puzzle)
+  papers = syndicate.standards.papers
+  prove papers.all_distinct(paper => paper.name)
   var verdicts = List<Verdict>()
-  for paper in syndicate.standards.papers {
-    for date in dates {
-      edition = paper.edition_on(Weekday.of_date(date)) else continue
-      verdicts.push(judge_edition(puzzle, syndicate, paper, edition, date, score, faults))
+  for at, paper in papers {
+    invariant verdicts.all_distinct(verdict => (verdict.paper, verdict.date))
+    invariant every verdict in verdicts {
+      any done in papers[..at] {
+        done.name == verdict.paper and is_right_for(done, verdict, puzzle, syndicate)
+      }
     }
+
+    invariant every verdict in verdicts {
+      dates.has(verdict.date)
+        and verdict.suits == (faults.is_empty() and verdict.blockers.is_empty())
+    }
+
+    invariant every done in papers[..at] { answers_each_date(verdicts, done, dates) }
+
+    verdicts.append(judge_paper(puzzle, syndicate, paper, dates, score, faults))
   }
 
   Judgment { score, faults, verdicts }
+}
+
+fn judge_paper(
+  puzzle: Puzzle,
+  syndicate: Syndicate,
+  paper: Paper,
+  dates: [Date],
+  score: Int,
+  faults: [Finding],
+) -> List<Verdict> {
+  proved require score == vocabulary.score(puzzle.entries, syndicate.words)
+  proved require faults.is_empty() == cluing.faults(puzzle).is_empty()
+  claim every verdict in result {
+    verdict.paper == paper.name and is_right_for(paper, verdict, puzzle, syndicate)
+  }
+
+  claim every verdict in result {
+    dates.has(verdict.date) and verdict.suits == (faults.is_empty() and verdict.blockers.is_empty())
+  }
+
+  claim answers_each_date(result, paper, dates)
+  claim result.all_distinct(verdict => verdict.date)
+
+  var verdicts = List<Verdict>(), seen = Set<Date>()
+  for at, date in dates {
+    invariant every each: Date { seen.has(each) == dates[..at].has(each) }
+    invariant every verdict in verdicts { seen.has(verdict.date) }
+    invariant answers_each_date(verdicts, paper, dates[..at])
+
+    if not seen.add(date) { continue }
+    edition = paper.edition_on(Weekday.of_date(date)) else continue
+    verdicts.push(judge_edition(puzzle, syndicate, paper, edition, date, score, faults))
+  }
+
+  verdicts
 }
 
 fn judge_edition(
@@ -155,14 +212,20 @@ pub fn Syndicate.unknown_papers(self) -> List<PaperId> {
 // The rest of this file says what the right verdict is, for the claims above.
 
 spec fn is_right(verdict: Verdict, puzzle: Puzzle, syndicate: Syndicate) -> Bool {
-  score = vocabulary.score(puzzle.entries, syndicate.words)
   any paper in syndicate.standards.papers {
-    paper.name == verdict.paper and any edition in paper.editions {
-      edition.days.has(Weekday.of_date(verdict.date))
-        and verdict.suits
-          == (cluing.faults(puzzle).is_empty()
-            and meets(puzzle, syndicate, paper, edition, verdict.date, score))
-    }
+    paper.name == verdict.paper and is_right_for(paper, verdict, puzzle, syndicate)
+  }
+}
+
+spec fn is_right_for(paper: Paper, verdict: Verdict, puzzle: Puzzle, syndicate: Syndicate) -> Bool {
+  opaque
+
+  score = vocabulary.score(puzzle.entries, syndicate.words)
+  any edition in paper.editions {
+    edition.days.has(Weekday.of_date(verdict.date))
+      and verdict.suits
+        == (cluing.faults(puzzle).is_empty()
+          and meets(puzzle, syndicate, paper, edition, verdict.date, score))
   }
 }
 
@@ -203,6 +266,12 @@ spec fn total_penalty(
   rules.sum(rule => {
     breaches(rule.check.value, puzzle, syndicate, paper.id(), date).size * (rule.penalty else 0)
   })
+}
+
+spec fn answers_each_date(verdicts: [Verdict], paper: Paper, dates: [Date]) -> Bool {
+  every date in dates {
+    if runs_on(paper, date) { has_verdict(verdicts, paper, date) }
+  }
 }
 
 spec fn runs_on(paper: Paper, date: Date) -> Bool {

@@ -65,3 +65,10 @@ test "a repeat blocks only the paper that ran it, and only until it's old enough
   expect suited(tiny, syndicate) == ["Gazette 2027-01-11", "Herald 2027-01-08", "Herald 2027-01-11"]
   expect syndicate.unknown_papers() == [PaperId.of("Courier")]
 }
+
+test "a date that's given twice is judged once" {
+  dates = ["2027-01-11", "2027-01-08", "2027-01-11"].map(day => date(day))
+  verdicts = judge(tiny, syndicate_with("", 50), dates).verdicts
+  expect verdicts.map(verdict => "{verdict.paper} {verdict.date}")
+    == ["Gazette 2027-01-11", "Gazette 2027-01-08", "Herald 2027-01-11", "Herald 2027-01-08"]
+}
