@@ -1,8 +1,10 @@
 // Decides which papers and days a puzzle suits. This is the library's entry point.
 import time { Date }
+import unicode
 import ./clue_text
 import ./cluing
 import ./findings { Finding }
+import ./grid { Square }
 import ./history { PaperId, Run }
 import ./puzzle { Puzzle }
 import ./regions
@@ -64,6 +66,7 @@ pub fn judge(puzzle: Puzzle, syndicate: Syndicate, dates: [Date]) -> Judgment {
   }
 
   claim cluing.are_the_faults(result.faults, puzzle)
+  claim vocabulary.is_mean_rating(result.score, puzzle.entries, syndicate.words)
 
   // A puzzle is never turned away without a reason.
   claim every verdict in result.verdicts {
@@ -178,11 +181,8 @@ fn breaches(
   paper: PaperId,
   date: Date,
 ) -> List<Finding> {
-  claim if check is :no_repeats(rule) {
-    result.is_empty() == every entry in puzzle.entries {
-      not history.is_repeat(entry.answer, syndicate.archive, paper, date, rule)
-    }
-  }
+  claim result.is_empty() == keeps(check, puzzle, syndicate, paper, date)
+  claim reports(result, check, puzzle, syndicate, paper, date)
 
   Puzzle { grid, entries, clues } = puzzle
   match check {
@@ -250,9 +250,72 @@ spec fn keeps_mandatory(
   date: Date,
 ) -> Bool {
   every rule in rules {
-    if rule.penalty is none {
-      breaches(rule.check.value, puzzle, syndicate, paper.id(), date).is_empty()
+    if rule.penalty is none { keeps(rule.check.value, puzzle, syndicate, paper.id(), date) }
+  }
+}
+
+// What each rule asks, without reference to the code that checks it.
+spec fn keeps(
+  check: Check,
+  puzzle: Puzzle,
+  syndicate: Syndicate,
+  paper: PaperId,
+  date: Date,
+) -> Bool {
+  opaque
+
+  Puzzle { grid, entries, clues } = puzzle
+  Syndicate { words, archive, .. } = syndicate
+  match check {
+    :size(rule) => shape.has_allowed_size(grid, rule.allowed)
+    :symmetry(rule) => any symmetry in rule.any_of { shape.is_symmetric(grid, symmetry) }
+    :connected => regions.is_connected(grid)
+    :all_checked => every square: Square { not shape.is_unchecked(square, puzzle) }
+    :max_blocks(rule) => shape.has_few_blocks(grid, rule.percent)
+    :max_entries(rule) => entries.size <= rule.count
+    :min_length(rule) => every entry in entries { entry.answer.size >= rule.length }
+    :min_rating(rule) => every entry in entries { words.rating(entry.answer) >= rule.rating }
+    :no_obscure_crossings(rule) => every square: Square {
+      not vocabulary.is_guess(square, entries, words, rule.below)
     }
+    :no_duplicates => entries.all_distinct(entry => entry.answer)
+    :no_giveaways(rule) => clue_text.gives_nothing_away(puzzle, rule)
+    :max_clue_length(rule) => every clue in clues {
+      unicode.grapheme_count(clue.text) <= rule.length
+    }
+    :no_repeats(rule) => every entry in entries {
+      not history.is_repeat(entry.answer, archive, paper, date, rule)
+    }
+  }
+}
+
+// Which problems, squares and clues each rule reports.
+spec fn reports(
+  found: [Finding],
+  check: Check,
+  puzzle: Puzzle,
+  syndicate: Syndicate,
+  paper: PaperId,
+  date: Date,
+) -> Bool {
+  opaque
+
+  Puzzle { grid, entries, clues } = puzzle
+  Syndicate { words, archive, .. } = syndicate
+  match check {
+    :size(rule) => shape.reports_size(found, grid, rule.allowed)
+    :symmetry(rule) => shape.reports_asymmetry(found, grid, rule.any_of)
+    :connected => regions.reports_regions(found, grid)
+    :all_checked => shape.reports_unchecked(found, puzzle)
+    :max_blocks(_) => shape.reports_blocks(found, grid)
+    :max_entries(rule) => shape.reports_entry_count(found, entries, rule.count)
+    :min_length(rule) => shape.reports_short_entries(found, entries, rule.length)
+    :min_rating(rule) => vocabulary.reports_low_rated(found, entries, words, rule.rating)
+    :no_obscure_crossings(rule) => vocabulary.reports_crossings(found, entries, words, rule.below)
+    :no_duplicates => vocabulary.reports_duplicates(found, entries)
+    :no_giveaways(rule) => clue_text.reports_giveaways(found, puzzle, rule)
+    :max_clue_length(rule) => clue_text.reports_long_clues(found, clues, rule.length)
+    :no_repeats(rule) => history.reports_repeats(found, entries, archive, paper, date, rule)
   }
 }
 
