@@ -5,7 +5,7 @@ import ./numbering { Entry, Label, is_entered }
 import ./puzzle { Clue, Puzzle }
 
 pub fn faults(puzzle: Puzzle) -> List<Finding> {
-  claim result.is_empty() == (is_fully_clued(puzzle) and has_no_strays(puzzle))
+  claim result.is_empty() == is_faultless(puzzle)
   claim are_the_faults(result, puzzle)
 
   entries_without_one_clue(puzzle.entries, puzzle.clues)
@@ -85,6 +85,10 @@ fn stray_letters(puzzle: Puzzle) -> List<Finding> {
 }
 
 // The rest of this file says what the faults are, for the claims above.
+
+pub spec fn is_faultless(puzzle: Puzzle) -> Bool {
+  is_fully_clued(puzzle) and has_no_strays(puzzle)
+}
 
 pub spec fn is_fully_clued(puzzle: Puzzle) -> Bool {
   (every entry in puzzle.entries { clue_count(puzzle.clues, entry) == 1 })

@@ -89,3 +89,10 @@ pub spec fn blames_clue(findings: [Finding], label: Label) -> Bool {
 pub spec fn Finding.is_about_only(self, label: Label) -> Bool {
   @clues == [label] and @squares.is_empty()
 }
+
+// It points to a square or a clue, unless it's about the grid's size or how many entries there are.
+pub spec fn has_place(finding: Finding) -> Bool {
+  not finding.squares.is_empty()
+    or not finding.clues.is_empty()
+    or finding.problem is :wrong_size(_, _) | :too_many_entries(_, _)
+}

@@ -3,9 +3,10 @@ import time { Date }
 import unicode
 import ./clue_text
 import ./cluing
-import ./findings { Finding }
+import ./findings { Finding, has_place }
 import ./grid { Square }
 import ./history { PaperId, Run }
+import ./numbering { Entry }
 import ./puzzle { Puzzle }
 import ./regions
 import ./shape
@@ -48,7 +49,7 @@ pub fn week_from(first: Date) -> List<Date>? {
 
 // Gives a verdict for each paper, on each of these dates on which it runs a crossword.
 pub fn judge(puzzle: Puzzle, syndicate: Syndicate, dates: [Date]) -> Judgment {
-  claim every verdict in result.verdicts { is_right(verdict, puzzle, syndicate) }
+  claim every verdict in result.verdicts { is_right(verdict, puzzle, syndicate, result.score) }
   claim every paper in syndicate.standards.papers {
     answers_each_date(result.verdicts, paper, dates)
   }
@@ -73,6 +74,10 @@ pub fn judge(puzzle: Puzzle, syndicate: Syndicate, dates: [Date]) -> Judgment {
     verdict.suits == (result.faults.is_empty() and verdict.blockers.is_empty())
   }
 
+  // Nor is the constructor left to guess which squares or clues to mend.
+  claim every verdict in result.verdicts { says_where(verdict, puzzle) }
+  claim every fault in result.faults { has_place(fault) }
+
   score = vocabulary.score(puzzle.entries, syndicate.words)
   faults = cluing.faults(puzzle)
   papers = syndicate.standards.papers
@@ -82,7 +87,7 @@ pub fn judge(puzzle: Puzzle, syndicate: Syndicate, dates: [Date]) -> Judgment {
     invariant verdicts.all_distinct(verdict => (verdict.paper, verdict.date))
     invariant every verdict in verdicts {
       any done in papers[..at] {
-        done.name == verdict.paper and is_right_for(done, verdict, puzzle, syndicate)
+        done.name == verdict.paper and is_right_for(done, verdict, puzzle, syndicate, score)
       }
     }
 
@@ -107,16 +112,17 @@ fn judge_paper(
   score: Int,
   faults: [Finding],
 ) -> List<Verdict> {
-  proved require score == vocabulary.score(puzzle.entries, syndicate.words)
-  proved require faults.is_empty() == cluing.faults(puzzle).is_empty()
+  proved require vocabulary.is_mean_rating(score, puzzle.entries, syndicate.words)
+  proved require faults.is_empty() == cluing.is_faultless(puzzle)
   claim every verdict in result {
-    verdict.paper == paper.name and is_right_for(paper, verdict, puzzle, syndicate)
+    verdict.paper == paper.name and is_right_for(paper, verdict, puzzle, syndicate, score)
   }
 
   claim every verdict in result {
     dates.has(verdict.date) and verdict.suits == (faults.is_empty() and verdict.blockers.is_empty())
   }
 
+  claim every verdict in result { says_where(verdict, puzzle) }
   claim answers_each_date(result, paper, dates)
   claim result.all_distinct(verdict => verdict.date)
 
@@ -143,15 +149,23 @@ fn judge_edition(
   score: Int,
   faults: [Finding],
 ) -> Verdict {
+  proved require vocabulary.is_mean_rating(score, puzzle.entries, syndicate.words)
   claim result.paper == paper.name and result.date == date
   claim result.suits == (faults.is_empty() and result.blockers.is_empty())
   claim result.blockers.is_empty() == meets(puzzle, syndicate, paper, edition, date, score)
+  claim gives_reasons(result, puzzle, syndicate, paper, edition, score)
+  claim says_where(result, puzzle)
 
   rules = paper.rules + edition.rules
   var blockers = List<Finding>(), warnings = List<Warning>(), penalties = 0
   for at, rule in rules {
     invariant blockers.is_empty() == keeps_mandatory(rules[..at], puzzle, syndicate, paper, date)
     invariant penalties == total_penalty(rules[..at], puzzle, syndicate, paper, date)
+    invariant blockers == mandatory_findings(rules[..at], puzzle, syndicate, paper, date)
+    invariant warnings == penalized_findings(rules[..at], puzzle, syndicate, paper, date)
+    invariant every blocker in blockers { has_place(blocker) }
+    invariant every warning in warnings { has_place(warning.finding) }
+    invariant if warnings.is_empty() { penalties == 0 }
 
     found = breaches(rule.check.value, puzzle, syndicate, paper.id(), date)
     if rule.penalty is some(penalty) {
@@ -163,15 +177,33 @@ fn judge_edition(
   }
 
   if score - penalties < edition.pass_mark {
-    weak = puzzle.entries.filter(entry => syndicate.words.rating(entry.answer) < edition.pass_mark)
-    blockers.push(Finding {
-      problem: :low_score(score, penalties, edition.pass_mark),
-      clues: weak.map(entry => entry.label),
-    })
+    blockers.push(low_score(puzzle.entries, syndicate.words, score, penalties, edition.pass_mark))
   }
 
   suits = faults.is_empty() and blockers.is_empty()
   Verdict { paper: paper.name, date, suits, blockers, warnings }
+}
+
+fn low_score(
+  entries: [Entry],
+  words: WordList,
+  score: Int,
+  penalties: Int,
+  pass_mark: Int,
+) -> Finding {
+  proved require vocabulary.is_mean_rating(score, entries, words)
+  claim reports_low_score(result, entries, words, score, penalties, pass_mark)
+  claim if score < pass_mark and not entries.is_empty() { not result.clues.is_empty() }
+
+  weak = entries.filter(entry => words.rating(entry.answer) < pass_mark)
+  prove if weak.is_empty() {
+    entries.sum(entry => Int(words.rating(entry.answer))) >= pass_mark * entries.size
+  }
+
+  Finding {
+    problem: :low_score(score, penalties, pass_mark),
+    clues: weak.map(entry => entry.label),
+  }
 }
 
 fn breaches(
@@ -183,6 +215,7 @@ fn breaches(
 ) -> List<Finding> {
   claim result.is_empty() == keeps(check, puzzle, syndicate, paper, date)
   claim reports(result, check, puzzle, syndicate, paper, date)
+  claim every finding in result { has_place(finding) }
 
   Puzzle { grid, entries, clues } = puzzle
   match check {
@@ -211,21 +244,27 @@ pub fn Syndicate.unknown_papers(self) -> List<PaperId> {
 
 // The rest of this file says what the right verdict is, for the claims above.
 
-spec fn is_right(verdict: Verdict, puzzle: Puzzle, syndicate: Syndicate) -> Bool {
+spec fn is_right(verdict: Verdict, puzzle: Puzzle, syndicate: Syndicate, score: Int) -> Bool {
   any paper in syndicate.standards.papers {
-    paper.name == verdict.paper and is_right_for(paper, verdict, puzzle, syndicate)
+    paper.name == verdict.paper and is_right_for(paper, verdict, puzzle, syndicate, score)
   }
 }
 
-spec fn is_right_for(paper: Paper, verdict: Verdict, puzzle: Puzzle, syndicate: Syndicate) -> Bool {
+spec fn is_right_for(
+  paper: Paper,
+  verdict: Verdict,
+  puzzle: Puzzle,
+  syndicate: Syndicate,
+  score: Int,
+) -> Bool {
   opaque
 
-  score = vocabulary.score(puzzle.entries, syndicate.words)
   any edition in paper.editions {
     edition.days.has(Weekday.of_date(verdict.date))
       and verdict.suits
-        == (cluing.faults(puzzle).is_empty()
+        == (cluing.is_faultless(puzzle)
           and meets(puzzle, syndicate, paper, edition, verdict.date, score))
+      and gives_reasons(verdict, puzzle, syndicate, paper, edition, score)
   }
 }
 
@@ -329,6 +368,96 @@ spec fn total_penalty(
   rules.sum(rule => {
     breaches(rule.check.value, puzzle, syndicate, paper.id(), date).size * (rule.penalty else 0)
   })
+}
+
+// The reasons are all that this paper's rules for this edition found, in their order, and no more.
+spec fn gives_reasons(
+  verdict: Verdict,
+  puzzle: Puzzle,
+  syndicate: Syndicate,
+  paper: Paper,
+  edition: Edition,
+  score: Int,
+) -> Bool {
+  opaque
+
+  Verdict { date, blockers, warnings, .. } = verdict
+  rules = paper.rules + edition.rules
+  broken = mandatory_findings(rules, puzzle, syndicate, paper, date)
+  penalties = total_penalty(rules, puzzle, syndicate, paper, date)
+  warnings == penalized_findings(rules, puzzle, syndicate, paper, date)
+    and if score - penalties >= edition.pass_mark {
+      blockers == broken
+    } else {
+      blockers.last() is some(last)
+        and blockers == broken + [last]
+        and reports_low_score(
+          last, puzzle.entries, syndicate.words, score, penalties, edition.pass_mark,
+        )
+    }
+}
+
+spec fn mandatory_findings(
+  rules: [Rule],
+  puzzle: Puzzle,
+  syndicate: Syndicate,
+  paper: Paper,
+  date: Date,
+) -> [Finding] {
+  rules.flat_map(rule => {
+    if rule.penalty is none {
+      breaches(rule.check.value, puzzle, syndicate, paper.id(), date)
+    } else {
+      []
+    }
+  })
+}
+
+spec fn penalized_findings(
+  rules: [Rule],
+  puzzle: Puzzle,
+  syndicate: Syndicate,
+  paper: Paper,
+  date: Date,
+) -> [Warning] {
+  rules.flat_map(rule => {
+    if rule.penalty is some(penalty) {
+      breaches(rule.check.value, puzzle, syndicate, paper.id(), date)
+        .map(finding => Warning { finding, penalty })
+    } else {
+      []
+    }
+  })
+}
+
+spec fn reports_low_score(
+  finding: Finding,
+  entries: [Entry],
+  words: WordList,
+  score: Int,
+  penalties: Int,
+  pass_mark: Int,
+) -> Bool {
+  finding.problem is :low_score(earned, lost, needed)
+    and earned == score
+    and lost == penalties
+    and needed == pass_mark
+    and finding.squares.is_empty()
+    and finding.clues
+      == entries.filter(entry => words.rating(entry.answer) < pass_mark).map(entry => entry.label)
+}
+
+// A low score may point nowhere if the warnings that lowered it do, or if there's no entry to
+// blame.
+spec fn says_where(verdict: Verdict, puzzle: Puzzle) -> Bool {
+  opaque
+
+  (every warning in verdict.warnings { has_place(warning.finding) })
+    and every blocker in verdict.blockers {
+      has_place(blocker)
+        or (blocker.problem is :low_score(_, _, _)
+          and (not verdict.warnings.is_empty() or puzzle.entries.is_empty()))
+    }
 }
 
 spec fn answers_each_date(verdicts: [Verdict], paper: Paper, dates: [Date]) -> Bool {
