@@ -40,8 +40,20 @@ pub GridError is Shown {
 
 // Reads rows such as "CAT#DOG", in either case.
 pub fn Grid.parse(rows: [Str]) -> Grid {
+  claim succeeds == is_filled_rectangle(rows)
+  claim if succeeds {
+    result.height() == rows.size and every row, text in rows {
+      result.width == text.size
+        and every column, byte in text.bytes { is_read_as(byte, result.letter_at(row, column)) }
+    }
+  }
+
   var cells = List<List<Letter?>>()
-  for row, text in rows { cells.push(parse_row(row, text)) }
+  for row, text in rows {
+    invariant cells.size == row and every done in 0..row { is_row_read_as(rows[done], cells[done]) }
+
+    cells.push(parse_row(row, text))
+  }
 
   if not cells.any(row => row.any(cell => cell is not none)) { fail GridError.no_letters }
   width = cells[0].size
@@ -50,6 +62,9 @@ pub fn Grid.parse(rows: [Str]) -> Grid {
 }
 
 fn parse_row(row: Int, text: Str) -> List<Letter?> {
+  claim succeeds == every byte in text.bytes { is_letter(byte) or byte == '#' }
+  claim if succeeds { is_row_read_as(text, result) }
+
   var cells = List<Letter?>()
   for column, byte in text.upper_ascii().bytes {
     letter = Letter.of(byte)
@@ -125,4 +140,23 @@ pub spec fn Grid.is_in_run(self, square: Square, direction: Direction) -> Bool {
     :across => @is_open(row, column - 1) or @is_open(row, column + 1)
     :down => @is_open(row - 1, column) or @is_open(row + 1, column)
   }
+}
+
+spec fn is_filled_rectangle(rows: [Str]) -> Bool {
+  (any text in rows {
+    any byte in text.bytes { is_letter(byte) }
+  })
+    and every text in rows {
+      text.size == rows[0].size and every byte in text.bytes { is_letter(byte) or byte == '#' }
+    }
+}
+
+spec fn is_letter(byte: u8) -> Bool { byte is 'A'..='Z' | 'a'..='z' }
+
+spec fn is_row_read_as(text: Str, cells: [Letter?]) -> Bool {
+  cells.size == text.size and every column, byte in text.bytes { is_read_as(byte, cells[column]) }
+}
+
+spec fn is_read_as(byte: u8, cell: Letter?) -> Bool {
+  if cell is some(letter) { byte == letter or byte == letter + ('a' - 'A') } else { byte == '#' }
 }
