@@ -26,12 +26,13 @@ SPEC.md is a short brief, so these were decided without the owner.
 - Words are compared without case, accents, spaces or punctuation. If the list has two spellings of an answer, the higher rating counts.
 - In the word list, anything after a second semicolon is ignored.
 - A clue gives an answer away as a whole word or several in a row, so "go at" gives away GOAT, but "catalog" doesn't give away CAT. A word isn't split at n't, so "don't" doesn't give away DON, nor "gin'n'tonic" TONIC.
-- A tail's apostrophe may curl either way, or be the modifier letter ʼ or the full-width ＇. Its letters have no accents, so "d'Ré" has no tail.
+- A tail's apostrophe may curl either way, or be the modifier letter ʼ or the full-width ＇. Its letters have no accents, so "d'Ré" has no tail, but an invisible joiner or variation selector after them doesn't count as one.
 - An ending is only added to or taken from a stem of three letters or more, with no change of spelling.
 - An asymmetric grid is reported against the allowed symmetry that it's closest to. A disconnected one is reported by the regions outside its largest.
 - A low score points to the entries that are rated below the pass mark.
 - A paper's rules and its edition's both apply. An edition can't relax its paper's rule.
 - A repeat window includes its last day. The nearest run is named, and the earlier of two that are as near.
+- A date that the library is given twice is judged once.
 - The command counts the submitted puzzle's own Published headers as history.
 - Papers' names are compared without case or extra spaces. A name that has past puzzles but no standards gets a warning, and counts against nobody.
 - The past folder includes its subfolders, and names that begin with a dot are skipped. Any other file there has to be a puzzle with a Published header.

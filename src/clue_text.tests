@@ -52,6 +52,11 @@ test "an apostrophe starts a tail however it's typed" {
   expect given_away("Reader{apostrophe}s aid", "SAID AID") == "AID"
 }
 
+test "a tail is still one if pasting has left an invisible character after it" {
+  invisible = each("\u{ad}", "\u{200b}", "\u{200c}", "\u{200d}", "\u{2060}", "\u{fe0f}")
+  expect given_away("Reader's{invisible} aid", "SAID AID READERS") == "AID READERS"
+}
+
 test "an ending doesn't let a giveaway begin at a tail" {
   rule = Giveaways { endings: ["s"] }
   expect given_away("One of a carpenter's tools", "STOOL TOOL", rule) == "TOOL"

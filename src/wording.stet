@@ -49,8 +49,13 @@ fn spells_tail(after_apostrophe: Str) -> Bool {
   [word, ..] = words_in(text) else return false
 
   // The word has to come straight after the apostrophe, and have no accent.
-  tails.has(word) and unicode.first_graphemes(text, word.size).equals_no_case_ascii(word)
+  written = unicode.first_graphemes(text, word.size)
+  (visible, _) = unicode.split_prefix_where(written, c => not is_invisible_mark(c))
+  tails.has(word) and visible.equals_no_case_ascii(word)
 }
+
+// Joiners and variation selectors cling to the letter before them as an accent does.
+fn is_invisible_mark(c: Char) -> Bool { c is '\u{200c}' | '\u{200d}' | '\u{fe00}'..='\u{fe0f}' }
 
 // The last two are the modifier letter, which looks curly, and the full-width straight one.
 fn is_apostrophe(c: Char) -> Bool { c is '\'' | '’' | '‘' | '\u{2bc}' | '\u{ff07}' }
