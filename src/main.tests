@@ -104,5 +104,12 @@ test "input that can't be used is refused, with its file's name" with scenarios 
     write_file("puzzle", "SC.NT")
     expect run_judge()
       == refused("puzzle: square r1c3 must be a letter from A to Z, or # for a block")
+    write_file("puzzle", "AT\nO")
+    expect run_judge() == refused("puzzle: row 2 of the grid isn't as wide as row 1")
+    write_file("puzzle", "Title: Empty")
+    expect run_judge() == refused("puzzle: the grid has no letters")
+    write_file("puzzle", "AT\n\n1. Located in")
+    expect run_judge()
+      == refused("puzzle: line 3: expected a clue, such as A1. Text or D2. Text ~ ANSWER")
   })
 }

@@ -45,3 +45,10 @@ test "a paper or a day can't be listed twice" {
 
 expect Weekday.of_date(date("2027-01-10")) == :sunday
 expect Weekday.of_date(date("2027-01-11")) == :monday
+
+test "the weekdays follow each other through a whole cycle of leap years" {
+  monday = date("2027-01-11")
+  for offset, day in monday.through(date("2427-01-11")) {
+    expect Weekday.of_date(day) == Weekday.all[offset % 7]
+  }
+}

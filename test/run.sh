@@ -15,3 +15,11 @@ code=0
 "$PROGRAM" number missing.txt 2> err || code=$?
 test "$code" = 2
 grep -q 'no such file or folder' err
+
+# A report that couldn't be written mustn't pass for a verdict.
+if [ -w /dev/full ]; then
+  code=0
+  "$PROGRAM" number puzzle.txt > /dev/full 2> err || code=$?
+  test "$code" = 3
+  grep -q 'output was lost' err
+fi
