@@ -61,8 +61,6 @@ fn index_forms(entries: [Entry], min_length: Size, endings: [Text]) -> Forms {
 
   var forms = Forms {}
   for index, entry in entries {
-    invariant are_forms_of(forms, entries[..index], min_length, endings)
-
     if entry.answer.size >= min_length { forms.add(forms_of(entry.answer, endings), index) }
   }
 
@@ -78,7 +76,6 @@ fn Forms.add(edit self, spellings: [Text], index: Size) {
   }
 
   for at, spelling in spellings {
-    invariant if (old self).knows_longest() { @knows_longest() }
     invariant every phrase: Phrase, other: Size {
       @spells(phrase.letters, other)
         == ((old self).spells(phrase.letters, other)
@@ -96,11 +93,7 @@ fn forms_of(answer: Text, endings: [Text]) -> List<Text> {
   }
 
   var forms: List<Text> = [answer]
-  for at, ending in endings {
-    invariant every phrase: Phrase {
-      is_among(phrase.letters, forms) == is_form(phrase.letters, answer, endings[..at])
-    }
-
+  for ending in endings {
     if answer.size >= min_stem_length { forms.push("{answer}{ending}") }
     if answer.strip_suffix(ending) is some(stem) and stem.size >= min_stem_length {
       forms.push(stem)

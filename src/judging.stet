@@ -91,13 +91,6 @@ pub fn judge(puzzle: Puzzle, syndicate: Syndicate, dates: [Date]) -> Judgment {
       }
     }
 
-    invariant every verdict in verdicts {
-      dates.has(verdict.date)
-        and verdict.suits == (faults.is_empty() and verdict.blockers.is_empty())
-    }
-
-    invariant every done in papers[..at] { answers_each_date(verdicts, done, dates) }
-
     verdicts.append(judge_paper(puzzle, syndicate, paper, dates, score, faults))
   }
 
@@ -163,7 +156,6 @@ fn judge_edition(
     invariant penalties == total_penalty(rules[..at], puzzle, syndicate, paper, date)
     invariant blockers == mandatory_findings(rules[..at], puzzle, syndicate, paper, date)
     invariant warnings == penalized_findings(rules[..at], puzzle, syndicate, paper, date)
-    invariant every blocker in blockers { has_place(blocker) }
     invariant every warning in warnings { has_place(warning.finding) }
     invariant if warnings.is_empty() { penalties == 0 }
 
@@ -196,9 +188,6 @@ fn low_score(
   claim if score < pass_mark and not entries.is_empty() { not result.clues.is_empty() }
 
   weak = entries.filter(entry => words.rating(entry.answer) < pass_mark)
-  prove if weak.is_empty() {
-    entries.sum(entry => Int(words.rating(entry.answer))) >= pass_mark * entries.size
-  }
 
   Finding {
     problem: :low_score(score, penalties, pass_mark),

@@ -16,11 +16,6 @@ pub fn Entry.squares(self) -> List<Square> {
   claim result.all_distinct(square => square)
 
   squares = List.filled_by(@answer.size, at => @start.step(@label.direction, at))
-  prove every square: Square {
-    if @covers(square) {
-      squares[square.row - @start.row + square.column - @start.column] == square
-    }
-  }
 
   squares
 }

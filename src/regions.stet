@@ -59,14 +59,8 @@ fn join_neighbors(grid: Grid, squares: [Square]) -> UnionFind {
   claim every square in squares { is_joined_onward(result, grid, square) }
 
   var joined = UnionFind.new()
-  prove every a: Square, b: Square {
-    if grid.is_inside(a) and grid.is_inside(b) and place(grid, a) == place(grid, b) { a == b }
-  } by {
-    places_differ(grid, a, b)
-  }
 
   for at, square in squares {
-    invariant crosses_no_wall(joined, grid)
     invariant every done in squares[..at] { is_joined_onward(joined, grid, done) }
 
     join(edit joined, grid, square, square.step(:across, 1))
@@ -160,10 +154,6 @@ spec fn are_apart(first: [Square], second: [Square]) -> Bool {
 }
 
 spec fn place(grid: Grid, square: Square) -> Int { square.row * grid.width + square.column }
-
-proof fn places_differ(grid: Grid, a: Square, b: Square) {
-  claim if grid.is_inside(a) and grid.is_inside(b) and place(grid, a) == place(grid, b) { a == b }
-}
 
 spec fn are_joined(joined: UnionFind, grid: Grid, a: Square, b: Square) -> Bool {
   is_letter(grid, a)

@@ -105,7 +105,6 @@ pub fn too_many_blocks(grid: Grid, max_percent: Percent) -> List<Finding> {
   blocks = squares.filter(square => not grid.has_letter(square))
   limit = squares.size * max_percent / 100
   prove blocks.size == squares.count(square => not grid.is_open(square.row, square.column))
-  prove (blocks.size <= limit) == (blocks.size * 100 <= max_percent * (grid.height() * grid.width))
   if blocks.size <= limit { return [] }
   [Finding { problem: :too_many_blocks(blocks.size, limit), squares: blocks }]
 }

@@ -73,10 +73,6 @@ fn index_by_square(entries: [Entry], direction: Direction) -> Map<Square, Size> 
 
   var indexes = Map<Square, Size>()
   for index, entry in entries {
-    invariant every square, at in indexes {
-      at < index and entries[at].label.direction == direction and entries[at].covers(square)
-    }
-
     invariant every square: Square {
       if is_entered(entries[..index], square, direction) { indexes.has(square) }
     }
