@@ -281,6 +281,7 @@ pub spec fn reports_long_clues(found: [Finding], clues: [Clue], limit: Int) -> B
   }
 }
 
+// Any bytes at all. The words of a run needn't make a Text that the code ever builds.
 spec data Phrase { letters: List<u8> }
 
 spec fn is_among(phrase: [u8], texts: [Text]) -> Bool {

@@ -188,7 +188,6 @@ fn low_score(
   claim if score < pass_mark and not entries.is_empty() { not result.clues.is_empty() }
 
   weak = entries.filter(entry => words.rating(entry.answer) < pass_mark)
-
   Finding {
     problem: :low_score(score, penalties, pass_mark),
     clues: weak.map(entry => entry.label),

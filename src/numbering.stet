@@ -15,9 +15,7 @@ pub fn Entry.squares(self) -> List<Square> {
   claim every square: Square { result.has(square) == @covers(square) }
   claim result.all_distinct(square => square)
 
-  squares = List.filled_by(@answer.size, at => @start.step(@label.direction, at))
-
-  squares
+  List.filled_by(@answer.size, at => @start.step(@label.direction, at))
 }
 
 // Returns the entries by number, with an Across before the Down that shares its number.

@@ -1,7 +1,7 @@
 // The rule that no letters are cut off from the rest.
 import graph { UnionFind }
 import ./findings { Finding, blames_square }
-import ./grid { Direction, Grid, Square }
+import ./grid { Grid, Square }
 
 // Reports each region of letters apart from the largest, or the first of the largest.
 pub fn cut_off(grid: Grid) -> List<Finding> {
@@ -59,8 +59,9 @@ fn join_neighbors(grid: Grid, squares: [Square]) -> UnionFind {
   claim every square in squares { is_joined_onward(result, grid, square) }
 
   var joined = UnionFind.new()
-
   for at, square in squares {
+    // Only neighbors are joined, so letters in one set are never walled off from each other.
+    invariant crosses_no_wall(joined, grid)
     invariant every done in squares[..at] { is_joined_onward(joined, grid, done) }
 
     join(edit joined, grid, square, square.step(:across, 1))
@@ -89,7 +90,7 @@ fn position(grid: Grid, square: Square) -> Size {
   square.row * grid.width + square.column
 }
 
-// The rest of this file says what a region is, for the claims above.
+// These say what a region is, for the claims above.
 
 // However the letters are divided into two parts, the parts touch.
 pub spec fn is_connected(grid: Grid) -> Bool {
@@ -152,6 +153,8 @@ spec fn are_neighbors(a: Square, b: Square) -> Bool {
 spec fn are_apart(first: [Square], second: [Square]) -> Bool {
   every square in first { not second.has(square) }
 }
+
+// The rest is about the sets that `join_neighbors` builds.
 
 spec fn place(grid: Grid, square: Square) -> Int { square.row * grid.width + square.column }
 
