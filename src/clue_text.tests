@@ -57,6 +57,13 @@ test "a tail is still one if pasting has left an invisible character after it" {
   expect given_away("Reader's{invisible} aid", "SAID AID READERS") == "AID READERS"
 }
 
+test "an invisible character neither splits a word nor hides a tail" {
+  expect given_away("Cat\u{2060}alog", "CAT CATALOG") == "CATALOG"
+  expect given_away("Reader'\u{200b}s aid", "SAID AID") == "AID"
+  expect given_away("They'r\u{ad}e sold", "RESOLD SOLD") == "SOLD"
+  expect given_away("Reader's{each("\u{34f}", "\u{e0100}")} aid", "SAID AID") == "AID"
+}
+
 test "an ending doesn't let a giveaway begin at a tail" {
   rule = Giveaways { endings: ["s"] }
   expect given_away("One of a carpenter's tools", "STOOL TOOL", rule) == "TOOL"
@@ -91,6 +98,12 @@ test "a clue's length counts characters and not bytes" {
   clues = samples.puzzle("AT", ["A1. Cafe\u{301} ~ AT"]).clues
   expect long_clues(clues, 4).is_empty()
   expect shown(long_clues(clues, 3)) == ["the clue has 4 characters, and the limit is 3 [1-Across]"]
+}
+
+test "a clue's length leaves out what can't be seen, and a joined emoji is one character" {
+  text = each("\u{200e}Me\u{ad}ow \u{200e}", "Me 🐈\u{200d}⬛")
+  expect shown(long_clues(samples.puzzle("CAT", ["A1. {text}"]).clues, 3))
+    == ["the clue has 4 characters, and the limit is 3 [1-Across]"]
 }
 
 // Generated clues are built from these, so the right answer is known without splitting any text.

@@ -13,6 +13,11 @@ test "an entry needs exactly one clue" {
   expect faults_of(["A1. x", "D2. ~ TO"]) == ["the clue is blank [2-Down]"]
 }
 
+test "a clue with nothing to see is blank" {
+  unseen = each("\u{200e}", "\u{ad}", "\u{202a} \u{202c}", "\u{3164}", "\u{1a}")
+  expect faults_of(["A1. x", "D2. {unseen} ~ TO"]) == ["the clue is blank [2-Down]"]
+}
+
 test "a clue needs its entry's number and direction" {
   expect faults_of(["A1. x", "A2. y"])
     == ["TO has no clue [2-Down]", "there's a clue, but the grid has no such entry [2-Across]"]

@@ -17,6 +17,11 @@ test "only the paper's own history counts, however its name was typed" {
     == ["CAT is in this paper's puzzle of 2027-03-09 [1-Across]"]
 }
 
+test "an invisible character in a paper's name doesn't hide its history" {
+  name = each("The Gazette\u{200b}", "\u{200e} The Ga\u{ad}zette")
+  expect repeats_in([run(name, "2027-03-09", "CAT")]).size == 1
+}
+
 test "the window includes its last day, both before and after" {
   near = each("2027-03-01", "2027-03-10", "2027-03-19")
   expect repeats_in([run("The Gazette", near, "CAT")]).size == 1
