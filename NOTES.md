@@ -20,13 +20,14 @@ SPEC.md is a short brief, so these were decided without the owner.
 ## Other rules
 - An entry has at least two letters. A letter that's in no entry blocks every paper, since nothing clues it.
 - A square holds one letter from A to Z. A rebus, a digit or an empty square is refused, in past puzzles too.
-- A clue with only an answer, or with nothing, is blank, and blocks every paper.
+- Invisible characters, such as direction marks, soft hyphens and joiners, are ignored in clues, answers, listed words, endings and papers' names. They don't split a word, or add to a clue's length.
+- A clue with only an answer, or with nothing that can be seen, is blank, and blocks every paper.
 - A clue's answer is what follows its last `~`, so a clue with a `~` of its own has to give its answer.
 - References inside a clue, such as "See 17-Across", aren't checked.
 - Words are compared without case, accents, spaces or punctuation. If the list has two spellings of an answer, the higher rating counts.
 - In the word list, anything after a second semicolon is ignored.
 - A clue gives an answer away as a whole word or several in a row, so "go at" gives away GOAT, but "catalog" doesn't give away CAT. A word isn't split at n't, so "don't" doesn't give away DON, nor "gin'n'tonic" TONIC.
-- A tail's apostrophe may curl either way, or be the modifier letter ʼ or the full-width ＇. Its letters have no accents, so "d'Ré" has no tail, but an invisible joiner or variation selector after them doesn't count as one.
+- A tail's apostrophe may curl either way, or be the modifier letter ʼ or the full-width ＇. Its letters have no accents, so "d'Ré" has no tail.
 - An ending is only added to or taken from a stem of three letters or more, with no change of spelling.
 - An asymmetric grid is reported against the allowed symmetry that it's closest to. A disconnected one is reported by the regions outside its largest.
 - A low score points to the entries that are rated below the pass mark.

@@ -1,5 +1,4 @@
 // The rules about what clues say.
-import unicode
 import ./findings { Finding }
 import ./numbering { Entry }
 import ./puzzle { Clue, Puzzle }
@@ -181,11 +180,11 @@ fn giveaway(clue: Clue, entry: Entry, scope: Scope) -> Finding? {
 
 // A clue's length is in characters, as a reader would count them.
 pub fn long_clues(clues: [Clue], limit: Size) -> List<Finding> {
-  claim result.is_empty() == every clue in clues { unicode.grapheme_count(clue.text) <= limit }
+  claim result.is_empty() == every clue in clues { wording.length(clue.text) <= limit }
   claim reports_long_clues(result, clues, limit)
 
   clues.filter_map(clue => {
-    length = unicode.grapheme_count(clue.text)
+    length = wording.length(clue.text)
     if length <= limit { return none }
     Finding { problem: :long_clue(length, limit), clues: [clue.label] }
   })
@@ -272,11 +271,11 @@ spec fn names_giveaway(finding: Finding, clue: Clue, entry: Entry) -> Bool {
 }
 
 pub spec fn reports_long_clues(found: [Finding], clues: [Clue], limit: Int) -> Bool {
-  long = clues.filter(clue => unicode.grapheme_count(clue.text) > limit)
+  long = clues.filter(clue => wording.length(clue.text) > limit)
   found.size == long.size and every i, clue in long {
     found[i].is_about_only(clue.label)
       and found[i].problem is :long_clue(length, most)
-      and length == unicode.grapheme_count(clue.text)
+      and length == wording.length(clue.text)
       and most == limit
   }
 }

@@ -3,6 +3,7 @@ import ./findings { Finding, Problem, blames_clue, blames_square }
 import ./grid { Direction, Square }
 import ./numbering { Entry, Label, is_entered }
 import ./puzzle { Clue, Puzzle }
+import ./wording
 
 pub fn faults(puzzle: Puzzle) -> List<Finding> {
   claim result.is_empty() == is_faultless(puzzle)
@@ -57,7 +58,13 @@ fn misfit(clue: Clue, answers: Map<Label, Text>, labels: Map<Text, Label>) -> Pr
     if in_grid is some(answer) { return :wrong_answer(written, answer) }
   }
 
-  if in_grid is none { :no_such_entry } else if clue.text.is_blank() { :blank_clue } else { none }
+  if in_grid is none {
+    :no_such_entry
+  } else if wording.is_blank(clue.text) {
+    :blank_clue
+  } else {
+    none
+  }
 }
 
 // Finds the letters that no clue could lead a solver to.
@@ -97,7 +104,7 @@ pub spec fn is_fully_clued(puzzle: Puzzle) -> Bool {
 
 spec fn fits(clue: Clue, entry: Entry) -> Bool {
   clue.label == entry.label
-    and not clue.text.is_blank()
+    and not wording.is_blank(clue.text)
     and (clue.answer is none or clue.answer == entry.answer)
 }
 
@@ -154,7 +161,7 @@ spec fn is_misfit(finding: Finding, entries: [Entry], clues: [Clue]) -> Bool {
 
 spec fn is_wrong_with(problem: Problem, clue: Clue, entries: [Entry]) -> Bool {
   match problem {
-    :blank_clue => clue.text.is_blank()
+    :blank_clue => wording.is_blank(clue.text)
     :no_such_entry => every entry in entries { entry.label != clue.label }
     :misnumbered(answer, belongs_at) => clue.answer == answer
       and is_at(entries, belongs_at, answer)

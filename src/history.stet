@@ -3,14 +3,16 @@ import time { Date }
 import unicode
 import ./findings { Finding }
 import ./numbering { Entry }
+import ./wording
 
-// A paper's name without its case or spacing, so that neither can hide the paper's history.
+// A paper's name as it's seen, without case or spacing, so that how it was typed can't hide the
+// paper's history.
 pub type PaperId { pub readonly key: Text }
 
 pub PaperId is Equal
 
 pub fn PaperId.of(name: Str) -> PaperId {
-  PaperId { key: unicode.name_key(unicode.words(name).join(" ")) }
+  PaperId { key: unicode.name_key(unicode.words(wording.as_seen(name)).join(" ")) }
 }
 
 pub data Printing { paper: PaperId, date: Date }

@@ -1,6 +1,5 @@
 // Decides which papers and days a puzzle suits. This is the library's entry point.
 import time { Date }
-import unicode
 import ./clue_text
 import ./cluing
 import ./findings { Finding, has_place }
@@ -13,6 +12,7 @@ import ./shape
 import ./standards { Check, Edition, Paper, Rule, Standards, Weekday }
 import ./vocabulary
 import ./word_list { WordList }
+import ./wording
 
 // All that a puzzle is judged against.
 pub data Syndicate { standards: Standards, words: WordList, archive: List<Run> }
@@ -307,9 +307,7 @@ spec fn keeps(
     }
     :no_duplicates => entries.all_distinct(entry => entry.answer)
     :no_giveaways(rule) => clue_text.gives_nothing_away(puzzle, rule)
-    :max_clue_length(rule) => every clue in clues {
-      unicode.grapheme_count(clue.text) <= rule.length
-    }
+    :max_clue_length(rule) => every clue in clues { wording.length(clue.text) <= rule.length }
     :no_repeats(rule) => every entry in entries {
       not history.is_repeat(entry.answer, archive, paper, date, rule)
     }

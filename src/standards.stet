@@ -6,6 +6,7 @@ import ./clue_text { Giveaways }
 import ./history { PaperId, Repeats }
 import ./shape { Dimensions, Percent, Symmetries }
 import ./word_list { Rating }
+import ./wording
 
 pub data Standards { papers: List<Paper> }
   where are_distinct(papers.map(paper => paper.id())), "has two papers with the same name"
@@ -14,7 +15,7 @@ pub data Standards { papers: List<Paper> }
 pub data Paper { name: Name, rules: List<Rule> = [], editions: List<Edition> }
   where are_distinct(editions.flat_map(edition => edition.days)), "lists a day twice"
 
-pub type Name = Text where not it.is_blank(), "can't be blank"
+pub type Name = Text where not wording.is_blank(it), "can't be blank"
 
 // `pass_mark` is the lowest vocabulary score that passes, after penalties.
 pub data Edition { days: List<Weekday>, pass_mark: Int, rules: List<Rule> = [] }

@@ -1,11 +1,33 @@
-// Turns what people write into the capitals that would go in a grid.
+// Reads what people write as a solver would see it, and turns it into a grid's capitals.
 import text_search
 import unicode
+
+// Leaves out the invisible characters that come with pasted text, such as direction marks.
+pub fn as_seen(text: Str) -> Text {
+  var seen = ""
+  for c in text.chars {
+    if not unicode.is_default_ignorable(c) { seen.push_char(c) }
+  }
+
+  seen
+}
+
+pub fn is_blank(text: Str) -> Bool { text.chars.all(c => leaves_no_mark(c)) }
+
+// Counts characters as a reader would. It can't use `as_seen`, which takes a joined emoji apart.
+pub fn length(text: Str) -> Int {
+  unicode.graphemes(unicode.trim_where(text, c => leaves_no_mark(c)))
+    .filter(grapheme => not as_seen(grapheme).is_empty()).size
+}
+
+fn leaves_no_mark(c: Char) -> Bool {
+  c.is_space() or unicode.is_default_ignorable(c) or unicode.category(c) is :control
+}
 
 // Splits text at anything but a letter or a digit, and drops case and accents. "Cat's" is CAT and
 // S, but "don't" stays whole, since it has nothing to do with DON.
 pub fn words_in(text: Str) -> List<Text> {
-  folded = text_search.fold(text).replace("’", "'").replace("n't", "nt").upper_ascii()
+  folded = text_search.fold(as_seen(text)).replace("’", "'").replace("n't", "nt").upper_ascii()
   unicode
     .split_where(folded, c => not (unicode.is_letter(c) or c.is_digit()))
     .filter_map(word => if word.is_empty() { none } else { copy word })
@@ -18,8 +40,9 @@ const tails: List<Text> = ["S", "RE", "LL", "D", "VE", "M"]
 
 // Returns the same words as `words_in`, and says which of them are tails.
 pub fn clue_words(clue: Str) -> List<ClueWord> {
+  seen = as_seen(clue)
   var words = List<ClueWord>()
-  for part_index, part in split_before_tails(clue) {
+  for part_index, part in split_before_tails(seen) {
     for index, letters in words_in(part) {
       words.push(ClueWord { letters, is_tail: part_index > 0 and index == 0 })
     }
@@ -49,13 +72,8 @@ fn spells_tail(after_apostrophe: Str) -> Bool {
   [word, ..] = words_in(text) else return false
 
   // The word has to come straight after the apostrophe, and have no accent.
-  written = unicode.first_graphemes(text, word.size)
-  (visible, _) = unicode.split_prefix_where(written, c => not is_invisible_mark(c))
-  tails.has(word) and visible.equals_no_case_ascii(word)
+  tails.has(word) and unicode.first_graphemes(text, word.size).equals_no_case_ascii(word)
 }
-
-// Joiners and variation selectors cling to the letter before them as an accent does.
-fn is_invisible_mark(c: Char) -> Bool { c is '\u{200c}' | '\u{200d}' | '\u{fe00}'..='\u{fe0f}' }
 
 // The last two are the modifier letter, which looks curly, and the full-width straight one.
 fn is_apostrophe(c: Char) -> Bool { c is '\'' | '’' | '‘' | '\u{2bc}' | '\u{ff07}' }
