@@ -48,7 +48,7 @@ test "a giveaway never begins at a tail" {
 }
 
 test "an apostrophe starts a tail however it's typed" {
-  apostrophe = each("‘", "\u{2bc}", "\u{ff07}")
+  apostrophe = each("‘", "‛", "′", "\u{2bb}", "\u{2bc}", "\u{ff07}")
   expect given_away("Reader{apostrophe}s aid", "SAID AID") == "AID"
 }
 

@@ -22,6 +22,10 @@ test "an invisible character in a paper's name doesn't hide its history" {
   expect repeats_in([run(name, "2027-03-09", "CAT")]).size == 1
 }
 
+test "a curly apostrophe in a paper's name doesn't hide its history" {
+  expect PaperId.of("St. John’s Post") == PaperId.of("St. John's Post")
+}
+
 test "the window includes its last day, both before and after" {
   near = each("2027-03-01", "2027-03-10", "2027-03-19")
   expect repeats_in([run("The Gazette", near, "CAT")]).size == 1

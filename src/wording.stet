@@ -89,6 +89,7 @@ pub fn trimmed_lines(text: Str) -> List<Str> {
 expect words_in("The cat’s café—don’t go!") == ["THE", "CAT", "S", "CAFE", "DONT", "GO"]
 expect as_answer("Ice-cream") == "ICECREAM"
 expect as_answer("cat's paw") == "CATSPAW"
+expect as_answer("Qurʾan") == "QURAN"
 expect as_answer("B2B") == "B2B"
 expect as_answer("Œuvre, Straße, Ørsted") == "OEUVRESTRASSEORSTED"
 expect trimmed_lines("\u{feff}a \r\n\r\n b") == ["a", "", "b"]
