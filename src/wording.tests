@@ -78,3 +78,24 @@ test "invisible characters change no finding, wherever they are" (insertions: Li
   expect findings_with(place => with_insertions(place, insertions))
     == findings_with(place => place.text)
 }
+
+// The marks that curl either way, and any other that the library's `fold` takes for an apostrophe.
+fn apostrophes() -> List<Char> {
+  var marks = "‘’‛\u{2bb}\u{2bc}\u{2bd}\u{2be}\u{2bf}".char_list()
+  for code in 0..=0xffff {
+    c = Char.of(u32(code)) else continue
+    if text_search.fold("{c}") == "'" { marks.push_unique(c) }
+  }
+
+  marks
+}
+
+test "how an apostrophe is typed changes no finding, wherever it is" {
+  straight = findings_with(place => place.text)
+  retyped = each(Place.all)
+  for mark in apostrophes() {
+    expect findings_with(place => {
+      if place == retyped { place.text.replace("'", "{mark}") } else { place.text }
+    }) == straight
+  }
+}
