@@ -27,7 +27,8 @@ SPEC.md is a short brief, so these were decided without the owner.
 - Words are compared without case, accents, spaces or punctuation. If the list has two spellings of an answer, the higher rating counts.
 - In the word list, anything after a second semicolon is ignored.
 - A clue gives an answer away as a whole word or several in a row, so "go at" gives away GOAT, but "catalog" doesn't give away CAT. A word isn't split at n't, so "don't" doesn't give away DON, nor "gin'n'tonic" TONIC.
-- A tail's apostrophe may curl either way, or be the modifier letter ʼ or the full-width ＇. Its letters have no accents, so "d'Ré" has no tail.
+- An apostrophe may curl either way, or be a prime ′, the full-width ＇, or a modifier letter such as those of Oʻahu and Qurʾan. They're all the same, in papers' names too.
+- A tail's letters have no accents, so "d'Ré" has no tail.
 - An ending is only added to or taken from a stem of three letters or more, with no change of spelling.
 - An asymmetric grid is reported against the allowed symmetry that it's closest to. A disconnected one is reported by the regions outside its largest.
 - A low score points to the entries that are rated below the pass mark.

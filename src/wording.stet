@@ -2,14 +2,20 @@
 import text_search
 import unicode
 
-// Leaves out the invisible characters that come with pasted text, such as direction marks.
+// Straightens apostrophes, and leaves out the invisible characters that come with pasted text.
 pub fn as_seen(text: Str) -> Text {
   var seen = ""
   for c in text.chars {
-    if not unicode.is_default_ignorable(c) { seen.push_char(c) }
+    if unicode.is_default_ignorable(c) { continue }
+    seen.push_char(if is_apostrophe(c) { '\'' } else { c })
   }
 
   seen
+}
+
+// The range is the modifier letters that look like one, as in Oʻahu and Qurʾan.
+fn is_apostrophe(c: Char) -> Bool {
+  c is '\'' | '’' | '‘' | '‛' | '′' | '＇' | '\u{2bb}'..='\u{2bf}'
 }
 
 pub fn is_blank(text: Str) -> Bool { text.chars.all(c => leaves_no_mark(c)) }
@@ -27,7 +33,7 @@ fn leaves_no_mark(c: Char) -> Bool {
 // Splits text at anything but a letter or a digit, and drops case and accents. "Cat's" is CAT and
 // S, but "don't" stays whole, since it has nothing to do with DON.
 pub fn words_in(text: Str) -> List<Text> {
-  folded = text_search.fold(as_seen(text)).replace("’", "'").replace("n't", "nt").upper_ascii()
+  folded = text_search.fold(as_seen(text)).replace("n't", "nt").upper_ascii()
   unicode
     .split_where(folded, c => not (unicode.is_letter(c) or c.is_digit()))
     .filter_map(word => if word.is_empty() { none } else { copy word })
@@ -51,10 +57,11 @@ pub fn clue_words(clue: Str) -> List<ClueWord> {
   words
 }
 
+// The clue has been through `as_seen`, so its apostrophes are straight.
 fn split_before_tails(clue: Str) -> List<Str> {
   var parts = List<Str>(), start = 0, can_start_tail = false
   for (at, c) in unicode.char_indices(clue) {
-    if can_start_tail and is_apostrophe(c) and spells_tail(clue[at + c.utf8_size()..]) {
+    if can_start_tail and c == '\'' and spells_tail(clue[at + 1..]) {
       parts.push(clue[start..at])
       start = at
     }
@@ -68,15 +75,12 @@ fn split_before_tails(clue: Str) -> List<Str> {
 
 fn spells_tail(after_apostrophe: Str) -> Bool {
   // Stopping at the next apostrophe saves reading the rest of a long clue for each one.
-  (text, _) = unicode.split_prefix_where(after_apostrophe, c => not is_apostrophe(c))
+  (text, _) = after_apostrophe.cut('\'')
   [word, ..] = words_in(text) else return false
 
   // The word has to come straight after the apostrophe, and have no accent.
   tails.has(word) and unicode.first_graphemes(text, word.size).equals_no_case_ascii(word)
 }
-
-// The last two are the modifier letter, which looks curly, and the full-width straight one.
-fn is_apostrophe(c: Char) -> Bool { c is '\'' | '’' | '‘' | '\u{2bc}' | '\u{ff07}' }
 
 // Writes a word or a phrase as an answer, so that "Ice cream" is ICECREAM.
 pub fn as_answer(text: Str) -> Text { words_in(text).join("") }
