@@ -47,6 +47,11 @@ test "each Published header has a paper and a date" {
   }
 }
 
+test "a header ends at a lone carriage return" {
+  file = parse("Published: Post 2020-01-06\nNotes: Rerun\rPublished: Post 2027-01-04\nAT")
+  expect file.printings.map(printing => "{printing.date}") == ["2020-01-06", "2027-01-04"]
+}
+
 // Generated files are written from these parts, so what they hold is known without reading them.
 table Header | written: Str                            | title: Str?   | printing: Text? {
   titled     | "Title: Five Square"                    | "Five Square" | none

@@ -66,3 +66,7 @@ test "a line without a word and a whole rating is refused" {
   line = each("CAT", "CAT;", "CAT;-1", "CAT;5.5", "CAT;4294967296", ";50")
   expect parse("DOG;50\n{line}") fails BadLine { line_number: 2 }
 }
+
+test "a comment ends at a lone carriage return" {
+  expect parse("CAT;50;pet\rDOG;60;pet").rating("DOG") == 60
+}
