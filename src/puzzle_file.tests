@@ -1,5 +1,6 @@
 import random
 import ./grid { Square }
+import ./samples { Newline }
 
 fn across(number: Int) -> Label { Label { number, direction: :across } }
 
@@ -102,7 +103,7 @@ data Draft {
   clues: List<ClueLine>,
   is_lower: Bool,
   has_byte_order_mark: Bool,
-  has_carriage_returns: Bool,
+  newline: Newline,
   has_last_newline: Bool,
 }
 
@@ -145,7 +146,7 @@ fn Draft.lines(self) -> List<Text> {
 }
 
 fn Draft.saved(self, lines: [Text]) -> Text {
-  newline = if @has_carriage_returns { "\r\n" } else { "\n" }
+  newline = @newline.text
   start = if @has_byte_order_mark { "\u{feff}" } else { "" }
   "{start}{lines.join(newline)}{if @has_last_newline { newline } else { "" }}"
 }

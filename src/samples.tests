@@ -12,3 +12,11 @@ pub fn puzzle(rows: Str, clues: [Str] = []) -> Puzzle {
 pub fn date(text: Str) -> Date { Date.parse(text) else panic("not a date") }
 
 pub fn shown(findings: [Finding]) -> List<Text> { findings.map(finding => "{finding}") }
+
+// The last is what a CR LF becomes when a file is converted for Windows twice.
+pub table Newline | text: Str {
+  unix            | "\n"
+  windows         | "\r\n"
+  old_mac         | "\r"
+  doubled         | "\r\r\n"
+}
