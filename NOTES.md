@@ -25,6 +25,7 @@ SPEC.md is a short brief, so these were decided without the owner.
 - A clue's answer is what follows its last `~`, so a clue with a `~` of its own has to give its answer.
 - References inside a clue, such as "See 17-Across", aren't checked.
 - Words are compared without case, accents, spaces or punctuation. If the list has two spellings of an answer, the higher rating counts.
+- A line may end with a line feed, a carriage return or both.
 - In the word list, anything after a second semicolon is ignored.
 - A clue gives an answer away as a whole word or several in a row, so "go at" gives away GOAT, but "catalog" doesn't give away CAT. A word isn't split at n't, so "don't" doesn't give away DON, nor "gin'n'tonic" TONIC.
 - An apostrophe may curl either way, or be a prime ′, the full-width ＇, or a modifier letter such as those of Oʻahu and Qurʾan. They're all the same, in papers' names too.

@@ -85,9 +85,12 @@ fn spells_tail(after_apostrophe: Str) -> Bool {
 // Writes a word or a phrase as an answer, so that "Ice cream" is ICECREAM.
 pub fn as_answer(text: Str) -> Text { words_in(text).join("") }
 
-// Splits a file into lines, without a byte-order mark or the spaces around each line.
+// Splits a file into lines, without a byte-order mark or the spaces around each line. A line ends
+// at a line feed and any carriage returns before it, or at a carriage return alone.
 pub fn trimmed_lines(text: Str) -> List<Str> {
-  text.trim_prefix("\u{feff}").lines().map(line => unicode.trim(line))
+  text.trim_prefix("\u{feff}")
+    .lines()
+    .flat_map(line => line.trim_end_chars("\r").split('\r').map(part => unicode.trim(part)))
 }
 
 expect words_in("The cat’s café—don’t go!") == ["THE", "CAT", "S", "CAFE", "DONT", "GO"]
