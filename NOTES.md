@@ -6,6 +6,16 @@ SPEC.md is a short brief, so these were decided without the owner.
 - **Recent as of when?** A weekday is judged for its first date on or after the day that the editor gives. A puzzle that's booked for after that date counts too, since readers would see the repeat either way.
 - **How obscure is a word that isn't in the list?** It's rated 0, so that a misspelling can't pass for a good word.
 - **Should an apostrophe after an opening quotation mark or bracket start a tail?** It does, since only the start of a clue and a space are excepted. So `"'S Wonderful" composer` doesn't give away SWONDERFUL, though it does without its quotation marks.
+- **May a giveaway begin inside an abbreviation, or run across a blank?** It may, since any punctuation parts words and only tails are excepted. So "U.S. aid" gives away SAID, and "Go ___ at" GOAT, which blocks puzzles that a solver would find fair.
+- **Is a ´ or a backtick an apostrophe?** No, so "Reader´s aid" gives away SAID.
+- **Should n't hold a word together only at its end?** It does anywhere, so the TONIC in "gin'n'tonic" gets through.
+- **Should a past puzzle of an unknown paper stop the judging?** It only gets a warning, since the paper may have left. So a repeat gets through if its header misspells the name, or has a comma after it. A library caller has to ask `unknown_papers` for that warning.
+- **Is a puzzle a repeat of its own booking?** It is, so once it's booked, judging it again for that paper and date blocks it.
+- **Should a past puzzle with a rebus be read?** It's refused, and nothing can be judged until it's mended or taken out.
+- **Should every file whose name begins with a dot be skipped?** It is, with no warning, even a past puzzle called ".38 Special.txt".
+- **Should a later line of the word list lower a word's rating?** It doesn't, since the higher one counts.
+- **Should a clue have to give its answer, and its references be checked?** Neither is, so two swapped clues or a stale "See 17-Across" can pass.
+- **Does another project need to import the library?** It can't, since this is laid out as a tool. Only code in src/ can call it.
 
 ## Rules that must always hold
 1. My entries get the numbers that a solver would see in the printed grid.
@@ -23,7 +33,6 @@ SPEC.md is a short brief, so these were decided without the owner.
 - Invisible characters, such as direction marks, soft hyphens and joiners, are ignored in clues, answers, listed words, endings and papers' names. They don't split a word, or add to a clue's length.
 - A clue with only an answer, or with nothing that can be seen, is blank, and blocks every paper.
 - A clue's answer is what follows its last `~`, so a clue with a `~` of its own has to give its answer.
-- References inside a clue, such as "See 17-Across", aren't checked.
 - Words are compared without case, accents, spaces or punctuation. If the list has two spellings of an answer, the higher rating counts.
 - A line may end with a line feed, a carriage return or both.
 - In the word list, anything after a second semicolon is ignored.
@@ -38,5 +47,5 @@ SPEC.md is a short brief, so these were decided without the owner.
 - A date that the library is given twice is judged once.
 - The command counts the submitted puzzle's own Published headers as history.
 - Papers' names are compared without case or extra spaces. A name that has past puzzles but no standards gets a warning, and counts against nobody.
-- The past folder includes its subfolders, and names that begin with a dot are skipped. Any other file there has to be a puzzle with a Published header.
+- The past folder includes its subfolders, and names that begin with a dot are skipped. Any other file there has to be a puzzle with a Published header. A link there is refused if it leads to a folder, or out of the past folder.
 - A puzzle's headers are Title, Published, Author, Editor, Copyright, Date and Notes. Any other is refused, as is an unknown name in the standards, or a paper or a day that's listed twice.
