@@ -8,6 +8,7 @@ import ./wording
 pub fn faults(puzzle: Puzzle) -> List<Finding> {
   claim result.is_empty() == is_faultless(puzzle)
   claim are_the_faults(result, puzzle)
+  claim every fault in result { findings.has_place(fault) }
 
   entries_without_one_clue(puzzle.entries, puzzle.clues)
     + clues_that_do_not_fit(puzzle.entries, puzzle.clues)
