@@ -49,6 +49,9 @@ pub fn week_from(first: Date) -> List<Date>? {
 
 // Gives a verdict for each paper, on each of these dates on which it runs a crossword.
 pub fn judge(puzzle: Puzzle, syndicate: Syndicate, dates: [Date]) -> Judgment {
+  // A run whose paper isn't listed may be a listed paper's, mistyped, and so hide a repeat.
+  claim succeeds == every run in syndicate.archive { is_listed(run.paper, syndicate.standards) }
+
   claim every verdict in result.verdicts { is_right(verdict, puzzle, syndicate, result.score) }
   claim every paper in syndicate.standards.papers {
     answers_each_date(result.verdicts, paper, dates)
@@ -231,6 +234,10 @@ pub fn Syndicate.unknown_papers(self) -> List<PaperId> {
 }
 
 // The rest of this file says what the right verdict is, for the claims above.
+
+spec fn is_listed(id: PaperId, standards: Standards) -> Bool {
+  any paper in standards.papers { paper.id() == id }
+}
 
 spec fn is_right(verdict: Verdict, puzzle: Puzzle, syndicate: Syndicate, score: Int) -> Bool {
   any paper in syndicate.standards.papers {
