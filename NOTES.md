@@ -9,7 +9,6 @@ SPEC.md is a short brief, so these were decided without the owner.
 - **May a giveaway begin inside an abbreviation, or run across a blank?** It may, since any punctuation parts words and only tails are excepted. So "U.S. aid" gives away SAID, and "Go ___ at" GOAT, which blocks puzzles that a solver would find fair.
 - **Is a ´ or a backtick an apostrophe?** No, so "Reader´s aid" gives away SAID.
 - **Should n't hold a word together only at its end?** It does anywhere, so the TONIC in "gin'n'tonic" gets through.
-- **Should a past puzzle of an unknown paper stop the judging?** It only gets a warning, since the paper may have left. So a repeat gets through if its header misspells the name, or has a comma after it. A library caller has to ask `unknown_papers` for that warning.
 - **Is a puzzle a repeat of its own booking?** It is, so once it's booked, judging it again for that paper and date blocks it.
 - **Should a past puzzle with a rebus be read?** It's refused, and nothing can be judged until it's mended or taken out.
 - **Should every file whose name begins with a dot be skipped?** It is, with no warning, even a past puzzle called ".38 Special.txt".
@@ -22,10 +21,11 @@ SPEC.md is a short brief, so these were decided without the owner.
 2. No puzzle passes unless every entry has exactly one clue, under its correct number, and no clue is left over.
 3. A high vocabulary score never outweighs a broken mandatory rule.
 4. A repeated answer counts against a paper only if that same paper ran it.
-5. I get an answer for every day on which a paper runs a crossword, and a puzzle that meets its standards isn't turned away.
+5. Unless my input is refused, I get an answer for every day on which a paper runs a crossword, and a puzzle that meets its standards isn't turned away.
 6. When a puzzle is blocked, I'm told why, and which squares or clues to mend.
 7. A puzzle is never blocked or penalized for a giveaway that begins at a tail, such as the 's of "Reader's aid".
 8. A tail never hides a giveaway that begins anywhere else.
+9. I never get a verdict while some of the history belongs to a paper that the standards don't list.
 
 ## Other rules
 - An entry has at least two letters. A letter that's in no entry blocks every paper, since nothing clues it.
@@ -46,6 +46,6 @@ SPEC.md is a short brief, so these were decided without the owner.
 - A repeat window includes its last day. The nearest run is named, and the earlier of two that are as near.
 - A date that the library is given twice is judged once.
 - The command counts the submitted puzzle's own Published headers as history.
-- Papers' names are compared without case or extra spaces. A name that has past puzzles but no standards gets a warning, and counts against nobody.
+- Papers' names are compared without case or extra spaces. An unlisted paper that's typed in several such ways is named once, as it's first written, in the past folder and then in the submitted puzzle.
 - The past folder includes its subfolders, and names that begin with a dot are skipped. Any other file there has to be a puzzle with a Published header. A link there is refused if it leads to a folder, or out of the past folder.
 - A puzzle's headers are Title, Published, Author, Editor, Copyright, Date and Notes. Any other is refused, as is an unknown name in the standards, or a paper or a day that's listed twice.

@@ -15,21 +15,33 @@ pub fn PaperId.of(name: Str) -> PaperId {
   PaperId { key: unicode.name_key(unicode.words(wording.as_seen(name)).join(" ")) }
 }
 
-pub data Printing { paper: PaperId, date: Date }
+// `paper_name` is as it's written.
+pub data Printing { paper_name: Text, date: Date }
 
 // One puzzle in one paper. The runs of a syndicated puzzle share their answers.
-pub data Run { paper: PaperId, date: Date, answers: Frozen<Set<Text>> }
+pub type Run {
+  pub readonly paper: PaperId,
+  pub readonly paper_name: Text,
+  pub readonly date: Date,
+  pub readonly answers: Frozen<Set<Text>>,
+}
+  claim @paper == PaperId.of(@paper_name)
 
 pub fn runs_of(entries: [Entry], printings: [Printing]) -> List<Run> {
   claim result.size == printings.size
   claim every i, run in result {
-    run.paper == printings[i].paper and run.date == printings[i].date and every answer: Text {
-      run.answers.has(answer) == any entry in entries { entry.answer == answer }
-    }
+    run.paper_name == printings[i].paper_name
+      and run.date == printings[i].date
+      and every answer: Text {
+        run.answers.has(answer) == any entry in entries { entry.answer == answer }
+      }
   }
 
   answers = Frozen.of(Set.of(entries.map(entry => entry.answer)))
-  printings.map(printing => Run { paper: printing.paper, date: printing.date, answers })
+  printings.map(printing => {
+    Printing { paper_name, date } = printing
+    Run { paper: PaperId.of(paper_name), paper_name, date, answers }
+  })
 }
 
 pub data Repeats {

@@ -1,7 +1,7 @@
 import ./samples { date, shown }
 
 fn run(paper: Str, day: Str, answer: Str) -> Run {
-  Run { paper: PaperId.of(paper), date: date(day), answers: Frozen.of(Set.of([copy answer])) }
+  runs_of(samples.puzzle(answer).entries, [Printing { paper_name: paper, date: date(day) }])[0]
 }
 
 // Judges CAT for the Gazette of 10 March 2027.

@@ -37,6 +37,18 @@ pub data Verdict {
 
 pub data Warning { finding: Finding, penalty: u32 }
 
+// The papers that have a history but no standards, each as its first run writes it.
+pub data UnlistedPapers { names: List<Text> }
+
+pub const unlisted_advice: Str =
+  `correct each name, or list a paper that has left with "editions": []`
+
+pub UnlistedPapers is Shown {
+  fn text(self) -> Text {
+    "the standards don't list {@names.map(name => "\"{name}\"").join(" or ")}, so {unlisted_advice}"
+  }
+}
+
 // Returns a date for each weekday, starting at `first`, or none if the calendar ends too soon.
 pub fn week_from(first: Date) -> List<Date>? {
   claim (result is none) == (first.plus_days(6) is none)
@@ -51,35 +63,60 @@ pub fn week_from(first: Date) -> List<Date>? {
 pub fn judge(puzzle: Puzzle, syndicate: Syndicate, dates: [Date]) -> Judgment {
   // A run whose paper isn't listed may be a listed paper's, mistyped, and so hide a repeat.
   claim succeeds == every run in syndicate.archive { is_listed(run.paper, syndicate.standards) }
+  claim if fails UnlistedPapers { names } {
+    are_the_unlisted(names, syndicate.archive, syndicate.standards)
+  }
 
-  claim every verdict in result.verdicts { is_right(verdict, puzzle, syndicate, result.score) }
-  claim every paper in syndicate.standards.papers {
-    answers_each_date(result.verdicts, paper, dates)
+  claim if succeeds {
+    every verdict in result.verdicts { is_right(verdict, puzzle, syndicate, result.score) }
+  }
+
+  claim if succeeds {
+    every paper in syndicate.standards.papers { answers_each_date(result.verdicts, paper, dates) }
   }
 
   // No paper gets two answers for one date, or an answer for a date that wasn't asked about.
-  claim result.verdicts.all_distinct(verdict => (verdict.paper, verdict.date))
-  claim every verdict in result.verdicts { dates.has(verdict.date) }
+  claim if succeeds {
+    result.verdicts.all_distinct(verdict => (verdict.paper, verdict.date))
+  }
+
+  claim if succeeds {
+    every verdict in result.verdicts { dates.has(verdict.date) }
+  }
 
   // No paper is sent a puzzle with a clue that's missing, doubled or misnumbered, or a letter that
   // no clue leads to.
-  claim every verdict in result.verdicts {
-    if verdict.suits {
-      cluing.is_fully_clued(puzzle) and cluing.has_no_strays(puzzle)
+  claim if succeeds {
+    every verdict in result.verdicts {
+      if verdict.suits {
+        cluing.is_fully_clued(puzzle) and cluing.has_no_strays(puzzle)
+      }
     }
   }
 
-  claim cluing.are_the_faults(result.faults, puzzle)
-  claim vocabulary.is_mean_rating(result.score, puzzle.entries, syndicate.words)
+  claim if succeeds { cluing.are_the_faults(result.faults, puzzle) }
+  claim if succeeds {
+    vocabulary.is_mean_rating(result.score, puzzle.entries, syndicate.words)
+  }
 
   // A puzzle is never turned away without a reason.
-  claim every verdict in result.verdicts {
-    verdict.suits == (result.faults.is_empty() and verdict.blockers.is_empty())
+  claim if succeeds {
+    every verdict in result.verdicts {
+      verdict.suits == (result.faults.is_empty() and verdict.blockers.is_empty())
+    }
   }
 
   // Nor is the constructor left to guess which squares or clues to mend.
-  claim every verdict in result.verdicts { says_where(verdict, puzzle) }
-  claim every fault in result.faults { has_place(fault) }
+  claim if succeeds {
+    every verdict in result.verdicts { says_where(verdict, puzzle) }
+  }
+
+  claim if succeeds {
+    every fault in result.faults { has_place(fault) }
+  }
+
+  unlisted = unlisted_papers(syndicate.archive, syndicate.standards)
+  if not unlisted.is_empty() { fail UnlistedPapers { names: unlisted } }
 
   score = vocabulary.score(puzzle.entries, syndicate.words)
   faults = cluing.faults(puzzle)
@@ -98,6 +135,24 @@ pub fn judge(puzzle: Puzzle, syndicate: Syndicate, dates: [Date]) -> Judgment {
   }
 
   Judgment { score, faults, verdicts }
+}
+
+fn unlisted_papers(archive: [Run], standards: Standards) -> List<Text> {
+  claim are_the_unlisted(result, archive, standards)
+
+  var seen = Set.of(standards.papers.map(paper => paper.id())), names = List<Text>()
+  for at, run in archive {
+    invariant are_the_unlisted(names, archive[..at], standards)
+    invariant every id: PaperId {
+      seen.has(id) == (is_listed(id, standards) or is_named(id, names))
+    }
+
+    if seen.has(run.paper) { continue }
+    _ = seen.add(run.paper)
+    names.push(run.paper_name)
+  }
+
+  names
 }
 
 fn judge_paper(
@@ -227,16 +282,27 @@ fn breaches(
   }
 }
 
-// Lists the papers that have a history but no standards. Each has left, or is misspelled.
-pub fn Syndicate.unknown_papers(self) -> List<PaperId> {
-  known = Set.of(@standards.papers.map(paper => paper.id()))
-  Set.of(@archive.map(run => run.paper)).difference(known).keys()
-}
-
 // The rest of this file says what the right verdict is, for the claims above.
 
 spec fn is_listed(id: PaperId, standards: Standards) -> Bool {
   any paper in standards.papers { paper.id() == id }
+}
+
+spec fn is_named(id: PaperId, names: [Text]) -> Bool {
+  any name in names { PaperId.of(name) == id }
+}
+
+// Each name is an unlisted paper's, as some run writes it, and each such paper has just one.
+spec fn are_the_unlisted(names: [Text], archive: [Run], standards: Standards) -> Bool {
+  names.all_distinct(name => PaperId.of(name))
+    and (every name in names {
+      any run in archive {
+        run.paper_name == name and not is_listed(run.paper, standards)
+      }
+    })
+    and every run in archive {
+      is_listed(run.paper, standards) or is_named(run.paper, names)
+    }
 }
 
 spec fn is_right(verdict: Verdict, puzzle: Puzzle, syndicate: Syndicate, score: Int) -> Bool {

@@ -57,13 +57,26 @@ test "the highest score doesn't outweigh a mandatory rule, or a missing clue" {
 
 test "a repeat blocks only the paper that ran it, and only until it's old enough" {
   var syndicate = syndicate_with(`{"rule": "no_repeats", "days": 7}`, 0)
+  syndicate.standards = Standards {
+    papers: syndicate.standards.papers + [Paper { name: "Courier", editions: [] }],
+  }
+
   syndicate.archive = history.runs_of(samples.puzzle("TO").entries, [
-    Printing { paper: PaperId.of("gazette"), date: date("2027-01-01") },
-    Printing { paper: PaperId.of("Courier"), date: date("2027-01-07") },
+    Printing { paper_name: "gazette", date: date("2027-01-01") },
+    Printing { paper_name: "Courier", date: date("2027-01-07") },
   ])
 
   expect suited(tiny, syndicate) == ["Gazette 2027-01-11", "Herald 2027-01-08", "Herald 2027-01-11"]
-  expect syndicate.unknown_papers() == [PaperId.of("Courier")]
+}
+
+test "unlisted papers are refused by name, even with no rule on repeats and no date to judge" {
+  var syndicate = syndicate_with("", 0)
+  names = ["Gazete", "herald", "The Sun", "GAZETE"]
+  printings = names.map(name => Printing { paper_name: name, date: date("1999-01-01") })
+  syndicate.archive = history.runs_of(samples.puzzle("GO").entries, printings)
+  unlisted = UnlistedPapers { names: ["Gazete", "The Sun"] }
+  expect judge(tiny, syndicate, week[..each(0, 7)]) fails UnlistedPapers { names: unlisted.names }
+  expect "{unlisted}" == `the standards don't list "Gazete" or "The Sun", so ` + unlisted_advice
 }
 
 test "a date that's given twice is judged once" {

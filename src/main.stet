@@ -36,43 +36,55 @@ fn load<T: Owned, E: Shown>(path: Path, parse: fn(Str) -> T fails E) -> T {
 
 fn load_puzzle(path: Path) -> PuzzleFile { load(path, text => puzzle_file.parse(text)) }
 
+// The runs that have been read, and the first file that has each way of writing a paper's name.
+data History { runs: List<Run> = [], files: Map<Text, Text> = Map() }
+
+fn History.add(edit self, path: Path, take runs: List<Run>) {
+  for run in runs { _ = @files.get_or_insert_by(run.paper_name, () => "{path}") }
+  @runs.append(runs)
+}
+
 // Reads every file in the folder and those below it, apart from hidden ones.
-fn load_archive(folder: Path) -> List<Run> {
+fn History.add_folder(edit self, folder: Path) {
   listing = io.list(folder) catch e { fail BadInput { message: "{e.unquoted()}" } }
-  var archive = List<Run>()
   for item in listing {
     if item.name.starts_with(".") { continue }
     path: Path = "{folder}/{item.name}"
     if item.stat.kind is :folder {
-      archive.append(load_archive(path))
+      @add_folder(path)
     } else {
       file = load_puzzle(path)
       if file.printings.is_empty() {
         fail BadInput { message: "{path}: a past puzzle needs a Published header" }
       }
 
-      archive.append(file.runs())
+      @add(path, file.runs())
     }
   }
-
-  archive
 }
 
 fn judge(path: Path, sources: Sources) -> Outcome {
   week = judging.week_from(sources.from) else fail BadInput { message: "--from is too late" }
   file = load_puzzle(path)
-  syndicate = Syndicate {
-    standards: load(sources.standards.path(), text => standards.parse(text)),
-    words: load(sources.words.path(), text => word_list.parse(text)),
-    // A puzzle that has already run is part of that paper's history, wherever its file is.
-    archive: load_archive(sources.past.path()) + file.runs(),
+  rules = load(sources.standards.path(), text => standards.parse(text))
+  words = load(sources.words.path(), text => word_list.parse(text))
+  var history = History {}
+  history.add_folder(sources.past.path())
+
+  // A puzzle that has already run is part of that paper's history, wherever its file is.
+  history.add(path, file.runs())
+  History { runs, files } = take history
+  syndicate = Syndicate { standards: rules, words, archive: runs }
+  judgment = judging.judge(file.puzzle, syndicate, week) catch unlisted {
+    for name in unlisted.names {
+      found_in = files.get(name) else panic("each run was read from a file")
+      line = "{found_in}: the standards don't list \"{name}\""
+      Log.line("crossword: {system.unquoted_line(line)}")
+    }
+
+    fail BadInput { message: judging.unlisted_advice }
   }
 
-  for paper in syndicate.unknown_papers() {
-    io.print_error("crossword: warning: \"{paper.key}\" has past puzzles but no standards")
-  }
-
-  judgment = judging.judge(file.puzzle, syndicate, week)
   Outcome {
     output: report.judgment(file.title, judgment),
     exit_code: if judgment.verdicts.any(verdict => verdict.suits) { 0 } else { 1 },

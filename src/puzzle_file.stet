@@ -11,7 +11,7 @@
 import time { Date }
 import unicode
 import ./grid { Direction, Grid }
-import ./history { PaperId, Printing, Run }
+import ./history { Printing, Run }
 import ./numbering { Label }
 import ./puzzle { Clue, Puzzle }
 import ./wording
@@ -47,7 +47,7 @@ pub fn parse(text: Str) -> PuzzleFile {
     } else if section is :headers and line.cut(':') is (name, some(value)) {
       match name.trim().lower_ascii() {
         "title" => title = unicode.trim(value)
-        "published" => printings.push(parse_printing(value)
+        "published" => printings.push(parse_printing(unicode.trim(value))
           else fail BadLine { line_number, problem: :not_a_printing })
         "author" | "editor" | "copyright" | "date" | "notes" => {}
         else => fail BadLine { line_number, problem: :unknown_header }
@@ -62,10 +62,8 @@ pub fn parse(text: Str) -> PuzzleFile {
 }
 
 fn parse_printing(text: Str) -> Printing? {
-  var words = unicode.words(text)
-  date = try Date.parse(try words.pop())
-  if words.is_empty() { return none }
-  Printing { paper: PaperId.of(words.join(" ")), date }
+  [_, .., day] = unicode.words(text) else return none
+  Printing { paper_name: unicode.trim(text.trim_suffix(day)), date: try Date.parse(day) }
 }
 
 fn parse_clue(line: Str) -> Clue? {

@@ -40,8 +40,8 @@ test "a line that can't be read is named" {
 
 test "each Published header has a paper and a date" {
   file = parse("Published: Le Matin 2026-12-01\npublished: Herald\t2027-01-02\nAT")
-  expect file.printings.map(printing => "{printing.paper.key}, {printing.date}")
-    == ["le matin, 2026-12-01", "herald, 2027-01-02"]
+  expect file.printings.map(printing => "{printing.paper_name}, {printing.date}")
+    == ["Le Matin, 2026-12-01", "Herald, 2027-01-02"]
   expect parse("Published: {each("Herald", "2026-12-01", "Herald 2026-02-30")}\nAT") fails BadLine {
     line_number: 1,
     problem: :not_a_printing,
@@ -57,8 +57,8 @@ test "a header ends at a lone carriage return" {
 table Header | written: Str                            | title: Str?   | printing: Text? {
   titled     | "Title: Five Square"                    | "Five Square" | none
   subtitled  | "TITLE :Café: No. 2"                    | "Café: No. 2" | none
-  gazette    | "Published: Valley  GAZETTE 2026-12-01" | none          | "valley gazette 2026-12-01"
-  dated_name | "published:Post 2000\t2028-02-29"       | none          | "post 2000 2028-02-29"
+  gazette    | "Published: Valley  GAZETTE 2026-12-01" | none          | "Valley  GAZETTE 2026-12-01"
+  dated_name | "published:Post 2000\t2028-02-29"       | none          | "Post 2000 2028-02-29"
   author     | "Author: A1. Setter"                    | none          | none
   editor     | "editor:"                               | none          | none
   copyright  | "Copyright: © 2027"                     | none          | none
@@ -163,7 +163,7 @@ fn rows_of(grid: Grid) -> List<Text> {
 test "a file reads back as it was written, however it's laid out" (draft: Draft) {
   file = parse(draft.saved(draft.lines()))
   expect file.title == draft.headers.filter_map(line => line.header.title).last()
-  expect file.printings.map(printing => "{printing.paper.key} {printing.date}")
+  expect file.printings.map(printing => "{printing.paper_name} {printing.date}")
     == draft.headers.filter_map(line => line.header.printing)
   expect rows_of(file.puzzle.grid) == draft.rows()
   expect file.puzzle.clues == draft.clues.map(line => {
