@@ -65,6 +65,91 @@ test "a puzzle isn't offered again to a paper that has just run it" with scenari
   })
 }
 
+test "a booked puzzle still suits its own date, and is a repeat on the others" with scenarios {
+  with_sample(() => {
+    write_file("puzzle", "Published: Harbor Herald 2027-01-15\n{sample_puzzle}")
+    report = run_judge().stdout
+    expect report.contains("\nSuits Harbor Herald: Friday 2027-01-15\n")
+    expect report.contains("\nBlocked for Harbor Herald: Monday 2027-01-11, Wednesday 2027-01-13\n")
+    expect report.count("is in this paper's puzzle of 2027-01-15") == 10
+  })
+}
+
+const stool: Str = "STOOL\nA###A\nI###M\nD###P\n"
+const stool_clues: Str = "\nA1. Seat at a bar\nD1. Spoke\nD2. Light for a desk\n"
+
+// Replaces the sample with papers that allow no repeats, and with one past puzzle.
+fn write_stool_syndicate(names: [Str], days: Str, past: Str) {
+  rules = `"rules": [{"rule": "no_repeats", "days": 30}]`
+  edition = "\{\"days\": [{days}], \"pass_mark\": 0}"
+  papers = names.map(name => "\{\"name\": \"{name}\", {rules}, \"editions\": [{edition}]}")
+  write_file("standards", "\{\"papers\": [{papers.join(", ")}]}")
+  write_file("words", "STOOL;50\nSAID;50\nLAMP;50")
+  write_file("past/2026/paddle", past)
+}
+
+const stool_repeats: Str = """
+    must fix: STOOL is in this paper's puzzle of 2027-01-11 [1-Across]
+    must fix: SAID is in this paper's puzzle of 2027-01-11 [1-Down]
+    must fix: LAMP is in this paper's puzzle of 2027-01-11 [2-Down]
+  """
+
+test "a booking counts against the very next day" with scenarios {
+  with_sample(() => {
+    write_stool_syndicate(["Post"], `"monday", "tuesday"`, "Published: Post 2020-01-06\nOLD")
+    write_file("puzzle", "Published: Post 2027-01-11\n{stool}{stool_clues}")
+    expect run_judge() == CommandResult {
+      stdout: """
+        Vocabulary score 50. Suits 1 of 2.
+
+        Suits Post: Monday 2027-01-11
+
+        Blocked for Post: Tuesday 2027-01-12
+        {stool_repeats}
+
+        """,
+    }
+  })
+}
+
+test "a booking in the past folder is known by its grid, and hides no other run" with scenarios {
+  with_sample(() => {
+    write_stool_syndicate(["Post", "Sun"], `"monday"`, "Published: Post 2027-01-04\nLAMP")
+    headers = "Title: Working title\nPublished: Post 2027-01-11\nPublished: Sun 2027-01-11"
+    write_file("past/booked", "{headers}\n{stool}")
+    write_file("puzzle", "{stool}{stool_clues}")
+    expect run_judge() == CommandResult {
+      stdout: """
+        Vocabulary score 50. Suits 1 of 2.
+
+        Blocked for Post: Monday 2027-01-11
+          must fix: LAMP is in this paper's puzzle of 2027-01-04 [2-Down]
+
+        Suits Sun: Monday 2027-01-11
+
+        """,
+    }
+  })
+}
+
+test "another grid on the booked date counts, even with the same answers" with scenarios {
+  with_sample(() => {
+    flipped = "Published: Post 2027-01-11\nSAID\nT###\nO###\nO###\nLAMP"
+    write_stool_syndicate(["Post"], `"monday"`, flipped)
+    write_file("puzzle", "Published: Post 2027-01-11\n{stool}{stool_clues}")
+    expect run_judge() == CommandResult {
+      exit_code: 1,
+      stdout: """
+        Vocabulary score 50. Suits 0 of 1.
+
+        Blocked for Post: Monday 2027-01-11
+        {stool_repeats}
+
+        """,
+    }
+  })
+}
+
 test "a clue's tail neither blocks a puzzle nor costs it anything" with scenarios {
   clue = each("Reader's aid", "Miner’s tool")
   rule = each(`{"rule": "no_giveaways"}`, `{"rule": "no_giveaways", "penalty": 5}`)
