@@ -1,4 +1,5 @@
 import ./history { Printing }
+import ./puzzle_file
 import ./samples { date, shown }
 import ./standards
 import ./word_list
@@ -84,4 +85,60 @@ test "a date that's given twice is judged once" {
   verdicts = judge(tiny, syndicate_with("", 50), dates).verdicts
   expect verdicts.map(verdict => "{verdict.paper} {verdict.date}")
     == ["Gazette 2027-01-11", "Gazette 2027-01-08", "Herald 2027-01-11", "Herald 2027-01-08"]
+}
+
+// Grids that are `tiny` or nearly so, and which of its answers each has.
+table Fill    | rows: Str  | is_tiny: Bool | shares: List<Text> {
+  same        | "AT #O"    | true          | ["AT", "TO"]
+  lower_case  | "at #o"    | true          | ["AT", "TO"]
+  flipped     | "A# TO"    | false         | ["AT", "TO"]
+  wider       | "AT# #O#"  | false         | ["AT", "TO"]
+  taller      | "AT #O ##" | false         | ["AT", "TO"]
+  unblocked   | "AT GO"    | false         | ["AT", "TO"]
+  last_letter | "AT #V"    | false         | ["AT"]
+  one_row     | "TO"       | false         | ["TO"]
+  unrelated   | "GO #X"    | false         | []
+}
+
+// Days are those of January 2027, around the Friday and the Monday that are judged.
+type Day = Int where 5 <= it <= 14
+type Window = Int where 0 <= it <= 4
+data Booking { fill: Fill, is_gazette: Bool, day: Day }
+type Bookings = List<Booking> where it.size <= 8
+
+fn january(day: Int) -> Date { date("2027-01-{day.zero_pad(2)}") }
+
+fn Booking.paper(self) -> Str {
+  if @is_gazette { "Gazette" } else { "Herald" }
+}
+
+// Looks outward from the judged day, earlier before later.
+fn day_to_name(answer: Text, bookings: [Booking], judged: Int, window: Int) -> Int? {
+  for distance in 0..=window {
+    for day in [judged - distance, judged + distance] {
+      uses = bookings.filter(booking => booking.day == day and booking.fill.shares.has(answer))
+      if uses.any(booking => distance > 0 or not booking.fill.is_tiny) { return day }
+    }
+  }
+
+  none
+}
+
+test "a puzzle's own booking is passed over on its date, and the nearest other run is named" (
+  bookings: Bookings,
+  window: Window,
+) {
+  var syndicate = syndicate_with("\{\"rule\": \"no_repeats\", \"days\": {window}}", 0)
+  syndicate.archive = bookings.flat_map(booking => {
+    rows = booking.fill.rows.replace(" ", "\n")
+    puzzle_file.parse("Published: {booking.paper()} {january(booking.day)}\n{rows}").runs()
+  })
+
+  for verdict in judge(tiny, syndicate, week).verdicts {
+    own = bookings.filter(booking => booking.paper() == verdict.paper)
+    expect verdict.blockers == tiny.entries.filter_map(entry => {
+      day = try day_to_name(entry.answer, own, verdict.date.day, window)
+      Finding { problem: :repeat(entry.answer, january(day)), clues: [entry.label] }
+    })
+  }
 }
