@@ -9,7 +9,6 @@ SPEC.md is a short brief, so these were decided without the owner.
 - **May a giveaway begin inside an abbreviation, or run across a blank?** It may, since any punctuation parts words and only tails are excepted. So "U.S. aid" gives away SAID, and "Go ___ at" GOAT, which blocks puzzles that a solver would find fair.
 - **Is a ´ or a backtick an apostrophe?** No, so "Reader´s aid" gives away SAID.
 - **Should n't hold a word together only at its end?** It does anywhere, so the TONIC in "gin'n'tonic" gets through.
-- **Is a puzzle a repeat of its own booking?** It is, so once it's booked, judging it again for that paper and date blocks it.
 - **Should a past puzzle with a rebus be read?** It's refused, and nothing can be judged until it's mended or taken out.
 - **Should every file whose name begins with a dot be skipped?** It is, with no warning, even a past puzzle called ".38 Special.txt".
 - **Should a later line of the word list lower a word's rating?** It doesn't, since the higher one counts.
@@ -26,6 +25,7 @@ SPEC.md is a short brief, so these were decided without the owner.
 7. A puzzle is never blocked or penalized for a giveaway that begins at a tail, such as the 's of "Reader's aid".
 8. A tail never hides a giveaway that begins anywhere else.
 9. I never get a verdict while some of the history belongs to a paper that the standards don't list.
+10. A puzzle's own booking never counts against that date, and never hides a repeat from any other run.
 
 ## Other rules
 - An entry has at least two letters. A letter that's in no entry blocks every paper, since nothing clues it.
@@ -43,7 +43,7 @@ SPEC.md is a short brief, so these were decided without the owner.
 - An asymmetric grid is reported against the allowed symmetry that it's closest to. A disconnected one is reported by the regions outside its largest.
 - A low score points to the entries that are rated below the pass mark.
 - A paper's rules and its edition's both apply. An edition can't relax its paper's rule.
-- A repeat window includes its last day. The nearest run is named, and the earlier of two that are as near.
+- A repeat window includes its last day. The nearest run that counts is named, and the earlier of two that are as near.
 - A date that the library is given twice is judged once.
 - The command counts the submitted puzzle's own Published headers as history.
 - Papers' names are compared without case or extra spaces. An unlisted paper that's typed in several such ways is named once, as it's first written, in the past folder and then in the submitted puzzle.

@@ -2,7 +2,9 @@
 import time { Date }
 import unicode
 import ./findings { Finding }
+import ./grid { Grid }
 import ./numbering { Entry }
+import ./puzzle { Puzzle }
 import ./wording
 
 // A paper's name as it's seen, without case or spacing, so that how it was typed can't hide the
@@ -18,29 +20,32 @@ pub fn PaperId.of(name: Str) -> PaperId {
 // `paper_name` is as it's written.
 pub data Printing { paper_name: Text, date: Date }
 
-// One puzzle in one paper. The runs of a syndicated puzzle share their answers.
+// One puzzle in one paper. The runs of a syndicated puzzle share their grid and answers.
 pub type Run {
   pub readonly paper: PaperId,
   pub readonly paper_name: Text,
   pub readonly date: Date,
+  pub readonly grid: Frozen<Grid>,
   pub readonly answers: Frozen<Set<Text>>,
 }
   claim @paper == PaperId.of(@paper_name)
 
-pub fn runs_of(entries: [Entry], printings: [Printing]) -> List<Run> {
+pub fn runs_of(puzzle: Puzzle, printings: [Printing]) -> List<Run> {
   claim result.size == printings.size
   claim every i, run in result {
     run.paper_name == printings[i].paper_name
       and run.date == printings[i].date
+      and run.grid.value == puzzle.grid
       and every answer: Text {
-        run.answers.has(answer) == any entry in entries { entry.answer == answer }
+        run.answers.has(answer) == any entry in puzzle.entries { entry.answer == answer }
       }
   }
 
-  answers = Frozen.of(Set.of(entries.map(entry => entry.answer)))
+  grid = Frozen.of(puzzle.grid)
+  answers = Frozen.of(Set.of(puzzle.entries.map(entry => entry.answer)))
   printings.map(printing => {
     Printing { paper_name, date } = printing
-    Run { paper: PaperId.of(paper_name), paper_name, date, answers }
+    Run { paper: PaperId.of(paper_name), paper_name, date, grid, answers }
   })
 }
 
@@ -51,43 +56,52 @@ pub data Repeats {
   min_length: Size = 0,
 }
 
-// Finds the answers that `paper` ran too close to `date`, each with the nearest such run.
+// Finds the answers that `paper` ran too close to `date`, each with the nearest such run. A run of
+// this very grid on that date is the puzzle's own booking, and isn't a repeat of it.
 pub fn repeats(
-  entries: [Entry],
+  puzzle: Puzzle,
   archive: [Run],
   paper: PaperId,
   date: Date,
   rule: Repeats,
 ) -> List<Finding> {
-  claim result.is_empty()
-    == every entry in entries { not is_repeat(entry.answer, archive, paper, date, rule) }
-  claim reports_repeats(result, entries, archive, paper, date, rule)
+  claim result.is_empty() == every entry in puzzle.entries {
+    not is_repeat(entry.answer, puzzle.grid, archive, paper, date, rule)
+  }
 
-  // No puzzle is blamed for what another paper ran.
+  claim reports_repeats(result, puzzle.entries, puzzle.grid, archive, paper, date, rule)
+
+  // No puzzle is blamed for what another paper ran, or for its own booking.
   claim every finding in result {
     finding.problem is :repeat(answer, ran_on) and any run in archive {
-      run.paper == paper and run.date == ran_on and run.answers.has(answer)
+      run.paper == paper
+        and run.date == ran_on
+        and run.answers.has(answer)
+        and (ran_on != date or run.grid.value != puzzle.grid)
     }
   }
 
-  recent = archive.filter(run => run.paper == paper and days_apart(run.date, date) <= rule.days)
+  Puzzle { grid, entries, .. } = puzzle
+  recent = archive.filter(run => {
+    run.paper == paper
+      and days_apart(run.date, date) <= rule.days
+      and not (run.date == date and run.grid.value == grid)
+  })
 
   // The recent runs are all that matter, so the search below misses nothing.
   prove every entry in entries {
-    is_repeat(entry.answer, archive, paper, date, rule)
+    is_repeat(entry.answer, grid, archive, paper, date, rule)
       == (entry.answer.size >= rule.min_length
         and any run in recent { run.answers.has(entry.answer) })
   }
 
   var found = List<Finding>()
   for at, entry in entries {
-    invariant reports_repeats(found, entries[..at], archive, paper, date, rule)
+    invariant reports_repeats(found, entries[..at], grid, archive, paper, date, rule)
 
     if entry.answer.size < rule.min_length { continue }
     ran_on = nearest_use(entry.answer, recent, date) else continue
-    prove any run in archive {
-      run.date == ran_on and is_recent_use(run, entry.answer, paper, date, rule)
-    }
+    prove is_nearest_use(ran_on, entry.answer, grid, archive, paper, date, rule)
 
     found.push(Finding { problem: :repeat(entry.answer, ran_on), clues: [entry.label] })
   }
@@ -101,46 +115,81 @@ fn nearest_use(answer: Str, runs: [Run], date: Date) -> Date? {
     any run in runs { run.date == ran_on and run.answers.has(answer) }
   }
 
+  claim if result is some(ran_on) {
+    every run in runs {
+      if run.answers.has(answer) { is_as_near(ran_on, run.date, date) }
+    }
+  }
+
   dates = runs.filter_map(run => if run.answers.has(answer) { run.date } else { none })
   dates.min_by(ran_on => (days_apart(ran_on, date), ran_on.day_number()))
 }
 
 fn days_apart(first: Date, second: Date) -> Int { (first.day_number() - second.day_number()).abs() }
 
-// The rest of this file says what a repeat is, for the claims above.
+// The rest of this file says what a repeat is, for the claims above. `grid` is the submitted one.
 
 pub spec fn is_repeat(
   answer: Text,
+  grid: Grid,
   archive: [Run],
   paper: PaperId,
   date: Date,
   rule: Repeats,
 ) -> Bool {
   answer.size >= rule.min_length
-    and any run in archive { is_recent_use(run, answer, paper, date, rule) }
+    and any run in archive { is_recent_use(run, answer, grid, paper, date, rule) }
 }
 
-spec fn is_recent_use(run: Run, answer: Text, paper: PaperId, date: Date, rule: Repeats) -> Bool {
+spec fn is_recent_use(
+  run: Run,
+  answer: Text,
+  grid: Grid,
+  paper: PaperId,
+  date: Date,
+  rule: Repeats,
+) -> Bool {
   run.paper == paper
     and run.answers.has(answer)
     and date.day_number() - rule.days <= run.date.day_number() <= date.day_number() + rule.days
+    and (run.date != date or run.grid.value != grid)
 }
 
-pub spec fn reports_repeats(
-  found: [Finding],
-  entries: [Entry],
+spec fn is_nearest_use(
+  ran_on: Date,
+  answer: Text,
+  grid: Grid,
   archive: [Run],
   paper: PaperId,
   date: Date,
   rule: Repeats,
 ) -> Bool {
-  repeated = entries.filter(entry => is_repeat(entry.answer, archive, paper, date, rule))
+  (any run in archive {
+    run.date == ran_on and is_recent_use(run, answer, grid, paper, date, rule)
+  })
+    and every run in archive {
+      if is_recent_use(run, answer, grid, paper, date, rule) { is_as_near(ran_on, run.date, date) }
+    }
+}
+
+spec fn is_as_near(one: Date, other: Date, date: Date) -> Bool {
+  (one.day_number() - date.day_number()).abs() <= (other.day_number() - date.day_number()).abs()
+}
+
+pub spec fn reports_repeats(
+  found: [Finding],
+  entries: [Entry],
+  grid: Grid,
+  archive: [Run],
+  paper: PaperId,
+  date: Date,
+  rule: Repeats,
+) -> Bool {
+  repeated = entries.filter(entry => is_repeat(entry.answer, grid, archive, paper, date, rule))
   found.size == repeated.size and every i, entry in repeated {
     found[i].is_about_only(entry.label)
       and found[i].problem is :repeat(answer, ran_on)
       and answer == entry.answer
-      and any run in archive {
-        run.date == ran_on and is_recent_use(run, answer, paper, date, rule)
-      }
+      and is_nearest_use(ran_on, answer, grid, archive, paper, date, rule)
   }
 }

@@ -1,13 +1,15 @@
 import ./samples { date, shown }
 
+// A run of a different grid from the one that's judged.
 fn run(paper: Str, day: Str, answer: Str) -> Run {
-  runs_of(samples.puzzle(answer).entries, [Printing { paper_name: paper, date: date(day) }])[0]
+  runs_of(samples.puzzle("{answer}#OLD"), [Printing { paper_name: paper, date: date(day) }])[0]
 }
 
 // Judges CAT for the Gazette of 10 March 2027.
 fn repeats_in(archive: [Run], rule: Repeats = Repeats { days: 9 }) -> List<Text> {
-  entries = samples.puzzle("CAT").entries
-  shown(repeats(entries, archive, PaperId.of("The Gazette"), date("2027-03-10"), rule))
+  shown(
+    repeats(samples.puzzle("CAT"), archive, PaperId.of("The Gazette"), date("2027-03-10"), rule)
+  )
 }
 
 test "only the paper's own history counts, however its name was typed" {

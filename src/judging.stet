@@ -278,7 +278,7 @@ fn breaches(
     :no_duplicates => vocabulary.duplicate_answers(entries)
     :no_giveaways(rule) => clue_text.giveaways(puzzle, rule)
     :max_clue_length(rule) => clue_text.long_clues(clues, rule.length)
-    :no_repeats(rule) => history.repeats(entries, syndicate.archive, paper, date, rule)
+    :no_repeats(rule) => history.repeats(puzzle, syndicate.archive, paper, date, rule)
   }
 }
 
@@ -382,7 +382,7 @@ spec fn keeps(
     :no_giveaways(rule) => clue_text.gives_nothing_away(puzzle, rule)
     :max_clue_length(rule) => every clue in clues { wording.length(clue.text) <= rule.length }
     :no_repeats(rule) => every entry in entries {
-      not history.is_repeat(entry.answer, archive, paper, date, rule)
+      not history.is_repeat(entry.answer, grid, archive, paper, date, rule)
     }
   }
 }
@@ -413,7 +413,7 @@ spec fn reports(
     :no_duplicates => vocabulary.reports_duplicates(found, entries)
     :no_giveaways(rule) => clue_text.reports_giveaways(found, puzzle, rule)
     :max_clue_length(rule) => clue_text.reports_long_clues(found, clues, rule.length)
-    :no_repeats(rule) => history.reports_repeats(found, entries, archive, paper, date, rule)
+    :no_repeats(rule) => history.reports_repeats(found, entries, grid, archive, paper, date, rule)
   }
 }
 

@@ -62,7 +62,7 @@ test "a repeat blocks only the paper that ran it, and only until it's old enough
     papers: syndicate.standards.papers + [Paper { name: "Courier", editions: [] }],
   }
 
-  syndicate.archive = history.runs_of(samples.puzzle("TO").entries, [
+  syndicate.archive = history.runs_of(samples.puzzle("TO"), [
     Printing { paper_name: "gazette", date: date("2027-01-01") },
     Printing { paper_name: "Courier", date: date("2027-01-07") },
   ])
@@ -74,7 +74,7 @@ test "unlisted papers are refused by name, even with no rule on repeats and no d
   var syndicate = syndicate_with("", 0)
   names = ["Gazete", "herald", "The Sun", "GAZETE"]
   printings = names.map(name => Printing { paper_name: name, date: date("1999-01-01") })
-  syndicate.archive = history.runs_of(samples.puzzle("GO").entries, printings)
+  syndicate.archive = history.runs_of(samples.puzzle("GO"), printings)
   unlisted = UnlistedPapers { names: ["Gazete", "The Sun"] }
   expect judge(tiny, syndicate, week[..each(0, 7)]) fails UnlistedPapers { names: unlisted.names }
   expect "{unlisted}" == `the standards don't list "Gazete" or "The Sun", so ` + unlisted_advice

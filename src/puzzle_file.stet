@@ -18,7 +18,7 @@ import ./wording
 
 pub data PuzzleFile { title: Text?, printings: List<Printing>, puzzle: Puzzle }
 
-pub fn PuzzleFile.runs(self) -> List<Run> { history.runs_of(@puzzle.entries, @printings) }
+pub fn PuzzleFile.runs(self) -> List<Run> { history.runs_of(@puzzle, @printings) }
 
 pub data BadLine { line_number: Int, problem: Problem }
 
