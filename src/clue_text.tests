@@ -81,6 +81,23 @@ test "other apostrophes start no tail" {
   expect gives_away("'S wonderful", "SWONDERFUL")
 }
 
+test "a giveaway never runs across a blank, but may lie on either side" {
+  blank = each(" ___ ", "_", "-__-", " _ _ ", ` "___," `, " ＿＿ ")
+  expect given_away("Go{blank}at", "GOAT GO AT") == "GO AT"
+  expect given_away("Have a go at{blank}ice cream", "GOAT ATICE ICECREAM") == "GOAT ICECREAM"
+}
+
+test "an ending doesn't carry a giveaway across a blank" {
+  rule = Giveaways { endings: ["s"] }
+  expect given_away("Go ___ at", "GOAT GOATS", rule) == ""
+  expect given_away("Go ___ ats", "GOAT GOATS", rule) == ""
+  expect given_away("Cat___s", "CAT CATS", rule) == "CAT CATS"
+}
+
+test "a tail after a blank is still a tail, and isn't joined to the word before" {
+  expect given_away("Cat ___'s law", "CATS CATSLAW SLAW LAW") == "LAW"
+}
+
 test "a paper may let short answers appear" {
   expect gives_away("The end", "THE", Giveaways { min_length: 3 })
   expect not gives_away("The end", "THE", Giveaways { min_length: 4 })

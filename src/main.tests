@@ -165,6 +165,32 @@ test "a clue's tail neither blocks a puzzle nor costs it anything" with scenario
   })
 }
 
+// Judges a puzzle whose one paper asks only that it gives nothing away, and expects one finding.
+fn expect_one_giveaway(rows: [Str], clues: [Str], finding: Str) {
+  edition = `{"days": ["monday"], "pass_mark": 0, "rules": [{"rule": "no_giveaways"}]}`
+  write_file("standards", `{"papers": [{"name": "Post", "editions": [` + "{edition}]}]}")
+  write_file("words", rows.map(row => "{row.replace("#", "")};50").join("\n"))
+  write_file("past/2026/paddle", "Published: Post 2020-01-06\nOLD")
+  write_file("puzzle", "{rows.join("\n{"#".repeat(rows[0].size)}\n")}\n\n{clues.join("\n")}")
+  expect run_judge() == CommandResult {
+    exit_code: 1,
+    stdout: """
+      Vocabulary score 50. Suits 0 of 1.
+
+      Blocked for Post: Monday 2027-01-11
+        must fix: the first clue gives away the second's answer, {finding}
+
+      """,
+  }
+}
+
+test "the words around a blank don't block a puzzle" with scenarios {
+  with_sample(() => {
+    clues = ["A1. Nanny or billy", "A2. Go ___ at", "A3. Have a go at ___"]
+    expect_one_giveaway(["GOAT", "SHOT", "STAB"], clues, "GOAT [3-Across, 1-Across]")
+  })
+}
+
 // Takes each name with the file that has it.
 fn refused_for_papers(unlisted: [(Str, Str)]) -> CommandResult {
   lines = unlisted.map(((name, path)) => "{path}: the standards don't list \"{name}\"")
