@@ -144,22 +144,28 @@ table Spelling | written: Str  | letters: Str | can_be_tail: Bool {
   combining    | "re\u{301}"   | "RE"         | false
 }
 
-// What comes before a word, and whether it can start a tail later in a clue, or at its start.
-table Gap          | written: Str | tail_after_word: Bool | tail_at_start: Bool {
-  space            | " "          | false                 | false
-  straight         | "'"          | true                  | false
-  curly            | "’"          | true                  | false
-  curled_back      | "‘"          | true                  | false
-  modifier         | "\u{2bc}"    | true                  | false
-  full_width       | "\u{ff07}"   | true                  | false
-  hyphen           | "-"          | false                 | false
-  after_period     | ".'"         | true                  | true
-  after_blank      | " ___’"      | true                  | true
-  doubled          | "''"         | true                  | true
-  after_space      | " '"         | false                 | false
-  after_hard_space | "\u{a0}’"    | false                 | false
-  before_space     | "' "         | false                 | false
-  before_hyphen    | "’-"         | false                 | false
+// What comes before a word, whether it can start a tail later in a clue or at its start, and
+// whether it has a blank.
+table Gap          | written: Str | tail_after_word: Bool | tail_at_start: Bool | has_blank: Bool {
+  space            | " "          | false                 | false               | false
+  straight         | "'"          | true                  | false               | false
+  curly            | "’"          | true                  | false               | false
+  curled_back      | "‘"          | true                  | false               | false
+  modifier         | "\u{2bc}"    | true                  | false               | false
+  full_width       | "\u{ff07}"   | true                  | false               | false
+  hyphen           | "-"          | false                 | false               | false
+  after_period     | ".'"         | true                  | true                | false
+  after_blank      | " ___’"      | true                  | true                | true
+  doubled          | "''"         | true                  | true                | false
+  after_space      | " '"         | false                 | false               | false
+  after_hard_space | "\u{a0}’"    | false                 | false               | false
+  before_space     | "' "         | false                 | false               | false
+  before_hyphen    | "’-"         | false                 | false               | false
+  blank            | " ___ "      | false                 | false               | true
+  bare_blank       | "_"          | false                 | false               | true
+  wide_blank       | "\u{ff3f}, " | false                 | false               | true
+  before_blank     | "'_"         | false                 | false               | true
+  blank_and_space  | "-__ '"      | false                 | false               | true
 }
 
 data Piece { gap: Gap, word: Spelling, is_upper: Bool }
@@ -210,6 +216,7 @@ fn rightly_given(pieces: [Piece], endings: [Text]) -> Set<Text> {
   for end in 0..=pieces.size {
     for start in 0..end {
       if splits_nt(pieces, start) or splits_nt(pieces, end) or is_tail(pieces, start) { continue }
+      if pieces[start + 1..end].any(piece => piece.gap.has_blank) { continue }
       answers.extend(spelled_by(pieces[start..end], endings))
     }
   }
@@ -227,7 +234,9 @@ fn expect_right_giveaways(pieces: [Piece], rule: Giveaways) {
   expect found.map(finding => finding.problem) == given.map(answer => Problem.gives_away(answer))
 }
 
-test "a clue gives away just the runs of words that don't begin at a tail" (pieces: Pieces) {
+test "a clue gives away just the runs of words that don't begin at a tail or cross a blank" (
+  pieces: Pieces,
+) {
   expect_right_giveaways(pieces, each(Giveaways {}, Giveaways { endings: ["S", "D"] }))
 }
 
