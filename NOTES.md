@@ -6,7 +6,7 @@ SPEC.md is a short brief, so these were decided without the owner.
 - **Recent as of when?** A weekday is judged for its first date on or after the day that the editor gives. A puzzle that's booked for after that date counts too, since readers would see the repeat either way.
 - **How obscure is a word that isn't in the list?** It's rated 0, so that a misspelling can't pass for a good word.
 - **Should an apostrophe after an opening quotation mark or bracket start a tail?** It does, since only the start of a clue and a space are excepted. So `"'S Wonderful" composer` doesn't give away SWONDERFUL, though it does without its quotation marks.
-- **May a giveaway begin inside an abbreviation, or run across a blank?** It may, since any punctuation parts words and only tails are excepted. So "U.S. aid" gives away SAID, and "Go ___ at" GOAT, which blocks puzzles that a solver would find fair.
+- **May a giveaway begin inside an abbreviation?** It may, since any punctuation parts words. So "U.S. aid" gives away SAID.
 - **Is a ´ or a backtick an apostrophe?** No, so "Reader´s aid" gives away SAID.
 - **Should n't hold a word together only at its end?** It does anywhere, so the TONIC in "gin'n'tonic" gets through.
 - **Should a past puzzle with a rebus be read?** It's refused, and nothing can be judged until it's mended or taken out.
@@ -26,6 +26,7 @@ SPEC.md is a short brief, so these were decided without the owner.
 8. A tail never hides a giveaway that begins anywhere else.
 9. I never get a verdict while some of the history belongs to a paper that the standards don't list.
 10. A puzzle's own booking never counts against that date, and never hides a repeat from any other run.
+11. The words on the two sides of a blank are never joined into a giveaway.
 
 ## Other rules
 - An entry has at least two letters. A letter that's in no entry blocks every paper, since nothing clues it.
@@ -38,6 +39,7 @@ SPEC.md is a short brief, so these were decided without the owner.
 - In the word list, anything after a second semicolon is ignored.
 - A clue gives an answer away as a whole word or several in a row, so "go at" gives away GOAT, but "catalog" doesn't give away CAT. A word isn't split at n't, so "don't" doesn't give away DON, nor "gin'n'tonic" TONIC.
 - An apostrophe may curl either way, or be a prime ′, the full-width ＇, or a modifier letter such as those of Oʻahu and Qurʾan. They're all the same, in papers' names too.
+- The full-width ＿ is an underscore too. A dash or an ellipsis isn't a blank, so "Go ... at" gives away GOAT.
 - A tail's letters have no accents, so "d'Ré" has no tail.
 - An ending is only added to or taken from a stem of three letters or more, with no change of spelling.
 - An asymmetric grid is reported against the allowed symmetry that it's closest to. A disconnected one is reported by the regions outside its largest.

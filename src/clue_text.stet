@@ -103,7 +103,7 @@ fn forms_of(answer: Text, endings: [Text]) -> List<Text> {
 }
 
 // Finds the entries that some run of these words spells. A run may have tails in it, but never
-// begins at one, or "reader's aid" would have SAID.
+// begins at one, or "reader's aid" would have SAID. Nor does it cross a blank.
 fn spelled_entries(words: [ClueWord], forms: Forms) -> Set<Size> {
   proved require forms.knows_longest()
   claim every index: Size {
@@ -134,13 +134,14 @@ fn add_leading_entries(edit given: Set<Size>, words: [ClueWord], forms: Forms) {
 
   var phrase = ""
   for at, word in words {
-    invariant phrase.bytes == spelling(words, at)
+    invariant phrase.bytes == spelling(words, at) and are_in_a_row(words, at)
     invariant every index: Size {
       given.has(index)
         == ((old given).has(index)
           or any count in 1..=at { forms.spells(spelling(words, count), index) })
     }
 
+    if at > 0 and word.follows_blank { break }
     phrase.add(word.letters)
     if phrase.size > forms.longest {
       prove every count in at + 1..=words.size {
@@ -191,7 +192,7 @@ pub fn long_clues(clues: [Clue], limit: Size) -> List<Finding> {
 }
 
 // The rest of this file says what a giveaway is, for the claims above. It takes a clue's words, and
-// which of them are tails, from `wording`.
+// which of them are tails or follow a blank, from `wording`.
 
 pub spec fn gives_nothing_away(puzzle: Puzzle, rule: Giveaways) -> Bool {
   every clue in puzzle.clues {
@@ -213,12 +214,20 @@ spec fn is_in_scope(clue: Clue, entry: Entry, scope: Scope) -> Bool {
   scope is :any_clue or clue.label == entry.label
 }
 
-// Some run of words spells the answer, and it begins anywhere but at a tail.
+// Some run of words spells the answer. It begins anywhere but at a tail, and has no blank inside.
 spec fn has_answer(words: [ClueWord], answer: Text, endings: [Text]) -> Bool {
   any first in 0..words.size {
     not words[first].is_tail and any count in 1..=words.size - first {
-      is_form(spelling(words[first..], count), answer, endings)
+      are_in_a_row(words[first..], count)
+        and is_form(spelling(words[first..], count), answer, endings)
     }
+  }
+}
+
+// No blank comes between the first `count` words.
+spec fn are_in_a_row(words: [ClueWord], count: Int) -> Bool {
+  every at, word in words {
+    if 0 < at < count { not word.follows_blank }
   }
 }
 
@@ -305,5 +314,7 @@ spec fn are_forms_of(forms: Forms, entries: [Entry], min_length: Int, endings: [
 }
 
 spec fn begins_with_form(words: [ClueWord], forms: Forms, index: Size) -> Bool {
-  any count in 1..=words.size { forms.spells(spelling(words, count), index) }
+  any count in 1..=words.size {
+    are_in_a_row(words, count) and forms.spells(spelling(words, count), index)
+  }
 }

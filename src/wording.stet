@@ -39,18 +39,25 @@ pub fn words_in(text: Str) -> List<Text> {
     .filter_map(word => if word.is_empty() { none } else { copy word })
 }
 
-// A tail, such as the S of "cat's", belongs to what comes before it.
-pub data ClueWord { letters: Text, is_tail: Bool }
+// A tail, such as the S of "cat's", belongs to what comes before it. A blank stands for something
+// left out, so a word that follows one isn't next to the word before.
+pub data ClueWord { letters: Text, is_tail: Bool, follows_blank: Bool }
 
 const tails: List<Text> = ["S", "RE", "LL", "D", "VE", "M"]
 
-// Returns the same words as `words_in`, and says which of them are tails.
+// Returns the same words as `words_in`, and says which of them are tails or follow a blank.
 pub fn clue_words(clue: Str) -> List<ClueWord> {
   seen = as_seen(clue)
-  var words = List<ClueWord>()
+  var words = List<ClueWord>(), follows_blank = false
   for part_index, part in split_before_tails(seen) {
-    for index, letters in words_in(part) {
-      words.push(ClueWord { letters, is_tail: part_index > 0 and index == 0 })
+    var is_tail = part_index > 0
+    for index, stretch in unicode.split_where(part, c => c is '_' | '＿') {
+      if index > 0 { follows_blank = true }
+      for letters in words_in(stretch) {
+        words.push(ClueWord { letters, is_tail, follows_blank })
+        is_tail = false
+        follows_blank = false
+      }
     }
   }
 
