@@ -81,6 +81,17 @@ test "other apostrophes start no tail" {
   expect gives_away("'S wonderful", "SWONDERFUL")
 }
 
+test "an apostrophe starts no tail after opening quotation marks and brackets" {
+  before = each("", "Composer of ", "Composer of\u{a0}")
+  opening = each(`"`, "“", "(", "[", `(["“`, "(\u{200e}")
+  expect gives_away("{before}{opening}'S Wonderful", "SWONDERFUL")
+}
+
+test "an apostrophe starts a tail after a quotation mark that ends something" {
+  expect given_away("{each(`"Jaws"`, "“Jaws”", "(Jaws)", `"___"`, `"Jaws!"`)}'s tar", "STAR TAR")
+    == "TAR"
+}
+
 test "a giveaway never runs across a blank, but may lie on either side" {
   blank = each(" ___ ", "_", "-__-", " _ _ ", ` "___," `, " ＿＿ ")
   expect given_away("Go{blank}at", "GOAT GO AT") == "GO AT"

@@ -191,6 +191,21 @@ test "the words around a blank don't block a puzzle" with scenarios {
   })
 }
 
+test "quotation marks don't hide a giveaway, and a title keeps its tail" with scenarios {
+  with_sample(() => {
+    clues = [
+      "A1. Song from 1927",
+      `A2. "'S Wonderful" composer`,
+      `A3. "Jaws"'s tar, Robert Shaw, for one`,
+    ]
+    expect_one_giveaway(
+      ["SWONDERFUL", "GERSHWIN##", "STAR######"],
+      clues,
+      "SWONDERFUL [2-Across, 1-Across]",
+    )
+  })
+}
+
 // Takes each name with the file that has it.
 fn refused_for_papers(unlisted: [(Str, Str)]) -> CommandResult {
   lines = unlisted.map(((name, path)) => "{path}: the standards don't list \"{name}\"")
