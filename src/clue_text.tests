@@ -177,6 +177,10 @@ table Gap          | written: Str | tail_after_word: Bool | tail_at_start: Bool 
   wide_blank       | "\u{ff3f}, " | false                 | false               | true
   before_blank     | "'_"         | false                 | false               | true
   blank_and_space  | "-__ '"      | false                 | false               | true
+  after_quote      | " \"'"       | false                 | false               | false
+  after_openers    | " ([“‘"      | false                 | false               | false
+  close_quote      | "\"'"        | true                  | false               | false
+  quoted_blank     | " \"_\"'"    | true                  | true                | true
 }
 
 data Piece { gap: Gap, word: Spelling, is_upper: Bool }
@@ -257,6 +261,35 @@ test "each word is rightly taken for a tail or not, after each gap and in either
   expect_right_giveaways([piece, cat], Giveaways {})
   expect_right_giveaways([cat, piece], Giveaways {})
   expect_right_giveaways([cat, piece, cat], Giveaways {})
+}
+
+// What may come before an apostrophe.
+type Role = opens | spaces | other
+
+table Mark    | written: Str | role: Role {
+  quote       | "\""         | :opens
+  left_quote  | "“"          | :opens
+  parenthesis | "("          | :opens
+  bracket     | "["          | :opens
+  space       | " "          | :spaces
+  hard_space  | "\u{a0}"     | :spaces
+  right_quote | "”"          | :other
+  closing     | ")"          | :other
+  brace       | "\{"         | :other
+  guillemet   | "«"          | :other
+  apostrophe  | "‘"          | :other
+  dash        | "—"          | :other
+  underscore  | "_"          | :other
+  word        | "Jaws"       | :other
+}
+
+test "an apostrophe starts a tail unless just openers part it from a space or the start" (
+  marks: List<Mark>,
+) {
+  nearest = marks.last_where(mark => mark.role != :opens)
+  is_tail = nearest is some(mark) and mark.role == :other
+  clue = "{marks.map(mark => mark.written).join("")}'s tar"
+  expect gives_away(clue, "STAR") == not is_tail
 }
 
 // A clue's label is that of one of the first few entries, or of none, and clues may share one.
