@@ -5,7 +5,6 @@ SPEC.md is a short brief, so these were decided without the owner.
 - **Which rules are mandatory?** Each paper chooses. A rule is mandatory unless the paper gives it a penalty, and only then can a high vocabulary score make up for it. No paper can waive the rules on clues and numbers.
 - **Recent as of when?** A weekday is judged for its first date on or after the day that the editor gives. A puzzle that's booked for after that date counts too, since readers would see the repeat either way.
 - **How obscure is a word that isn't in the list?** It's rated 0, so that a misspelling can't pass for a good word.
-- **Should an apostrophe after an opening quotation mark or bracket start a tail?** It does, since only the start of a clue and a space are excepted. So `"'S Wonderful" composer` doesn't give away SWONDERFUL, though it does without its quotation marks.
 - **May a giveaway begin inside an abbreviation?** It may, since any punctuation parts words. So "U.S. aid" gives away SAID.
 - **Is a ´ or a backtick an apostrophe?** No, so "Reader´s aid" gives away SAID.
 - **Should n't hold a word together only at its end?** It does anywhere, so the TONIC in "gin'n'tonic" gets through.

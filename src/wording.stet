@@ -73,7 +73,8 @@ fn split_before_tails(clue: Str) -> List<Str> {
       start = at
     }
 
-    can_start_tail = not c.is_space()
+    // These marks pass on what came before them, so "'S has no tail, and "Jaws"'s has one.
+    if c is not '"' | '“' | '(' | '[' { can_start_tail = not c.is_space() }
   }
 
   parts.push(clue[start..])
