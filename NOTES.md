@@ -12,7 +12,6 @@ SPEC.md is a short brief, so these were decided without the owner.
 - **Should every file whose name begins with a dot be skipped?** It is, with no warning, even a past puzzle called ".38 Special.txt".
 - **Should a later line of the word list lower a word's rating?** It doesn't, since the higher one counts.
 - **Should a clue have to give its answer, and its references be checked?** Neither is, so two swapped clues or a stale "See 17-Across" can pass.
-- **Does another project need to import the library?** It can't, since this is laid out as a tool. Only code in src/ can call it.
 
 ## Rules that must always hold
 1. My entries get the numbers that a solver would see in the printed grid.
@@ -46,7 +45,6 @@ SPEC.md is a short brief, so these were decided without the owner.
 - A paper's rules and its edition's both apply. An edition can't relax its paper's rule.
 - A repeat window includes its last day. The nearest run that counts is named, and the earlier of two that are as near.
 - A date that the library is given twice is judged once.
-- The command counts the submitted puzzle's own Published headers as history.
 - Papers' names are compared without case or extra spaces. An unlisted paper that's typed in several such ways is named once, as it's first written, in the past folder and then in the submitted puzzle.
 - The past folder includes its subfolders, and names that begin with a dot are skipped. Any other file there has to be a puzzle with a Published header. A link there is refused if it leads to a folder, or out of the past folder.
 - A puzzle's headers are Title, Published, Author, Editor, Copyright, Date and Notes. Any other is refused, as is an unknown name in the standards, or a paper or a day that's listed twice.

@@ -39,7 +39,7 @@ pub GridError is Shown {
 }
 
 // Reads rows such as "CAT#DOG", in either case.
-pub fn Grid.parse(rows: [Str]) -> Grid {
+pub fn Grid.parse(rows: [Str]) -> Grid fails GridError {
   claim succeeds == is_filled_rectangle(rows)
   claim if succeeds {
     result.height() == rows.size and every row, text in rows {

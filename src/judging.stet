@@ -1,4 +1,4 @@
-// Decides which papers and days a puzzle suits. This is the library's entry point.
+// Decides which papers and days a puzzle suits.
 import time { Date }
 import ./clue_text
 import ./cluing
@@ -40,12 +40,13 @@ pub data Warning { finding: Finding, penalty: u32 }
 // The papers that have a history but no standards, each as its first run writes it.
 pub data UnlistedPapers { names: List<Text> }
 
-pub const unlisted_advice: Str =
+pub fn UnlistedPapers.advice(self) -> Text {
   `correct each name, or list a paper that has left with "editions": []`
+}
 
 pub UnlistedPapers is Shown {
   fn text(self) -> Text {
-    "the standards don't list {@names.map(name => "\"{name}\"").join(" or ")}, so {unlisted_advice}"
+    "the standards don't list {@names.map(name => "\"{name}\"").join(" or ")}, so {@advice()}"
   }
 }
 
@@ -284,7 +285,7 @@ fn breaches(
 
 // The rest of this file says what the right verdict is, for the claims above.
 
-spec fn is_listed(id: PaperId, standards: Standards) -> Bool {
+pub spec fn is_listed(id: PaperId, standards: Standards) -> Bool {
   any paper in standards.papers { paper.id() == id }
 }
 

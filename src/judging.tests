@@ -77,7 +77,7 @@ test "unlisted papers are refused by name, even with no rule on repeats and no d
   syndicate.archive = history.runs_of(samples.puzzle("GO"), printings)
   unlisted = UnlistedPapers { names: ["Gazete", "The Sun"] }
   expect judge(tiny, syndicate, week[..each(0, 7)]) fails UnlistedPapers { names: unlisted.names }
-  expect "{unlisted}" == `the standards don't list "Gazete" or "The Sun", so ` + unlisted_advice
+  expect "{unlisted}" == `the standards don't list "Gazete" or "The Sun", so ` + unlisted.advice()
 }
 
 test "a date that's given twice is judged once" {

@@ -1,14 +1,9 @@
 // The command, which reads the editor's files and prints what the library makes of them.
 import cli
+import crossword { PuzzleFile, Run, Syndicate }
 import io
 import system
 import time { Date }
-import ./history { Run }
-import ./judging { Syndicate }
-import ./puzzle_file { PuzzleFile }
-import ./report
-import ./standards
-import ./word_list
 
 // Judges a crossword against each newspaper's standards.
 type Command =
@@ -34,59 +29,52 @@ fn load<T: Owned, E: Shown>(path: Path, parse: fn(Str) -> T fails E) -> T {
   parse(text) catch e { fail BadInput { message: "{path}: {e}" } }
 }
 
-fn load_puzzle(path: Path) -> PuzzleFile { load(path, text => puzzle_file.parse(text)) }
+fn load_puzzle(path: Path) -> PuzzleFile { load(path, text => crossword.parse_puzzle(text)) }
 
-// The runs that have been read, and the first file that has each way of writing a paper's name.
-data History { runs: List<Run> = [], files: Map<Text, Text> = Map() }
-
-fn History.add(edit self, path: Path, take runs: List<Run>) {
-  for run in runs { _ = @files.get_or_insert_by(run.paper_name, () => "{path}") }
-  @runs.append(runs)
-}
-
-// Reads every file in the folder and those below it, apart from hidden ones.
-fn History.add_folder(edit self, folder: Path) {
+// Reads every file in the folder and those below it, apart from hidden ones. `files` gets the first
+// file that has each way of writing a paper's name.
+fn load_archive(folder: Path, edit files: Map<Text, Text>) -> List<Run> {
   listing = io.list(folder) catch e { fail BadInput { message: "{e.unquoted()}" } }
+  var archive = List<Run>()
   for item in listing {
     if item.name.starts_with(".") { continue }
     path: Path = "{folder}/{item.name}"
     if item.stat.kind is :folder {
-      @add_folder(path)
+      // allow(may-not-terminate): a link isn't listed as a folder, so this only goes down the tree.
+      archive.append(load_archive(path, edit files))
     } else {
-      file = load_puzzle(path)
-      if file.printings.is_empty() {
-        fail BadInput { message: "{path}: a past puzzle needs a Published header" }
-      }
-
-      @add(path, file.runs())
+      runs = load(path, text => crossword.parse_past_puzzle(text))
+      for run in runs { _ = files.get_or_insert_by(run.paper_name, () => "{path}") }
+      archive.append(runs)
     }
   }
+
+  archive
 }
 
 fn judge(path: Path, sources: Sources) -> Outcome {
-  week = judging.week_from(sources.from) else fail BadInput { message: "--from is too late" }
+  week = crossword.week_from(sources.from) else fail BadInput { message: "--from is too late" }
   file = load_puzzle(path)
-  rules = load(sources.standards.path(), text => standards.parse(text))
-  words = load(sources.words.path(), text => word_list.parse(text))
-  var history = History {}
-  history.add_folder(sources.past.path())
+  var files = Map<Text, Text>()
+  syndicate = Syndicate {
+    standards: load(sources.standards.path(), text => crossword.parse_standards(text)),
+    words: load(sources.words.path(), text => crossword.parse_word_list(text)),
+    archive: load_archive(sources.past.path(), edit files),
+  }
 
-  // A puzzle that has already run is part of that paper's history, wherever its file is.
-  history.add(path, file.runs())
-  History { runs, files } = take history
-  syndicate = Syndicate { standards: rules, words, archive: runs }
-  judgment = judging.judge(file.puzzle, syndicate, week) catch unlisted {
+  judgment = crossword.judge(file, syndicate, week) catch unlisted {
     for name in unlisted.names {
-      found_in = files.get(name) else panic("each run was read from a file")
+      // A name that no past puzzle has is from the submitted one.
+      found_in = files.get(name) else "{path}"
       line = "{found_in}: the standards don't list \"{name}\""
       Log.line("crossword: {system.unquoted_line(line)}")
     }
 
-    fail BadInput { message: judging.unlisted_advice }
+    fail BadInput { message: unlisted.advice() }
   }
 
   Outcome {
-    output: report.judgment(file.title, judgment),
+    output: crossword.report(file.title, judgment),
     exit_code: if judgment.verdicts.any(verdict => verdict.suits) { 0 } else { 1 },
   }
 }
@@ -94,7 +82,9 @@ fn judge(path: Path, sources: Sources) -> Outcome {
 fn run(command: Command) -> Outcome {
   match command {
     :judge(puzzle, sources) => judge(puzzle.path(), sources)
-    :number(puzzle) => Outcome { output: report.entries(load_puzzle(puzzle.path()).puzzle) }
+    :number(puzzle) => Outcome {
+      output: crossword.report_entries(load_puzzle(puzzle.path()).puzzle),
+    }
   }
 }
 

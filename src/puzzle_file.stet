@@ -61,6 +61,19 @@ pub fn parse(text: Str) -> PuzzleFile {
   PuzzleFile { title, printings, puzzle: Puzzle.new(Grid.parse(rows), clues) }
 }
 
+// A past puzzle that names no paper would count against nobody.
+pub data NotPublished {}
+
+pub NotPublished is Shown {
+  fn text(self) -> Text { "a past puzzle needs a Published header" }
+}
+
+pub fn parse_past(text: Str) -> List<Run> {
+  file = parse(text)
+  if file.printings.is_empty() { fail NotPublished {} }
+  file.runs()
+}
+
 fn parse_printing(text: Str) -> Printing? {
   [_, .., day] = unicode.words(text) else return none
   Printing { paper_name: unicode.trim(text.trim_suffix(day)), date: try Date.parse(day) }
