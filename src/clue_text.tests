@@ -109,6 +109,10 @@ test "a tail after a blank is still a tail, and isn't joined to the word before"
   expect given_away("Cat ___'s law", "CATS CATSLAW SLAW LAW") == "LAW"
 }
 
+test "a giveaway may begin inside an abbreviation, or after a mark that isn't an apostrophe" {
+  expect gives_away(each("U.S. aid", "Reader´s aid", "Reader`s aid"), "SAID")
+}
+
 test "a paper may let short answers appear" {
   expect gives_away("The end", "THE", Giveaways { min_length: 3 })
   expect not gives_away("The end", "THE", Giveaways { min_length: 4 })
