@@ -82,10 +82,10 @@ pub fn repeats(
   }
 
   Puzzle { grid, entries, .. } = puzzle
-  recent = archive.filter(run => {
-    run.paper == paper
-      and days_apart(run.date, date) <= rule.days
-      and not (run.date == date and run.grid.value == grid)
+  recent = archive.filter_map(run => {
+    if run.paper != paper or days_apart(run.date, date) > rule.days { return none }
+    if run.date == date and run.grid.value == grid { return none }
+    RecentRun { date: run.date, answers: run.answers }
   })
 
   // The recent runs are all that matter, so the search below misses nothing.
@@ -109,7 +109,10 @@ pub fn repeats(
   found
 }
 
-fn nearest_use(answer: Str, runs: [Run], date: Date) -> Date? {
+// A run without its paper's name, which would be slow to copy for each date that's judged.
+data RecentRun { date: Date, answers: Frozen<Set<Text>> }
+
+fn nearest_use(answer: Str, runs: [RecentRun], date: Date) -> Date? {
   claim (result is none) == every run in runs { not run.answers.has(answer) }
   claim if result is some(ran_on) {
     any run in runs { run.date == ran_on and run.answers.has(answer) }
