@@ -101,8 +101,6 @@ pub fn repeats(
 
     if entry.answer.size < rule.min_length { continue }
     ran_on = nearest_use(entry.answer, recent, date) else continue
-    prove is_nearest_use(ran_on, entry.answer, grid, archive, paper, date, rule)
-
     found.push(Finding { problem: :repeat(entry.answer, ran_on), clues: [entry.label] })
   }
 

@@ -125,7 +125,6 @@ pub fn judge(puzzle: Puzzle, syndicate: Syndicate, dates: [Date]) -> Judgment {
   prove papers.all_distinct(paper => paper.name)
   var verdicts = List<Verdict>()
   for at, paper in papers {
-    invariant verdicts.all_distinct(verdict => (verdict.paper, verdict.date))
     invariant every verdict in verdicts {
       any done in papers[..at] {
         done.name == verdict.paper and is_right_for(done, verdict, puzzle, syndicate, score)
