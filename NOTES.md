@@ -15,14 +15,20 @@ There are none.
 9. I never get a verdict while some of the history belongs to a paper that the standards don't list.
 10. A puzzle's own booking never counts against that date, and never hides a repeat from any other run.
 11. The words on the two sides of a blank are never joined into a giveaway.
+12. A theme excuses only its own entries' ratings, and only for an edition that accepts it.
+13. A puzzle with a rebus never suits an edition unless it or its paper has a `max_rebus` rule.
+14. A rebus is one square in the numbering, and never hides a repeat, duplicate or giveaway of the whole answer.
 
 ## Other rules
-- Each paper chooses which of its rules are mandatory. Only one that it gives a penalty can be made up for by a high vocabulary score. No paper can waive the rules on clues and numbers.
+- Each paper chooses which of its rules are mandatory. Only one that it gives a penalty can be made up for by a high vocabulary score. No paper can waive the rules on clues and numbers, or a theme's label that the grid doesn't have.
 - A weekday is judged for its first date on or after the day that the editor gives. A puzzle that's booked for after that date counts as a repeat too.
 - A word that isn't in the list is rated 0.
 - A clue needn't give its answer, and its references aren't checked, so two swapped clues or a stale "See 17-Across" can pass.
-- An entry has at least two letters. A letter that's in no entry blocks every paper, since nothing clues it.
-- A square holds one letter from A to Z. A rebus, a digit or an empty square is refused, in past puzzles too, and nothing is judged until that file is mended or taken out.
+- An entry has at least two squares, so a rebus alone isn't one. A letter or a rebus that's in no entry blocks every paper, since nothing clues it.
+- A square holds one letter from A to Z, or several in brackets. A digit, an empty square, or brackets that are empty, unclosed or hold anything else are refused, in past puzzles too, and nothing is judged until that file is mended or taken out.
+- A theme's labels are written as a clue's are, with any spaces around them. A Theme header that's empty or has a comma to spare is refused, in past puzzles too.
+- A label that the grid doesn't have isn't counted by a `theme` rule.
+- A theme with too few entries points to those that it has, so with none it points nowhere.
 - Invisible characters, such as direction marks, soft hyphens and joiners, are ignored in clues, answers, listed words, endings and papers' names. They don't split a word, or add to a clue's length.
 - A clue with only an answer, or with nothing that can be seen, is blank, and blocks every paper.
 - A clue's answer is what follows its last `~`, so a clue with a `~` of its own has to give its answer.
@@ -36,10 +42,10 @@ There are none.
 - A tail's letters have no accents, so "d'Ré" has no tail.
 - An ending is only added to or taken from a stem of three letters or more, with no change of spelling.
 - An asymmetric grid is reported against the allowed symmetry that it's closest to. A disconnected one is reported by the regions outside its largest.
-- A low score points to the entries that are rated below the pass mark.
+- A low score points to the entries that are rated below the pass mark. An accepted theme's entries aren't rated, so if there are no others, the score of 0 points nowhere.
 - A paper's rules and its edition's both apply. An edition can't relax its paper's rule.
 - A repeat window includes its last day. The nearest run that counts is named, and the earlier of two that are as near.
 - A date that the library is given twice is judged once.
 - Papers' names are compared without case or extra spaces. An unlisted paper that's typed in several such ways is named once, as it's first written, in the past folder and then in the submitted puzzle.
 - The past folder includes its subfolders, and names that begin with a dot are skipped, with no warning. Any other file there has to be a puzzle with a Published header. A link there is refused if it leads to a folder, or out of the past folder.
-- A puzzle's headers are Title, Published, Author, Editor, Copyright, Date and Notes. Any other is refused, as is an unknown name in the standards, or a paper or a day that's listed twice.
+- A puzzle's headers are Title, Published, Theme, Author, Editor, Copyright, Date and Notes. Any other is refused, as is an unknown name in the standards, or a paper or a day that's listed twice.
