@@ -76,6 +76,7 @@ pub type Entry = numbering.Entry
 pub type Label = numbering.Label
 pub type Grid = grid.Grid
 pub type Letter = grid.Letter
+pub type Rebus = grid.Rebus
 pub type Square = grid.Square
 pub type Direction = grid.Direction
 

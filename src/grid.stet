@@ -22,11 +22,15 @@ pub fn Square.step(self, direction: Direction, count: Int) -> Square {
   }
 }
 
-// A cell that's none is a block.
-pub type Grid { pub readonly width: Size, cells: List<List<Letter?>> }
+// All the letters of a square that has more than one.
+pub type Rebus = Text where it.size > 1
+
+// A cell that's none is a block. A rebus's cell has its first letter, and the rare whole text is
+// kept apart, so that an archive of plain grids stays small.
+pub type Grid { pub readonly width: Size, cells: List<List<Letter?>>, rebuses: Map<Square, Rebus> }
   where width > 0 and cells.size > 0 and every row in cells { row.size == width }
 
-pub type GridError = no_letters | uneven_row(Int) | not_filled(Square)
+pub type GridError = no_letters | uneven_row(Int) | not_filled(Square) | bad_rebus(Square)
 
 pub GridError is Shown {
   fn text(self) -> Text {
@@ -34,45 +38,72 @@ pub GridError is Shown {
       :no_letters => "the grid has no letters"
       :uneven_row(row) => "row {row + 1} of the grid isn't as wide as row 1"
       :not_filled(square) => "square {square} must be a letter from A to Z, or # for a block"
+      :bad_rebus(square) => "square {square} must be letters from A to Z in brackets, such as [CAT]"
     }
   }
 }
 
-// Reads rows such as "CAT#DOG", in either case.
+// Reads rows such as "CAT#DOG" or "[CAT]CH#DOG", in either case.
 pub fn Grid.parse(rows: [Str]) -> Grid fails GridError {
   claim succeeds == is_filled_rectangle(rows)
   claim if succeeds {
     result.height() == rows.size and every row, text in rows {
-      result.width == text.size
-        and every column, byte in text.bytes { is_read_as(byte, result.letter_at(row, column)) }
+      result.width == written_squares(text.bytes).size
+        and every column, written in written_squares(text.bytes) {
+          is_read_as(written, result.letters_at(row, column))
+        }
     }
   }
 
-  var cells = List<List<Letter?>>()
+  var cells = List<List<Letter?>>(), rebuses = Map<Square, Rebus>()
   for row, text in rows {
-    invariant cells.size == row and every done in 0..row { is_row_read_as(rows[done], cells[done]) }
-
-    cells.push(parse_row(row, text))
+    cells.push(parse_row(row, split_squares(text.bytes), edit rebuses))
   }
 
   if not cells.any(row => row.any(cell => cell is not none)) { fail GridError.no_letters }
   width = cells[0].size
   if cells.find_where(row => row.size != width) is some(row) { fail GridError.uneven_row(row) }
-  Grid { width, cells }
+  Grid { width, cells, rebuses }
 }
 
-fn parse_row(row: Int, text: Str) -> List<Letter?> {
-  claim succeeds == every byte in text.bytes { is_letter(byte) or byte == '#' }
-  claim if succeeds { is_row_read_as(text, result) }
+// Brackets that aren't closed take the rest of the row.
+fn split_squares(row: [u8]) -> List<[u8]> {
+  claim result == written_squares(row)
 
+  var squares = List<[u8]>(), rest = row
+  squares.reserve(row.size)
+  while not rest.is_empty() {
+    size = if rest[0] == '[' { min(rest.find_or_end(']') + 1, rest.size) } else { 1 }
+    squares.push(rest[..size])
+    rest = rest[size..]
+  }
+
+  squares
+}
+
+fn parse_row(row: Int, squares: [[u8]], edit rebuses: Map<Square, Rebus>) -> List<Letter?> {
   var cells = List<Letter?>()
-  for column, byte in text.upper_ascii().bytes {
-    letter = Letter.of(byte)
-    if letter is none and byte != '#' { fail GridError.not_filled(Square { row, column }) }
-    cells.push(letter)
+  for column, written in squares {
+    square = Square { row, column }
+    if written[0] == '[' {
+      letters = parse_brackets(written) else fail GridError.bad_rebus(square)
+      cells.push(Letter(letters[0]))
+      if letters.size > 1 { rebuses[square] = letters }
+    } else {
+      letter = Letter.of(written[0].upper_ascii())
+      if letter is none and written[0] != '#' { fail GridError.not_filled(square) }
+      cells.push(letter)
+    }
   }
 
   cells
+}
+
+fn parse_brackets(written: [u8]) -> Text? {
+  ['[', _, .., ']'] = written else return none
+  var letters = ""
+  for byte in written[1..written.size - 1] { letters.push(try Letter.of(byte.upper_ascii())) }
+  letters
 }
 
 pub fn Grid.height(self) -> Size { @cells.size }
@@ -81,13 +112,17 @@ pub fn Grid.contains(self, square: Square) -> Bool {
   0 <= square.row < @height() and 0 <= square.column < @width
 }
 
-// Returns none for a block, and for a square that's outside the grid.
+// Returns none for a block, and for a square that's outside the grid. Of a rebus, it returns only
+// the first letter.
 pub fn Grid.letter(self, square: Square) -> Letter? {
   claim result == @letter_at(square.row, square.column)
 
   if not @contains(square) { return none }
   @cells[square.row][square.column]
 }
+
+// Returns none unless the square holds several letters.
+pub fn Grid.rebus(self, square: Square) -> read Rebus? { @rebuses.get(square) }
 
 pub fn Grid.has_letter(self, square: Square) -> Bool { @letter(square) is not none }
 
@@ -125,6 +160,12 @@ pub spec fn Grid.letter_at(self, row: Int, column: Int) -> Letter? {
   if 0 <= row < @cells.size and 0 <= column < @width { @cells[row][column] } else { none }
 }
 
+// All that a square holds, which for a block is nothing.
+pub spec fn Grid.letters_at(self, row: Int, column: Int) -> [u8] {
+  letter = @letter_at(row, column) else return []
+  if @rebuses.get(Square { row, column }) is some(rebus) { rebus.bytes } else { [letter] }
+}
+
 pub spec fn Grid.is_open(self, row: Int, column: Int) -> Bool {
   @letter_at(row, column) is not none
 }
@@ -142,21 +183,34 @@ pub spec fn Grid.is_in_run(self, square: Square, direction: Direction) -> Bool {
   }
 }
 
+// What's written for each square of a row: from a [ as far as the next ], or else one byte.
+spec fn written_squares(row: [u8]) -> [[u8]] {
+  if row.is_empty() { return [] }
+  size = if row[0] != '[' { 1 } else if row.find(']') is some(at) { at + 1 } else { row.size }
+  [row[..size]] + written_squares(row[size..])
+}
+
 spec fn is_filled_rectangle(rows: [Str]) -> Bool {
   (any text in rows {
-    any byte in text.bytes { is_letter(byte) }
+    any written in written_squares(text.bytes) { is_letters(written) }
   })
     and every text in rows {
-      text.size == rows[0].size and every byte in text.bytes { is_letter(byte) or byte == '#' }
+      written_squares(text.bytes).size == written_squares(rows[0].bytes).size
+        and every written in written_squares(text.bytes) { is_letters(written) or written is ['#'] }
     }
 }
 
-spec fn is_letter(byte: u8) -> Bool { byte is 'A'..='Z' | 'a'..='z' }
-
-spec fn is_row_read_as(text: Str, cells: [Letter?]) -> Bool {
-  cells.size == text.size and every column, byte in text.bytes { is_read_as(byte, cells[column]) }
+spec fn without_brackets(written: [u8]) -> [u8] {
+  if written is ['[', _, .., ']'] { written[1..written.size - 1] } else { written }
 }
 
-spec fn is_read_as(byte: u8, cell: Letter?) -> Bool {
-  if cell is some(letter) { byte == letter or byte == letter + ('a' - 'A') } else { byte == '#' }
+spec fn is_letters(written: [u8]) -> Bool {
+  every byte in without_brackets(written) { byte is 'A'..='Z' | 'a'..='z' }
+}
+
+spec fn is_read_as(written: [u8], letters: [u8]) -> Bool {
+  if written is ['#'] { return letters.is_empty() }
+  letters.size == without_brackets(written).size and every i, byte in without_brackets(written) {
+    'A' <= letters[i] <= 'Z' and (byte == letters[i] or byte == letters[i] + ('a' - 'A'))
+  }
 }

@@ -40,6 +40,12 @@ test "the nearest run is named, and the earlier of two that are as near" {
   expect repeats_in(archive) == ["CAT is in this paper's puzzle of 2027-03-08 [1-Across]"]
 }
 
+test "a past rebus repeats its whole answer, and the length is in letters" {
+  archive = [run("The Gazette", "2027-03-09", each("[CA]T", "C[at]"))]
+  expect repeats_in(archive, Repeats { days: 9, min_length: 3 }).size == 1
+  expect repeats_in([run("The Gazette", "2027-03-09", "[CAT]S")]).is_empty()
+}
+
 test "a paper may let short answers repeat" {
   archive = [run("The Gazette", "2027-03-09", "CAT")]
   expect repeats_in(archive, Repeats { days: 9, min_length: 3 }).size == 1

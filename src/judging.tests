@@ -88,16 +88,19 @@ test "a date that's given twice is judged once" {
 }
 
 // Grids that are `tiny` or nearly so, and which of its answers each has.
-table Fill    | rows: Str  | is_tiny: Bool | shares: List<Text> {
-  same        | "AT #O"    | true          | ["AT", "TO"]
-  lower_case  | "at #o"    | true          | ["AT", "TO"]
-  flipped     | "A# TO"    | false         | ["AT", "TO"]
-  wider       | "AT# #O#"  | false         | ["AT", "TO"]
-  taller      | "AT #O ##" | false         | ["AT", "TO"]
-  unblocked   | "AT GO"    | false         | ["AT", "TO"]
-  last_letter | "AT #V"    | false         | ["AT"]
-  one_row     | "TO"       | false         | ["TO"]
-  unrelated   | "GO #X"    | false         | []
+table Fill    | rows: Str   | is_tiny: Bool | shares: List<Text> {
+  same        | "AT #O"     | true          | ["AT", "TO"]
+  lower_case  | "at #o"     | true          | ["AT", "TO"]
+  bracketed   | "[A]T #[o]" | true          | ["AT", "TO"]
+  rebus       | "AT #[OP]"  | false         | ["AT"]
+  rebus_first | "[AT]O"     | false         | []
+  flipped     | "A# TO"     | false         | ["AT", "TO"]
+  wider       | "AT# #O#"   | false         | ["AT", "TO"]
+  taller      | "AT #O ##"  | false         | ["AT", "TO"]
+  unblocked   | "AT GO"     | false         | ["AT", "TO"]
+  last_letter | "AT #V"     | false         | ["AT"]
+  one_row     | "TO"        | false         | ["TO"]
+  unrelated   | "GO #X"     | false         | []
 }
 
 // Days are those of January 2027, around the Friday and the Monday that are judged.

@@ -41,6 +41,25 @@ test "a puzzle's entries are listed" with scenarios {
   })
 }
 
+test "a rebus is listed by all of its letters, and a bad one is named" with scenarios {
+  with_sample(() => {
+    write_file("grid", "[cat]CH\nE#E\n[R]IM\n")
+    expect run_command("number grid") == CommandResult {
+      stdout: """
+        1-Across CATCH at r1c1
+        1-Down CATER at r1c1
+        2-Down HEM at r1c3
+        3-Across RIM at r3c1
+
+        """,
+    }
+
+    write_file("grid", "[CAT]C[H\nE#E\nRIM\n")
+    expect run_command("number grid")
+      == refused("grid: square r1c3 must be letters from A to Z in brackets, such as [CAT]")
+  })
+}
+
 test "a misnumbered clue blocks every paper, and the exit code is 1" with scenarios {
   with_sample(() => {
     write_file("puzzle", sample_puzzle.replace("A6.", "A2."))

@@ -8,14 +8,15 @@ pub Label is Shown {
   fn text(self) -> Text { "{@number}-{@direction.title}" }
 }
 
-// A run of two or more letters, with a block or the grid's edge at each end.
-pub data Entry { label: Label, start: Square, answer: Text }
+// A run of two or more squares, with a block or the grid's edge at each end. `length` counts its
+// squares, and `answer` has all of their letters, so with a rebus it's longer.
+pub data Entry { label: Label, start: Square, length: Size, answer: Text }
 
 pub fn Entry.squares(self) -> List<Square> {
   claim every square: Square { result.has(square) == @covers(square) }
   claim result.all_distinct(square => square)
 
-  List.filled_by(@answer.size, at => @start.step(@label.direction, at))
+  List.filled_by(@length, at => @start.step(@label.direction, at))
 }
 
 // Returns the entries by number, with an Across before the Down that shares its number.
@@ -58,12 +59,15 @@ fn read_entry(grid: Grid, start: Square, label: Label) -> Entry {
   claim result.label == label and result.start == start
   claim spells_answer(grid, result)
 
-  var answer = ""
-  while grid.letter(start.step(label.direction, answer.size)) is some(letter) {
-    answer.push(letter)
+  var answer = "", length = 0
+  loop {
+    square = start.step(label.direction, length)
+    letter = grid.letter(square) else break
+    if grid.rebus(square) is some(letters) { answer.add(letters) } else { answer.push(letter) }
+    length += 1
   }
 
-  Entry { label, start, answer }
+  Entry { label, start, length, answer }
 }
 
 // The rest of this file says what a correct numbering is, for the claims above.
@@ -76,11 +80,11 @@ pub spec fn is_numbering(grid: Grid, entries: [Entry]) -> Bool {
     and is_in_order(entries)
 }
 
-// Whether the square holds one of the entry's letters.
+// Whether the square is one of the entry's.
 pub spec fn Entry.covers(self, square: Square) -> Bool {
   match @label.direction {
-    :across => square.row == @start.row and 0 <= square.column - @start.column < @answer.size
-    :down => square.column == @start.column and 0 <= square.row - @start.row < @answer.size
+    :across => square.row == @start.row and 0 <= square.column - @start.column < @length
+    :down => square.column == @start.column and 0 <= square.row - @start.row < @length
   }
 }
 
@@ -139,17 +143,26 @@ spec fn is_start(grid: Grid, row: Int, column: Int, direction: Direction) -> Boo
   }
 }
 
-// The answer is the grid's letters, as far as the next block or the edge.
+// The answer is all the letters of each square, as far as the next block or the edge.
 spec fn spells_answer(grid: Grid, entry: Entry) -> Bool {
-  Entry { label, start, answer } = entry
-  (every i in 0..answer.size { letter_along(grid, start, label.direction, i) == answer[i] })
-    and letter_along(grid, start, label.direction, answer.size) is none
+  Entry { label, start, length, answer } = entry
+  (every i in 0..length {
+    not letters_along(grid, start, label.direction, i).is_empty()
+  })
+    and letters_along(grid, start, label.direction, length).is_empty()
+    and answer.bytes == spelling(grid, start, label.direction, length)
 }
 
-spec fn letter_along(grid: Grid, start: Square, direction: Direction, count: Int) -> Letter? {
+// The letters of the first `count` squares.
+spec fn spelling(grid: Grid, start: Square, direction: Direction, count: Int) -> [u8] {
+  if count <= 0 { return [] }
+  spelling(grid, start, direction, count - 1) + letters_along(grid, start, direction, count - 1)
+}
+
+spec fn letters_along(grid: Grid, start: Square, direction: Direction, count: Int) -> [u8] {
   match direction {
-    :across => grid.letter_at(start.row, start.column + count)
-    :down => grid.letter_at(start.row + count, start.column)
+    :across => grid.letters_at(start.row, start.column + count)
+    :down => grid.letters_at(start.row + count, start.column)
   }
 }
 

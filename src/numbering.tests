@@ -15,3 +15,12 @@ test "a single letter isn't an entry, and takes no number" {
 test "an entry doesn't run on into the next row" {
   expect listed(["##AB", "CD##"]) == ["1-Across AB", "2-Across CD"]
 }
+
+test "a rebus is one square, with all of its letters in both directions" {
+  expect listed(["[CAT]CH", "E#E", "RIM"])
+    == ["1-Across CATCH", "1-Down CATER", "2-Down HEM", "3-Across RIM"]
+  expect number_entries(Grid.parse(["#[CAT]S"]))[0].squares().map(square => "{square}")
+    == ["r1c2", "r1c3"]
+}
+
+test "a rebus alone isn't an entry" { expect listed(["[CAT]#AT"]) == ["1-Across AT"] }

@@ -44,7 +44,9 @@ pub fn parse(text: Str) -> PuzzleFile {
       if section is :grid { section = :clues }
     } else if section is :clues {
       clues.push(parse_clue(line) else fail BadLine { line_number, problem: :not_a_clue })
-    } else if section is :headers and line.cut(':') is (name, some(value)) {
+    } else if section is :headers
+        and line.cut(':') is (name, some(value))
+        and not ends_in_brackets(name) {
       match name.trim().lower_ascii() {
         "title" => title = unicode.trim(value)
         "published" => printings.push(parse_printing(unicode.trim(value))
@@ -59,6 +61,11 @@ pub fn parse(text: Str) -> PuzzleFile {
   }
 
   PuzzleFile { title, printings, puzzle: Puzzle.new(Grid.parse(rows), clues) }
+}
+
+// A colon in brackets is a bad rebus in the grid's first row, and doesn't make that a header.
+fn ends_in_brackets(text: Str) -> Bool {
+  text.cut_last('[') is (_, some(rest)) and not rest.has(']')
 }
 
 // A past puzzle that names no paper would count against nobody.

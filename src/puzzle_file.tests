@@ -1,5 +1,5 @@
 import random
-import ./grid { Square }
+import ./grid { GridError, Square }
 import ./samples { Newline }
 
 fn across(number: Int) -> Label { Label { number, direction: :across } }
@@ -36,6 +36,11 @@ test "a line that can't be read is named" {
   expect parse("Tilte: x\nAT") fails BadLine { line_number: 1, problem: :unknown_header }
   expect parse("AT\n\nGO") fails BadLine { line_number: 3, problem: :not_a_clue }
   expect parse("AT\n\nA99999999999999999999. x") fails BadLine { problem: :not_a_clue, .. }
+}
+
+test "a colon in the first row's brackets is named by its square" {
+  expect parse("Title: [A:B]\n[AT]E[A:B]") fails GridError.bad_rebus(Square { row: 0, column: 2 })
+  expect parse("Notes [draft]: x\nAT") fails BadLine { line_number: 1, problem: :unknown_header }
 }
 
 test "each Published header has a paper and a date" {
@@ -116,7 +121,9 @@ fn Draft.rows(self) -> List<Text> {
     row => List
       .filled_by(@width, column => {
         is_block = rng.below(4) == 0 and row * @width + column != lettered
-        if is_block { "#" } else { "{Char(u8(Int('A') + rng.below(26)))}" }
+        size = if rng.below(20) == 0 { 2 + rng.below(4) } else { 1 }
+        letters = List.filled_by(size, _ => "{Char(u8(Int('A') + rng.below(26)))}").join("")
+        if is_block { "#" } else if size > 1 { "[{letters}]" } else { letters }
       })
       .join(""),
   )
@@ -155,7 +162,11 @@ fn rows_of(grid: Grid) -> List<Text> {
   List.filled_by(
     grid.height(),
     row => List
-      .filled_by(grid.width, column => { "{Char(grid.letter(Square { row, column }) else '#')}" })
+      .filled_by(grid.width, column => {
+        square = Square { row, column }
+        if grid.rebus(square) is some(letters) { return "[{letters}]" }
+        "{Char(grid.letter(square) else '#')}"
+      })
       .join(""),
   )
 }

@@ -31,3 +31,11 @@ test "an answer that's in the grid twice is one finding" {
   expect shown(duplicate_answers(samples.puzzle("AT T#").entries))
     == ["AT is in the grid more than once [1-Across, 1-Down]"]
 }
+
+test "a rebus hides no duplicate, and a crossing after one is at its own square" {
+  themed = samples.puzzle("[ER]G### #N### #E### ##ERG").entries
+  expect shown(duplicate_answers(themed))
+    == ["ERG is in the grid more than once [1-Across, 3-Across]"]
+  expect shown(obscure_crossings(themed, words, 31))
+    == ["obscure ERG crosses obscure GNE [1-Across, 2-Down, r1c2]"]
+}
