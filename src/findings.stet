@@ -22,6 +22,7 @@ pub type Problem =
   | too_many_blocks(count: Int, limit: Int)
   | too_many_entries(count: Int, limit: Int)
   | too_short(answer: Text, min_length: Int)
+  | too_few_squares(answer: Text, min_length: Int)
   | low_rated(answer: Text, rating: Int, min_rating: Int)
   | obscure_crossing(across: Text, down: Text)
   | duplicate(answer: Text)
@@ -51,6 +52,7 @@ pub Problem is Shown {
       :too_many_entries(count, limit) =>
         "the grid has {count.with_noun("entry", "entries")}, and the limit is {limit}"
       :too_short(answer, min_length) => "{answer} has fewer than {min_length} letters"
+      :too_few_squares(answer, min_length) => "{answer} has fewer than {min_length} squares"
       :low_rated(answer, rating, min_rating) =>
         "{answer} is rated {rating}, and the minimum is {min_rating}"
       :obscure_crossing(across, down) => "obscure {across} crosses obscure {down}"

@@ -373,7 +373,7 @@ spec fn keeps(
     :all_checked => every square: Square { not shape.is_unchecked(square, puzzle) }
     :max_blocks(rule) => shape.has_few_blocks(grid, rule.percent)
     :max_entries(rule) => entries.size <= rule.count
-    :min_length(rule) => every entry in entries { entry.answer.size >= rule.length }
+    :min_length(rule) => every entry in entries { entry.length >= rule.length }
     :min_rating(rule) => every entry in entries { words.rating(entry.answer) >= rule.rating }
     :no_obscure_crossings(rule) => every square: Square {
       not vocabulary.is_guess(square, entries, words, rule.below)

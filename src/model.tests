@@ -10,10 +10,11 @@ import ./standards
 import ./word_list
 
 // With only two letters, answers often repeat, and often appear in clues.
-table Cell | text: Str {
-  a        | "A"
-  b        | "B"
-  block    | "#"
+table Cell | text: Str | written: Str {
+  a        | "A"       | "A"
+  b        | "B"       | "B"
+  rebus    | "AB"      | "[AB]"
+  block    | "#"       | "#"
 }
 
 type Small = Int where 0 <= it <= 12
@@ -39,7 +40,15 @@ table Format | height: Size | width: Size {
 
 // Random blocks would nearly always break a rule in many places. So these are laid symmetrically,
 // and then a few squares are changed, to give grids that keep a rule or only just break it.
-data RealSized { format: Format, symmetry: Symmetry, density: Small, slips: Slips, seed: u64 }
+data RealSized {
+  format: Format,
+  symmetry: Symmetry,
+  density: Small,
+  slips: Slips,
+  has_rebus: Bool,
+  seed: u64,
+}
+
 type Slips = Int where 0 <= it <= 2
 
 fn RealSized.board(self) -> Board {
@@ -47,7 +56,11 @@ fn RealSized.board(self) -> Board {
   height = @format.height
   width = if @symmetry is :diagonal | :antidiagonal { height } else { @format.width }
   cells = List.filled_by(height, _ => List.filled_by(width, _ => {
-    if rng.below(50) < @density { Cell.block } else { Cell.all[rng.below(2)] }
+    if rng.below(50) < @density {
+      Cell.block
+    } else {
+      Cell.all[rng.below(if @has_rebus { 3 } else { 2 })]
+    }
   }))
 
   var board = Board { height, width, cells }
@@ -120,7 +133,8 @@ fn rating(word: Word) -> Int {
 }
 
 fn Board.judged(self, rule: Str, clues: [Str] = []) -> judging.Judgment {
-  puzzle = samples.puzzle(@rows().map(row => @spell(row)).join(" "), clues)
+  rows = @cells.map(row => row.map(cell => cell.written).join(""))
+  puzzle = samples.puzzle(rows.join(" "), clues)
   edition = `{"days": ["monday"], "pass_mark": 0, "rules": [{"rule": ` + "{rule}}]}"
   listed = @words().filter(word => rating(word) > 0)
   syndicate = Syndicate {
@@ -196,7 +210,7 @@ fn Board.expect_right_counts(self, limit: Small) {
   expect @found(`"min_rating", "rating": ` + "{limit}").size
     == words.count(word => rating(word) < limit)
   expect @found(`"min_length", "length": ` + "{limit}").size
-    == words.count(word => word.text.size < limit)
+    == words.count(word => word.squares.size < limit)
   expect @found(`"max_entries", "count": ` + "{limit}").is_empty() == (words.size <= limit)
   expect @found(`"max_entries", "count": ` + "{words.size}").is_empty()
   expect @found(`"no_duplicates"`).sum(finding => finding.clues.size)

@@ -19,6 +19,8 @@ pub fn Entry.squares(self) -> List<Square> {
   List.filled_by(@length, at => @start.step(@label.direction, at))
 }
 
+pub fn Entry.has_rebus(self) -> Bool { @answer.size > @length }
+
 // Returns the entries by number, with an Across before the Down that shares its number.
 pub fn number_entries(grid: Grid) -> List<Entry> {
   claim is_numbering(grid, result)
@@ -151,6 +153,8 @@ spec fn spells_answer(grid: Grid, entry: Entry) -> Bool {
   })
     and letters_along(grid, start, label.direction, length).is_empty()
     and answer.bytes == spelling(grid, start, label.direction, length)
+    and entry.has_rebus()
+      == any i in 0..length { letters_along(grid, start, label.direction, i).size > 1 }
 }
 
 // The letters of the first `count` squares.

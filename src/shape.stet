@@ -117,13 +117,19 @@ pub fn too_many_entries(entries: [Entry], limit: Size) -> List<Finding> {
   [Finding { problem: :too_many_entries(entries.size, limit) }]
 }
 
+// An entry's length is in squares, however many letters they hold.
 pub fn short_entries(entries: [Entry], min_length: Size) -> List<Finding> {
-  claim result.is_empty() == every entry in entries { entry.answer.size >= min_length }
+  claim result.is_empty() == every entry in entries { entry.length >= min_length }
   claim reports_short_entries(result, entries, min_length)
 
-  entries
-    .filter(entry => entry.answer.size < min_length)
-    .map(entry => Finding { problem: :too_short(entry.answer, min_length), clues: [entry.label] })
+  entries.filter(entry => entry.length < min_length).map(entry => Finding {
+    problem: if entry.has_rebus() {
+      :too_few_squares(entry.answer, min_length)
+    } else {
+      :too_short(entry.answer, min_length)
+    },
+    clues: [entry.label],
+  })
 }
 
 // The rest of this file says what each rule asks and what it reports, for the claims above.
@@ -212,11 +218,14 @@ pub spec fn reports_entry_count(found: [Finding], entries: [Entry], limit: Int) 
 }
 
 pub spec fn reports_short_entries(found: [Finding], entries: [Entry], min_length: Int) -> Bool {
-  short = entries.filter(entry => entry.answer.size < min_length)
+  short = entries.filter(entry => entry.length < min_length)
   found.size == short.size and every i, entry in short {
-    found[i].is_about_only(entry.label)
-      and found[i].problem is :too_short(answer, least)
-      and answer == entry.answer
-      and least == min_length
+    found[i].is_about_only(entry.label) and match found[i].problem {
+      :too_short(answer, least) =>
+        answer == entry.answer and least == min_length and not entry.has_rebus()
+      :too_few_squares(answer, least) =>
+        answer == entry.answer and least == min_length and entry.has_rebus()
+      else => false
+    }
   }
 }

@@ -52,3 +52,14 @@ test "a puzzle may be exactly at each limit" {
   expect shown(short_entries(puzzle.entries, 3))
     == ["AT has fewer than 3 letters [1-Across]", "TO has fewer than 3 letters [2-Down]"]
 }
+
+test "a rebus is one square of an entry's length" {
+  entries = samples.puzzle("[CAT]CH E#E [R]IM").entries
+  expect short_entries(entries, 3).is_empty()
+  expect shown(short_entries(entries, 4)) == [
+    "CATCH has fewer than 4 squares [1-Across]",
+    "CATER has fewer than 4 squares [1-Down]",
+    "HEM has fewer than 4 letters [2-Down]",
+    "RIM has fewer than 4 letters [3-Across]",
+  ]
+}
