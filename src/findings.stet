@@ -21,6 +21,7 @@ pub type Problem =
   | unchecked
   | too_many_blocks(count: Int, limit: Int)
   | too_many_entries(count: Int, limit: Int)
+  | too_many_rebuses(count: Int, limit: Int)
   | too_short(answer: Text, min_length: Int)
   | too_few_squares(answer: Text, min_length: Int)
   | low_rated(answer: Text, rating: Int, min_rating: Int)
@@ -51,6 +52,8 @@ pub Problem is Shown {
         "the grid has {count.with_noun("block", "blocks")}, and the limit is {limit}"
       :too_many_entries(count, limit) =>
         "the grid has {count.with_noun("entry", "entries")}, and the limit is {limit}"
+      :too_many_rebuses(count, limit) =>
+        "the grid has {count.with_noun("rebus square", "rebus squares")}, and the limit is {limit}"
       :too_short(answer, min_length) => "{answer} has fewer than {min_length} letters"
       :too_few_squares(answer, min_length) => "{answer} has fewer than {min_length} squares"
       :low_rated(answer, rating, min_rating) =>

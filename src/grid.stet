@@ -137,6 +137,7 @@ pub fn Grid.is_in_entry(self, square: Square, direction: Direction) -> Bool {
 pub fn Grid.squares(self) -> List<Square> {
   claim every square: Square { result.has(square) == @is_inside(square) }
   claim result.size == @height() * @width
+  claim is_in_reading_order(result)
   claim result.all_distinct(square => square)
 
   squares =
@@ -155,6 +156,14 @@ pub fn Grid.letter_squares(self) -> List<Square> {
   @squares().filter(square => @has_letter(square))
 }
 
+// Returns the squares that hold several letters, in reading order.
+pub fn Grid.rebus_squares(self) -> List<Square> {
+  claim @are_the_rebuses(result)
+
+  if @rebuses.is_empty() { return [] }
+  @letter_squares().filter(square => @rebuses.has(square))
+}
+
 // `letter` and `has_letter` for claims, whose numbers may be of any size.
 pub spec fn Grid.letter_at(self, row: Int, column: Int) -> Letter? {
   if 0 <= row < @cells.size and 0 <= column < @width { @cells[row][column] } else { none }
@@ -168,6 +177,23 @@ pub spec fn Grid.letters_at(self, row: Int, column: Int) -> [u8] {
 
 pub spec fn Grid.is_open(self, row: Int, column: Int) -> Bool {
   @letter_at(row, column) is not none
+}
+
+pub spec fn Grid.is_rebus(self, square: Square) -> Bool {
+  @letters_at(square.row, square.column).size > 1
+}
+
+pub spec fn Grid.are_the_rebuses(self, squares: [Square]) -> Bool {
+  is_in_reading_order(squares) and every square: Square { squares.has(square) == @is_rebus(square) }
+}
+
+spec fn is_in_reading_order(squares: [Square]) -> Bool {
+  every j, later in squares {
+    every i in 0..j {
+      squares[i].row < later.row
+        or (squares[i].row == later.row and squares[i].column < later.column)
+    }
+  }
 }
 
 pub spec fn Grid.is_inside(self, square: Square) -> Bool {

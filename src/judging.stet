@@ -19,6 +19,7 @@ pub data Syndicate { standards: Standards, words: WordList, archive: List<Run> }
 
 pub data Judgment {
   score: Int,
+  rebus_squares: List<Square> = [],
   // Faults in the clues and their numbers, which block every paper.
   faults: List<Finding>,
   verdicts: List<Verdict>,
@@ -95,6 +96,20 @@ pub fn judge(puzzle: Puzzle, syndicate: Syndicate, dates: [Date]) -> Judgment {
     }
   }
 
+  // No paper is sent a rebus that it hasn't said it can print.
+  claim if succeeds {
+    every verdict in result.verdicts {
+      if verdict.suits and not result.rebus_squares.is_empty() {
+        any paper in syndicate.standards.papers {
+          paper.name == verdict.paper and any edition in paper.editions {
+            edition.days.has(Weekday.of_date(verdict.date)) and paper.mentions_rebus(edition)
+          }
+        }
+      }
+    }
+  }
+
+  claim if succeeds { puzzle.grid.are_the_rebuses(result.rebus_squares) }
   claim if succeeds { cluing.are_the_faults(result.faults, puzzle) }
   claim if succeeds {
     vocabulary.is_mean_rating(result.score, puzzle.entries, syndicate.words)
@@ -134,7 +149,7 @@ pub fn judge(puzzle: Puzzle, syndicate: Syndicate, dates: [Date]) -> Judgment {
     verdicts.append(judge_paper(puzzle, syndicate, paper, dates, score, faults))
   }
 
-  Judgment { score, faults, verdicts }
+  Judgment { score, rebus_squares: puzzle.grid.rebus_squares(), faults, verdicts }
 }
 
 fn unlisted_papers(archive: [Run], standards: Standards) -> List<Text> {
@@ -207,7 +222,7 @@ fn judge_edition(
   claim gives_reasons(result, puzzle, syndicate, paper, edition, score)
   claim says_where(result, puzzle)
 
-  rules = paper.rules + edition.rules
+  rules = paper.rules_for(edition)
   var blockers = List<Finding>(), warnings = List<Warning>(), penalties = 0
   for at, rule in rules {
     invariant blockers.is_empty() == keeps_mandatory(rules[..at], puzzle, syndicate, paper, date)
@@ -271,6 +286,7 @@ fn breaches(
     :all_checked => shape.unchecked_letters(puzzle)
     :max_blocks(rule) => shape.too_many_blocks(grid, rule.percent)
     :max_entries(rule) => shape.too_many_entries(entries, rule.count)
+    :max_rebus(rule) => shape.too_many_rebuses(grid, rule.count)
     :min_length(rule) => shape.short_entries(entries, rule.length)
     :min_rating(rule) => vocabulary.low_rated(entries, syndicate.words, rule.rating)
     :no_obscure_crossings(rule) =>
@@ -337,7 +353,7 @@ spec fn meets(
   date: Date,
   score: Int,
 ) -> Bool {
-  rules = paper.rules + edition.rules
+  rules = paper.rules_for(edition)
   keeps_mandatory(rules, puzzle, syndicate, paper, date)
     and score - total_penalty(rules, puzzle, syndicate, paper, date) >= edition.pass_mark
 }
@@ -373,6 +389,7 @@ spec fn keeps(
     :all_checked => every square: Square { not shape.is_unchecked(square, puzzle) }
     :max_blocks(rule) => shape.has_few_blocks(grid, rule.percent)
     :max_entries(rule) => entries.size <= rule.count
+    :max_rebus(rule) => shape.has_few_rebuses(grid, rule.count)
     :min_length(rule) => every entry in entries { entry.length >= rule.length }
     :min_rating(rule) => every entry in entries { words.rating(entry.answer) >= rule.rating }
     :no_obscure_crossings(rule) => every square: Square {
@@ -407,6 +424,7 @@ spec fn reports(
     :all_checked => shape.reports_unchecked(found, puzzle)
     :max_blocks(_) => shape.reports_blocks(found, grid)
     :max_entries(rule) => shape.reports_entry_count(found, entries, rule.count)
+    :max_rebus(rule) => shape.reports_rebuses(found, grid, rule.count)
     :min_length(rule) => shape.reports_short_entries(found, entries, rule.length)
     :min_rating(rule) => vocabulary.reports_low_rated(found, entries, words, rule.rating)
     :no_obscure_crossings(rule) => vocabulary.reports_crossings(found, entries, words, rule.below)
@@ -441,7 +459,7 @@ spec fn gives_reasons(
   opaque
 
   Verdict { date, blockers, warnings, .. } = verdict
-  rules = paper.rules + edition.rules
+  rules = paper.rules_for(edition)
   broken = mandatory_findings(rules, puzzle, syndicate, paper, date)
   penalties = total_penalty(rules, puzzle, syndicate, paper, date)
   warnings == penalized_findings(rules, puzzle, syndicate, paper, date)

@@ -56,6 +56,17 @@ test "the highest score doesn't outweigh a mandatory rule, or a missing clue" {
   expect suited(samples.puzzle("AT #O", ["A1. x"]), syndicate_with("", 0, best)).is_empty()
 }
 
+test "a rebus needs a rule that allows it, whatever the score" {
+  rebus = samples.puzzle("[CA]T #O", ["A1. Pet", "D2. Toward"])
+  best = "CAT;4294967295\nTO;4294967295"
+  judgment = judge(rebus, syndicate_with("", 0, best), week)
+  expect judgment.rebus_squares == [Square { row: 0, column: 0 }]
+  expect judgment.verdicts.all(verdict => not verdict.suits)
+  rule =
+    each(`{"rule": "max_rebus", "count": 1}`, `{"rule": "max_rebus", "count": 0, "penalty": 9}`)
+  expect suited(rebus, syndicate_with(rule, 0, best)).size == 4
+}
+
 test "a repeat blocks only the paper that ran it, and only until it's old enough" {
   var syndicate = syndicate_with(`{"rule": "no_repeats", "days": 7}`, 0)
   syndicate.standards = Standards {

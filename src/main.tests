@@ -291,3 +291,92 @@ test "input that can't be used is refused, with its file's name" with scenarios 
       == refused("puzzle: line 3: expected a clue, such as A1. Text or D2. Text ~ ANSWER")
   })
 }
+
+const rebus_grid: Str = "[CAT]CH\nE#E\n[R]IM\n"
+
+// Takes each edition's day, pass mark and rules.
+fn paper(name: Str, rules: [Str], editions: [(Str, Int, Str)]) -> Text {
+  written = editions.map(((day, pass_mark, own_rules)) => {
+    "\{\"days\": [\"{day}\"], \"pass_mark\": {pass_mark}, \"rules\": [{own_rules}]}"
+  })
+
+  "\{\"name\": \"{name}\", \"rules\": [{rules.join(", ")}], \"editions\": [{written.join(", ")}]}"
+}
+
+fn write_syndicate(papers: [Text], words: Str, past: Str = "Published: Post 2020-01-06\nZOO") {
+  write_file("standards", "\{\"papers\": [{papers.join(", ")}]}")
+  write_file("words", words)
+  write_file("past/2026/paddle", past)
+}
+
+test "a rebus is blocked, after the other rules, unless there's a rule on it" with scenarios {
+  with_sample(() => {
+    post = paper(
+      "Post",
+      [`{"rule": "size", "allowed": ["3x3"]}`],
+      [
+        ("monday", 50, ""),
+        ("tuesday", 60, `{"rule": "min_length", "length": 4}`),
+        ("thursday", 50, `{"rule": "max_rebus", "count": 1}`),
+        ("friday", 45, `{"rule": "max_rebus", "count": 0, "penalty": 5}`),
+      ],
+    )
+
+    write_syndicate([post], "CATCH;50\nCATER;50\nHEM;50\nRIM;50")
+    clues = "A1. Snag ~ CATCH\nA3. Edge\nD1. Supply the food ~ CATER\nD2. Dress's edge"
+    write_file("puzzle", "{rebus_grid}\n{clues}")
+    expect run_judge() == CommandResult {
+      stdout: """
+        Vocabulary score 50. Suits 2 of 4.
+
+        Blocked for Post: Monday 2027-01-11
+          must fix: the grid has 1 rebus square, and the limit is 0 [r1c1]
+
+        Blocked for Post: Tuesday 2027-01-12
+          must fix: CATCH has fewer than 4 squares [1-Across]
+          must fix: CATER has fewer than 4 squares [1-Down]
+          must fix: HEM has fewer than 4 letters [2-Down]
+          must fix: RIM has fewer than 4 letters [3-Across]
+          must fix: the grid has 1 rebus square, and the limit is 0 [r1c1]
+          must fix: the score is 50, and the pass mark is 60 [1-Across, 1-Down, 2-Down, 3-Across]
+
+        Suits Post: Thursday 2027-01-14
+
+        Suits Post: Friday 2027-01-15
+          costs 5: the grid has 1 rebus square, and the limit is 0 [r1c1]
+
+        """,
+    }
+  })
+}
+
+test "a rebus hides no giveaway or repeat, and a booking matches square for square" with scenarios {
+  with_sample(() => {
+    rules = [
+      `{"rule": "max_rebus", "count": 1}`,
+      `{"rule": "no_giveaways", "min_length": 5}`,
+      `{"rule": "no_repeats", "days": 30, "min_length": 5}`,
+    ]
+
+    write_syndicate(
+      [paper("Post", rules, [("monday", 50, "")])],
+      "CATCH;50\nCATER;50\nHEM;50\nRIM;50",
+      past: "Published: Post 2027-01-04\n\nC[AT]ER",
+    )
+    write_file("past/b", "Published: Post 2027-01-11\n\nC[ATC]H\nE#E\nRIM")
+    clues = "A1. Snag ~ CATCH\nA3. Edge\nD1. Serve the catch of the day ~ CATER\nD2. Dress's rim"
+    write_file("puzzle", "Published: Post 2027-01-11\n\n{rebus_grid}\n{clues}")
+    expect run_judge() == CommandResult {
+      exit_code: 1,
+      stdout: """
+        Vocabulary score 50. Suits 0 of 1.
+
+        Blocked for Post: Monday 2027-01-11
+          must fix: the first clue gives away the second's answer, CATCH [1-Down, 1-Across]
+          must fix: CATCH is in this paper's puzzle of 2027-01-11 [1-Across]
+          must fix: CATER is in this paper's puzzle of 2027-01-04 [1-Down]
+
+        """,
+    }
+  })
+}

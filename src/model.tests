@@ -135,7 +135,8 @@ fn rating(word: Word) -> Int {
 fn Board.judged(self, rule: Str, clues: [Str] = []) -> judging.Judgment {
   rows = @cells.map(row => row.map(cell => cell.written).join(""))
   puzzle = samples.puzzle(rows.join(" "), clues)
-  edition = `{"days": ["monday"], "pass_mark": 0, "rules": [{"rule": ` + "{rule}}]}"
+  any_rebus = "\{\"rule\": \"max_rebus\", \"count\": {@height * @width}}"
+  edition = `{"days": ["monday"], "pass_mark": 0, "rules": [{"rule": ` + "{rule}}, {any_rebus}]}"
   listed = @words().filter(word => rating(word) > 0)
   syndicate = Syndicate {
     standards: standards.parse(`{"papers": [{"name": "Post", "editions": [` + "{edition}]}]}"),
@@ -216,6 +217,10 @@ fn Board.expect_right_counts(self, limit: Small) {
   expect @found(`"no_duplicates"`).sum(finding => finding.clues.size)
     == words.count(word => words.count(other => other.text == word.text) > 1)
   expect @found(`"size", "allowed": ["2x3"]`).is_empty() == (@height == 2 and @width == 3)
+
+  rebuses = @letters().filter(square => @cell(square) is :rebus)
+  expect @found(`"max_rebus", "count": ` + "{limit}").flat_map(finding => finding.squares)
+    == if rebuses.size > limit { rebuses } else { [] }
 
   area = @height * @width
   expect @found(`"max_blocks", "percent": ` + "{limit * 5}").is_empty()

@@ -1,4 +1,4 @@
-// The rules about a grid's pattern of blocks, whatever its letters are.
+// The rules about a grid's pattern of blocks and rebuses, whatever its letters are.
 import ./findings { Finding }
 import ./grid { Direction, Grid, Square }
 import ./numbering { Entry, is_entered }
@@ -117,6 +117,15 @@ pub fn too_many_entries(entries: [Entry], limit: Size) -> List<Finding> {
   [Finding { problem: :too_many_entries(entries.size, limit) }]
 }
 
+pub fn too_many_rebuses(grid: Grid, limit: Size) -> List<Finding> {
+  claim result.is_empty() == has_few_rebuses(grid, limit)
+  claim reports_rebuses(result, grid, limit)
+
+  squares = grid.rebus_squares()
+  if squares.size <= limit { return [] }
+  [Finding { problem: :too_many_rebuses(squares.size, limit), squares }]
+}
+
 // An entry's length is in squares, however many letters they hold.
 pub fn short_entries(entries: [Entry], min_length: Size) -> List<Finding> {
   claim result.is_empty() == every entry in entries { entry.length >= min_length }
@@ -214,6 +223,20 @@ pub spec fn reports_blocks(found: [Finding], grid: Grid) -> Bool {
 pub spec fn reports_entry_count(found: [Finding], entries: [Entry], limit: Int) -> Bool {
   found.size <= 1 and every finding in found {
     finding.problem is :too_many_entries(count, most) and count == entries.size and most == limit
+  }
+}
+
+pub spec fn has_few_rebuses(grid: Grid, limit: Int) -> Bool {
+  grid.squares().count(square => grid.is_rebus(square)) <= limit
+}
+
+pub spec fn reports_rebuses(found: [Finding], grid: Grid, limit: Int) -> Bool {
+  found.size <= 1 and every finding in found {
+    finding.problem is :too_many_rebuses(count, most)
+      and count == finding.squares.size
+      and most == limit
+      and finding.clues.is_empty()
+      and grid.are_the_rebuses(finding.squares)
   }
 }
 

@@ -63,3 +63,10 @@ test "a rebus is one square of an entry's length" {
     "RIM has fewer than 4 letters [3-Across]",
   ]
 }
+
+test "too many rebuses are all listed, in reading order" {
+  grid = grid_of("A[B][CD] [EF]#G HI[JKL]")
+  expect too_many_rebuses(grid, 3).is_empty()
+  expect shown(too_many_rebuses(grid, 2))
+    == ["the grid has 3 rebus squares, and the limit is 2 [r1c3, r2c1, r3c3]"]
+}

@@ -30,6 +30,7 @@ pub type Check =
   | all_checked
   | max_blocks(BlockLimit)
   | max_entries(Count)
+  | max_rebus(Count)
   | min_length(Length)
   | min_rating(MinRating)
   | no_obscure_crossings(Obscure)
@@ -69,6 +70,31 @@ pub fn Paper.id(self) -> PaperId { PaperId.of(@name) }
 // Returns none if the paper runs no crossword on that day.
 pub fn Paper.edition_on(self, day: Weekday) -> read Edition? {
   @editions.first_where(edition => edition.days.has(day))
+}
+
+// Returns all that an edition is judged by. Some papers can't print a rebus, so none is allowed
+// unless a rule says how many.
+pub fn Paper.rules_for(self, edition: Edition) -> List<Rule> {
+  claim result[..@rules.size + edition.rules.size] == @rules + edition.rules
+  claim if @mentions_rebus(edition) {
+    result.size == @rules.size + edition.rules.size
+  } else {
+    result[@rules.size + edition.rules.size..] is [last]
+      and last.penalty is none
+      and last.check.value is :max_rebus(limit)
+      and limit.count == 0
+  }
+
+  var rules = @rules + edition.rules
+  if not rules.any(rule => rule.check.value is :max_rebus(_)) {
+    rules.push(Rule { check: Flat(Check.max_rebus(Count { count: 0 })) })
+  }
+
+  rules
+}
+
+pub spec fn Paper.mentions_rebus(self, edition: Edition) -> Bool {
+  any rule in @rules + edition.rules { rule.check.value is :max_rebus(_) }
 }
 
 fn are_distinct<T: Key + Copy>(items: [T]) -> Bool { Set.of(items).size == items.size }

@@ -27,6 +27,8 @@ test "a rule that's misspelled, incomplete or out of range is refused" {
     `{"rule": "no_repeats"}`,
     `{"rule": "no_repeats", "days": 30, "min_lenght": 4}`,
     `{"rule": "max_blocks", "percent": 101}`,
+    `{"rule": "max_rebus"}`,
+    `{"rule": "max_rebus", "count": -1}`,
     `{"rule": "symmetry", "any_of": []}`,
     `{"rule": "size", "allowed": []}`,
     `{"rule": "size", "allowed": ["15"]}`,
