@@ -1,4 +1,5 @@
-// The rules that no paper can waive: each entry has exactly one clue, under the right number.
+// The rules that no paper can waive: each entry has exactly one clue, under the right number, and
+// the theme names only entries that are there.
 import ./findings { Finding, Problem, blames_clue, blames_square }
 import ./grid { Direction, Square }
 import ./numbering { Entry, Label, is_entered }
@@ -13,6 +14,7 @@ pub fn faults(puzzle: Puzzle) -> List<Finding> {
   entries_without_one_clue(puzzle.entries, puzzle.clues)
     + clues_that_do_not_fit(puzzle.entries, puzzle.clues)
     + stray_letters(puzzle)
+    + missing_theme_entries(puzzle)
 }
 
 fn entries_without_one_clue(entries: [Entry], clues: [Clue]) -> List<Finding> {
@@ -92,10 +94,23 @@ fn stray_letters(puzzle: Puzzle) -> List<Finding> {
   findings.at_squares(:in_no_entry, squares)
 }
 
+fn missing_theme_entries(puzzle: Puzzle) -> List<Finding> {
+  claim result.is_empty() == has_its_theme(puzzle)
+  claim every finding in result { names_missing_entry(finding, puzzle) }
+  claim every label in puzzle.theme {
+    has_label(puzzle.entries, label) or blames_clue(result, label)
+  }
+
+  in_grid = Set.of(puzzle.theme_entries().map(entry => entry.label))
+  puzzle.theme.keys()
+    .filter(label => not in_grid.has(label))
+    .map(label => Finding { problem: :no_such_theme_entry, clues: [label] })
+}
+
 // The rest of this file says what the faults are, for the claims above.
 
 pub spec fn is_faultless(puzzle: Puzzle) -> Bool {
-  is_fully_clued(puzzle) and has_no_strays(puzzle)
+  is_fully_clued(puzzle) and has_no_strays(puzzle) and has_its_theme(puzzle)
 }
 
 pub spec fn is_fully_clued(puzzle: Puzzle) -> Bool {
@@ -127,7 +142,15 @@ spec fn is_stray(square: Square, puzzle: Puzzle) -> Bool {
     and not is_entered(puzzle.entries, square, :down)
 }
 
-// Each finding is true, and each entry, clue or letter that's at fault is pointed to.
+pub spec fn has_its_theme(puzzle: Puzzle) -> Bool {
+  every label in puzzle.theme { has_label(puzzle.entries, label) }
+}
+
+spec fn has_label(entries: [Entry], label: Label) -> Bool {
+  any entry in entries { entry.label == label }
+}
+
+// Each finding is true, and each entry, clue, letter or label that's at fault is pointed to.
 pub spec fn are_the_faults(found: [Finding], puzzle: Puzzle) -> Bool {
   opaque
 
@@ -136,11 +159,13 @@ pub spec fn are_the_faults(found: [Finding], puzzle: Puzzle) -> Bool {
     is_miscount(finding, entries, clues)
       or is_misfit(finding, entries, clues)
       or lists_strays(finding, puzzle)
+      or names_missing_entry(finding, puzzle)
   })
     and (every entry in entries {
       clue_count(clues, entry) == 1 or blames_clue(found, entry.label)
     })
     and (every clue in clues { has_entry(clue, entries) or blames_clue(found, clue.label) })
+    and (every label in puzzle.theme { has_label(entries, label) or blames_clue(found, label) })
     and (every square: Square { blames_square(found, square) == is_stray(square, puzzle) })
 }
 
@@ -181,4 +206,12 @@ spec fn lists_strays(finding: Finding, puzzle: Puzzle) -> Bool {
   finding.problem is :in_no_entry
     and finding.clues.is_empty()
     and every square: Square { finding.squares.has(square) == is_stray(square, puzzle) }
+}
+
+spec fn names_missing_entry(finding: Finding, puzzle: Puzzle) -> Bool {
+  finding.problem is :no_such_theme_entry
+    and finding.squares.is_empty()
+    and finding.clues is [label]
+    and puzzle.theme.has(label)
+    and not has_label(puzzle.entries, label)
 }

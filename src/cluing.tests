@@ -38,3 +38,16 @@ test "a letter that's in no entry is a fault, so a grid with no entries can't pa
   expect samples.shown(faults(samples.puzzle("A# #B")))
     == ["a letter that's in no entry can't be clued [r1c1, r2c2]"]
 }
+
+test "each theme label that the grid lacks is one fault, as written and after the others" {
+  expect samples.shown(
+    faults(samples.puzzle("AT# #O# ##X", ["A1. x"], theme: "A99, A1, D1, a99, A0"))
+  )
+    == [
+      "TO has no clue [2-Down]",
+      "a letter that's in no entry can't be clued [r3c3]",
+      "the theme names an entry that the grid doesn't have [99-Across]",
+      "the theme names an entry that the grid doesn't have [1-Down]",
+      "the theme names an entry that the grid doesn't have [0-Across]",
+    ]
+}

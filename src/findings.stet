@@ -15,6 +15,7 @@ pub type Problem =
   | misnumbered(answer: Text, belongs_at: Label)
   | wrong_answer(written: Text, in_grid: Text)
   | in_no_entry
+  | no_such_theme_entry
   | wrong_size(size: Dimensions, allowed: List<Dimensions>)
   | asymmetric(closest: Symmetry)
   | cut_off
@@ -43,6 +44,7 @@ pub Problem is Shown {
       :misnumbered(answer, belongs_at) => "the clue is for {answer}, which is {belongs_at}"
       :wrong_answer(written, in_grid) => "the clue is for {written}, but the grid has {in_grid}"
       :in_no_entry => "a letter that's in no entry can't be clued"
+      :no_such_theme_entry => "the theme names an entry that the grid doesn't have"
       :wrong_size(size, allowed) =>
         "the grid is {size}, and must be {allowed.map(each => "{each}").join(" or ")}"
       :asymmetric(closest) => "these squares break {closest.name} symmetry"

@@ -20,7 +20,7 @@ pub data Syndicate { standards: Standards, words: WordList, archive: List<Run> }
 pub data Judgment {
   score: Int,
   rebus_squares: List<Square> = [],
-  // Faults in the clues and their numbers, which block every paper.
+  // Faults in the clues, their numbers and the theme's labels, which block every paper.
   faults: List<Finding>,
   verdicts: List<Verdict>,
 }
@@ -86,12 +86,14 @@ pub fn judge(puzzle: Puzzle, syndicate: Syndicate, dates: [Date]) -> Judgment {
     every verdict in result.verdicts { dates.has(verdict.date) }
   }
 
-  // No paper is sent a puzzle with a clue that's missing, doubled or misnumbered, or a letter that
-  // no clue leads to.
+  // No paper is sent a puzzle with a clue that's missing, doubled or misnumbered, a letter that
+  // no clue leads to, or a theme entry that isn't there.
   claim if succeeds {
     every verdict in result.verdicts {
       if verdict.suits {
-        cluing.is_fully_clued(puzzle) and cluing.has_no_strays(puzzle)
+        cluing.is_fully_clued(puzzle)
+          and cluing.has_no_strays(puzzle)
+          and cluing.has_its_theme(puzzle)
       }
     }
   }
@@ -278,7 +280,7 @@ fn breaches(
   claim reports(result, check, puzzle, syndicate, paper, date)
   claim every finding in result { has_place(finding) }
 
-  Puzzle { grid, entries, clues } = puzzle
+  Puzzle { grid, entries, clues, .. } = puzzle
   match check {
     :size(rule) => shape.wrong_size(grid, rule.allowed)
     :symmetry(rule) => shape.asymmetry(grid, rule.any_of)
@@ -380,7 +382,7 @@ spec fn keeps(
 ) -> Bool {
   opaque
 
-  Puzzle { grid, entries, clues } = puzzle
+  Puzzle { grid, entries, clues, .. } = puzzle
   Syndicate { words, archive, .. } = syndicate
   match check {
     :size(rule) => shape.has_allowed_size(grid, rule.allowed)
@@ -415,7 +417,7 @@ spec fn reports(
 ) -> Bool {
   opaque
 
-  Puzzle { grid, entries, clues } = puzzle
+  Puzzle { grid, entries, clues, .. } = puzzle
   Syndicate { words, archive, .. } = syndicate
   match check {
     :size(rule) => shape.reports_size(found, grid, rule.allowed)

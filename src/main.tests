@@ -361,7 +361,7 @@ test "a rebus hides no giveaway or repeat, and a booking matches square for squa
     write_syndicate(
       [paper("Post", rules, [("monday", 50, "")])],
       "CATCH;50\nCATER;50\nHEM;50\nRIM;50",
-      past: "Published: Post 2027-01-04\n\nC[AT]ER",
+      past: "Theme: A1, D7\nPublished: Post 2027-01-04\n\nC[AT]ER",
     )
     write_file("past/b", "Published: Post 2027-01-11\n\nC[ATC]H\nE#E\nRIM")
     clues = "A1. Snag ~ CATCH\nA3. Edge\nD1. Serve the catch of the day ~ CATER\nD2. Dress's rim"

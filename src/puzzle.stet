@@ -9,10 +9,16 @@ pub type Puzzle {
   pub readonly grid: Grid,
   pub readonly entries: List<Entry>,
   pub readonly clues: List<Clue>,
+  // The labels that the constructor calls the theme, in the order written. The grid may lack some.
+  pub readonly theme: Set<Label>,
 }
   claim numbering.is_numbering(@grid, @entries)
 
-pub fn Puzzle.new(take grid: Grid, take clues: List<Clue>) -> Puzzle {
+pub fn Puzzle.new(take grid: Grid, take clues: List<Clue>, take theme: Set<Label>) -> Puzzle {
   entries = numbering.number_entries(grid)
-  Puzzle { grid, entries, clues }
+  Puzzle { grid, entries, clues, theme }
+}
+
+pub fn Puzzle.theme_entries(self) -> List<Entry> {
+  @entries.filter(entry => @theme.has(entry.label))
 }

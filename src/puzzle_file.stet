@@ -1,6 +1,7 @@
 // Reads a puzzle's file, which has any headers, then the grid, a blank line, and the clues.
 //
 //     Title: Tiny
+//     Theme: A1, D2
 //     Published: Valley Gazette 2026-12-01
 //
 //     AT
@@ -24,8 +25,9 @@ pub data BadLine { line_number: Int, problem: Problem }
 
 pub table Problem | message: Str {
   // If other headers were skipped, a misspelled Published would hide a puzzle from its paper.
-  unknown_header  | "expected Title, Published, Author, Editor, Copyright, Date or Notes"
+  unknown_header  | "expected Title, Published, Theme, Author, Editor, Copyright, Date or Notes"
   not_a_printing  | "expected a paper and a date, such as Published: Gazette 2026-12-01"
+  not_a_theme     | "expected labels with commas between them, such as Theme: A1, D12"
   not_a_clue      | "expected a clue, such as A1. Text or D2. Text ~ ANSWER"
 }
 
@@ -37,7 +39,7 @@ type Section = headers | grid | clues
 
 pub fn parse(text: Str) -> PuzzleFile {
   var section = Section.headers, title: Text? = none, printings = List<Printing>()
-  var rows = List<Str>(), clues = List<Clue>()
+  var rows = List<Str>(), clues = List<Clue>(), theme = Set<Label>()
   for index, line in wording.trimmed_lines(text) {
     line_number = index + 1
     if line.is_empty() {
@@ -51,6 +53,8 @@ pub fn parse(text: Str) -> PuzzleFile {
         "title" => title = unicode.trim(value)
         "published" => printings.push(parse_printing(unicode.trim(value))
           else fail BadLine { line_number, problem: :not_a_printing })
+        "theme" =>
+          theme.extend(parse_theme(value) else fail BadLine { line_number, problem: :not_a_theme })
         "author" | "editor" | "copyright" | "date" | "notes" => {}
         else => fail BadLine { line_number, problem: :unknown_header }
       }
@@ -60,7 +64,7 @@ pub fn parse(text: Str) -> PuzzleFile {
     }
   }
 
-  PuzzleFile { title, printings, puzzle: Puzzle.new(Grid.parse(rows), clues) }
+  PuzzleFile { title, printings, puzzle: Puzzle.new(Grid.parse(rows), clues, theme) }
 }
 
 // A colon in brackets is a bad rebus in the grid's first row, and doesn't make that a header.
@@ -84,6 +88,12 @@ pub fn parse_past(text: Str) -> List<Run> {
 fn parse_printing(text: Str) -> Printing? {
   [_, .., day] = unicode.words(text) else return none
   Printing { paper_name: unicode.trim(text.trim_suffix(day)), date: try Date.parse(day) }
+}
+
+fn parse_theme(text: Str) -> List<Label>? {
+  var labels = List<Label>()
+  for name in text.split(',') { labels.push(try parse_label(unicode.trim(name))) }
+  labels
 }
 
 fn parse_clue(line: Str) -> Clue? {

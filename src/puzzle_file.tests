@@ -53,6 +53,38 @@ test "each Published header has a paper and a date" {
   }
 }
 
+test "Theme headers add up, and a label that's given twice counts once" {
+  puzzle = parse("Theme: d2,A9\nTHEME :A1 ,\u{a0}D2\nAT\n#O").puzzle
+  expect puzzle.theme.map(label => "{label}") == ["2-Down", "9-Across", "1-Across"]
+  expect puzzle.theme_entries().map(entry => entry.answer) == ["AT", "TO"]
+}
+
+test "a Theme header has to be labels with commas between them, in a past puzzle too" {
+  labels = each(
+    "",
+    ",",
+    "A1,",
+    ",A1",
+    "A1,,D2",
+    "A1 D2",
+    "A1; D2",
+    "A 1",
+    "A1.",
+    "1-Across",
+    "A",
+    "É1",
+    "Pets",
+  )
+  text = "Published: Post 2020-01-06\nTheme: {labels}\nAT"
+  expect parse(text) fails BadLine { line_number: 2, problem: :not_a_theme }
+  expect parse_past(text) fails BadLine { line_number: 2, problem: :not_a_theme }
+}
+
+test "a past puzzle's theme changes nothing" {
+  past = "Published: Post 2020-01-06\nAT"
+  expect parse_past("Theme: A1, D7\n{past}") == parse_past(past)
+}
+
 test "a header ends at a lone carriage return" {
   file = parse("Published: Post 2020-01-06\nNotes: Rerun\rPublished: Post 2027-01-04\nAT")
   expect file.printings.map(printing => "{printing.date}") == ["2020-01-06", "2027-01-04"]
@@ -64,6 +96,7 @@ table Header | written: Str                            | title: Str?   | printin
   subtitled  | "TITLE :Café: No. 2"                    | "Café: No. 2" | none
   gazette    | "Published: Valley  GAZETTE 2026-12-01" | none          | "Valley  GAZETTE 2026-12-01"
   dated_name | "published:Post 2000\t2028-02-29"       | none          | "Post 2000 2028-02-29"
+  theme      | "Theme: A1, d12"                        | none          | none
   author     | "Author: A1. Setter"                    | none          | none
   editor     | "editor:"                               | none          | none
   copyright  | "Copyright: © 2027"                     | none          | none
@@ -187,6 +220,7 @@ test "a bad header is never skipped, wherever it is" (draft: Draft, place: Size)
   (bad, problem) = each(
     ("Publised: Post 2027-01-01", Problem.unknown_header),
     ("Published: Post 2027-02-29", Problem.not_a_printing),
+    ("Theme: A1 D2", Problem.not_a_theme),
   )
   var lines = draft.lines()
   at = place % (draft.header_lines().size + 1)

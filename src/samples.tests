@@ -4,9 +4,10 @@ import ./findings { Finding }
 import ./puzzle { Puzzle }
 import ./puzzle_file
 
-// Takes the grid's rows with spaces between them, and the clues' lines.
-pub fn puzzle(rows: Str, clues: [Str] = []) -> Puzzle {
-  puzzle_file.parse("{rows.replace(" ", "\n")}\n\n{clues.join("\n")}").puzzle
+// Takes the grid's rows with spaces between them, the clues' lines, and any Theme header's labels.
+pub fn puzzle(rows: Str, clues: [Str] = [], theme: Str = "") -> Puzzle {
+  header = if theme.is_empty() { "" } else { "Theme: {theme}\n" }
+  puzzle_file.parse("{header}{rows.replace(" ", "\n")}\n\n{clues.join("\n")}").puzzle
 }
 
 pub fn date(text: Str) -> Date { Date.parse(text) else panic("not a date") }
