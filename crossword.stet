@@ -15,6 +15,7 @@ import ./src/puzzle_file
 import ./src/report as reporting
 import ./src/shape
 import ./src/standards
+import ./src/theming
 import ./src/word_list
 
 // Reads a puzzle's file, and numbers its entries, which are in the result's `puzzle.entries`.
@@ -110,6 +111,7 @@ pub type Obscure = standards.Obscure
 pub type Giveaways = clue_text.Giveaways
 pub type Scope = clue_text.Scope
 pub type Repeats = history.Repeats
+pub type ThemeSize = theming.ThemeSize
 
 // What was found.
 pub type Judgment = judging.Judgment

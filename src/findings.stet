@@ -32,6 +32,8 @@ pub type Problem =
   | gives_away(answer: Text)
   | long_clue(length: Int, limit: Int)
   | repeat(answer: Text, ran_on: Date)
+  | small_theme(count: Int, minimum: Int)
+  | large_theme(count: Int, limit: Int)
   | low_score(score: Int, penalties: Int, pass_mark: Int)
 
 pub Problem is Shown {
@@ -66,6 +68,10 @@ pub Problem is Shown {
       :gives_away(answer) => "the first clue gives away the second's answer, {answer}"
       :long_clue(length, limit) => "the clue has {length} characters, and the limit is {limit}"
       :repeat(answer, ran_on) => "{answer} is in this paper's puzzle of {ran_on}"
+      :small_theme(count, minimum) =>
+        "the theme has {count.with_noun("entry", "entries")}, and the minimum is {minimum}"
+      :large_theme(count, limit) =>
+        "the theme has {count.with_noun("entry", "entries")}, and the limit is {limit}"
       :low_score(score, 0, pass_mark) => "the score is {score}, and the pass mark is {pass_mark}"
       :low_score(score, penalties, pass_mark) =>
         "the score is {score} less {penalties} in penalties, and the pass mark is {pass_mark}"
@@ -97,9 +103,10 @@ pub spec fn Finding.is_about_only(self, label: Label) -> Bool {
   @clues == [label] and @squares.is_empty()
 }
 
-// It points to a square or a clue, unless it's about the grid's size or how many entries there are.
+// It points to a square or a clue, unless it's about the grid's size, how many entries there are,
+// or there being no theme.
 pub spec fn has_place(finding: Finding) -> Bool {
   not finding.squares.is_empty()
     or not finding.clues.is_empty()
-    or finding.problem is :wrong_size(_, _) | :too_many_entries(_, _)
+    or finding.problem is :wrong_size(_, _) | :too_many_entries(_, _) | :small_theme(0, _)
 }

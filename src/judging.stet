@@ -10,6 +10,7 @@ import ./puzzle { Puzzle }
 import ./regions
 import ./shape
 import ./standards { Check, Edition, Paper, Rule, Standards, Weekday }
+import ./theming
 import ./vocabulary
 import ./word_list { WordList }
 import ./wording
@@ -297,6 +298,7 @@ fn breaches(
     :no_giveaways(rule) => clue_text.giveaways(puzzle, rule)
     :max_clue_length(rule) => clue_text.long_clues(clues, rule.length)
     :no_repeats(rule) => history.repeats(puzzle, syndicate.archive, paper, date, rule)
+    :theme(rule) => theming.wrong_size(puzzle, rule)
   }
 }
 
@@ -403,6 +405,7 @@ spec fn keeps(
     :no_repeats(rule) => every entry in entries {
       not history.is_repeat(entry.answer, grid, archive, paper, date, rule)
     }
+    :theme(rule) => theming.has_allowed_size(puzzle, rule)
   }
 }
 
@@ -434,6 +437,7 @@ spec fn reports(
     :no_giveaways(rule) => clue_text.reports_giveaways(found, puzzle, rule)
     :max_clue_length(rule) => clue_text.reports_long_clues(found, clues, rule.length)
     :no_repeats(rule) => history.reports_repeats(found, entries, grid, archive, paper, date, rule)
+    :theme(rule) => theming.reports_size(found, puzzle, rule)
   }
 }
 

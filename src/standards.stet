@@ -5,6 +5,7 @@ import time { Date }
 import ./clue_text { Giveaways }
 import ./history { PaperId, Repeats }
 import ./shape { Dimensions, Percent, Symmetries }
+import ./theming { ThemeSize }
 import ./word_list { Rating }
 import ./wording
 
@@ -38,6 +39,7 @@ pub type Check =
   | no_giveaways(Giveaways)
   | max_clue_length(Length)
   | no_repeats(Repeats)
+  | theme(ThemeSize)
 
 pub data Sizes { allowed: List<Dimensions> } where not allowed.is_empty(), "must allow a size"
 pub data AnyOf { any_of: Symmetries }

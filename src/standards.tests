@@ -29,11 +29,20 @@ test "a rule that's misspelled, incomplete or out of range is refused" {
     `{"rule": "max_blocks", "percent": 101}`,
     `{"rule": "max_rebus"}`,
     `{"rule": "max_rebus", "count": -1}`,
+    `{"rule": "theme", "min": 1}`,
+    `{"rule": "theme", "max": 1}`,
+    `{"rule": "theme", "min": -1, "max": 1}`,
     `{"rule": "symmetry", "any_of": []}`,
     `{"rule": "size", "allowed": []}`,
     `{"rule": "size", "allowed": ["15"]}`,
   )
   expect refusal(with_rule(rule)).starts_with(`"papers[0].rules[0]`)
+}
+
+test "a theme's min may equal its max, but not be above it" {
+  expect refusal(with_rule(`{"rule": "theme", "min": 2, "max": 2, "penalty": 1}`)) == "accepted"
+  expect refusal(with_rule(`{"rule": "theme", "min": 3, "max": 2}`))
+    == `"papers[0].rules[0]": has a min above its max`
 }
 
 test "a paper or a day can't be listed twice" {

@@ -1,0 +1,38 @@
+// The rule about how many entries a puzzle's theme has.
+import ./findings { Finding, Problem }
+import ./puzzle { Puzzle }
+
+pub data ThemeSize { min: Size, max: Size } where min <= max, "has a min above its max"
+
+pub fn wrong_size(puzzle: Puzzle, rule: ThemeSize) -> List<Finding> {
+  claim result.is_empty() == has_allowed_size(puzzle, rule)
+  claim reports_size(result, puzzle, rule)
+
+  clues = puzzle.theme_entries().map(entry => entry.label)
+  if clues.size < rule.min {
+    [Finding { problem: :small_theme(clues.size, rule.min), clues }]
+  } else if clues.size > rule.max {
+    [Finding { problem: :large_theme(clues.size, rule.max), clues }]
+  } else {
+    []
+  }
+}
+
+// The rest of this file says what the rule asks and what it reports, for the claims above.
+
+pub spec fn has_allowed_size(puzzle: Puzzle, rule: ThemeSize) -> Bool {
+  rule.min <= puzzle.entries.count(entry => puzzle.theme.has(entry.label)) <= rule.max
+}
+
+pub spec fn reports_size(found: [Finding], puzzle: Puzzle, rule: ThemeSize) -> Bool {
+  themed = puzzle.entries.filter(entry => puzzle.theme.has(entry.label))
+  found.size <= 1 and every finding in found {
+    finding.squares.is_empty()
+      and finding.clues == themed.map(entry => entry.label)
+      and match finding.problem {
+        :small_theme(count, least) => count == themed.size and least == rule.min and count < least
+        :large_theme(count, most) => count == themed.size and most == rule.max and count > most
+        else => false
+      }
+  }
+}
