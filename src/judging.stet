@@ -20,6 +20,8 @@ pub data Syndicate { standards: Standards, words: WordList, archive: List<Run> }
 
 pub data Judgment {
   score: Int,
+  score_without_theme: Int,
+  theme_entries: List<Entry> = [],
   rebus_squares: List<Square> = [],
   // Faults in the clues, their numbers and the theme's labels, which block every paper.
   faults: List<Finding>,
@@ -118,6 +120,14 @@ pub fn judge(puzzle: Puzzle, syndicate: Syndicate, dates: [Date]) -> Judgment {
     vocabulary.is_mean_rating(result.score, puzzle.entries, syndicate.words)
   }
 
+  claim if succeeds {
+    result.theme_entries == puzzle.entries.filter(entry => puzzle.theme.has(entry.label))
+  }
+
+  claim if succeeds {
+    vocabulary.is_mean_rating(result.score_without_theme, theming.unthemed(puzzle), syndicate.words)
+  }
+
   // A puzzle is never turned away without a reason.
   claim if succeeds {
     every verdict in result.verdicts {
@@ -138,6 +148,7 @@ pub fn judge(puzzle: Puzzle, syndicate: Syndicate, dates: [Date]) -> Judgment {
   if not unlisted.is_empty() { fail UnlistedPapers { names: unlisted } }
 
   score = vocabulary.score(puzzle.entries, syndicate.words)
+  score_without_theme = vocabulary.score(puzzle.other_entries(), syndicate.words)
   faults = cluing.faults(puzzle)
   papers = syndicate.standards.papers
   prove papers.all_distinct(paper => paper.name)
@@ -152,7 +163,14 @@ pub fn judge(puzzle: Puzzle, syndicate: Syndicate, dates: [Date]) -> Judgment {
     verdicts.append(judge_paper(puzzle, syndicate, paper, dates, score, faults))
   }
 
-  Judgment { score, rebus_squares: puzzle.grid.rebus_squares(), faults, verdicts }
+  Judgment {
+    score,
+    score_without_theme,
+    theme_entries: puzzle.theme_entries(),
+    rebus_squares: puzzle.grid.rebus_squares(),
+    faults,
+    verdicts,
+  }
 }
 
 fn unlisted_papers(archive: [Run], standards: Standards) -> List<Text> {

@@ -67,6 +67,13 @@ test "a rebus needs a rule that allows it, whatever the score" {
   expect suited(rebus, syndicate_with(rule, 0, best)).size == 4
 }
 
+test "a caller gets the theme entries and both scores" {
+  (theme, answers, without) = each(("D2, A9", "TO", 40), ("D2, A1", "AT TO", 0), ("A9", "", 50))
+  judgment = judge(samples.puzzle("AT #O", theme: theme), syndicate_with("", 0), week)
+  expect judgment.theme_entries.map(entry => entry.answer).join(" ") == answers
+  expect (judgment.score, judgment.score_without_theme) == (50, without)
+}
+
 test "a repeat blocks only the paper that ran it, and only until it's old enough" {
   var syndicate = syndicate_with(`{"rule": "no_repeats", "days": 7}`, 0)
   syndicate.standards = Standards {

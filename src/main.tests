@@ -380,3 +380,30 @@ test "a rebus hides no giveaway or repeat, and a booking matches square for squa
     }
   })
 }
+
+test "a theme's missing entry blocks every paper, and only a real one changes the summary"
+    with scenarios {
+  with_sample(() => {
+    post = paper("Post", [`{"rule": "theme", "min": 2, "max": 5}`], [("monday", 50, "")])
+    write_syndicate([post], "AT;40\nTO;60")
+    write_file("puzzle", "Theme: A99, A1, D1, A99\n\nAT\n#O\n\nA1. Located in\n")
+    expect run_judge() == CommandResult {
+      exit_code: 1,
+      stdout: """
+        Vocabulary score 50, or 60 without the theme. Suits 0 of 1.
+
+        Blocked everywhere
+          must fix: TO has no clue [2-Down]
+          must fix: the theme names an entry that the grid doesn't have [99-Across]
+          must fix: the theme names an entry that the grid doesn't have [1-Down]
+
+        Blocked for Post: Monday 2027-01-11
+          must fix: the theme has 1 entry, and the minimum is 2 [1-Across]
+
+        """,
+    }
+
+    write_file("puzzle", "Theme: A99\n\nAT\n#O")
+    expect run_judge().stdout.starts_with("Vocabulary score 50. Suits 0 of 1.\n")
+  })
+}

@@ -22,3 +22,7 @@ pub fn Puzzle.new(take grid: Grid, take clues: List<Clue>, take theme: Set<Label
 pub fn Puzzle.theme_entries(self) -> List<Entry> {
   @entries.filter(entry => @theme.has(entry.label))
 }
+
+pub fn Puzzle.other_entries(self) -> List<Entry> {
+  @entries.filter(entry => not @theme.has(entry.label))
+}

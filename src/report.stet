@@ -12,7 +12,12 @@ pub fn judgment(title: Str?, judged: Judgment) -> Text {
   var text = ""
   if title is some(name) { text.add("{printf.replace_control_chars(name)}\n") }
   suited = judged.verdicts.count(verdict => verdict.suits)
-  text.add("Vocabulary score {judged.score}. Suits {suited} of {judged.verdicts.size}.\n")
+  text.add("Vocabulary score {judged.score}")
+  if not judged.theme_entries.is_empty() {
+    text.add(", or {judged.score_without_theme} without the theme")
+  }
+
+  text.add(". Suits {suited} of {judged.verdicts.size}.\n")
 
   if not judged.faults.is_empty() { text.add("\nBlocked everywhere\n") }
   for fault in judged.faults { text.add("  must fix: {fault}\n") }

@@ -51,8 +51,13 @@ test "each verdict is printed once, with its own outcome and reasons" (
 ) {
   dates = samples.date("2027-01-11").through(samples.date("2027-01-20"))
   verdicts = List.filled_by(days.size, at => days[at].verdict(dates[at], not faults.is_empty()))
-  text =
-    judgment(none, Judgment { score: 7, faults: faults.map(reason => reason.finding()), verdicts })
+  text = judgment(none, Judgment {
+    score: 7,
+    score_without_theme: 7,
+    faults: faults.map(reason => reason.finding()),
+    verdicts,
+  })
+
   paragraphs = text.trim_end().split_text("\n\n").list()
 
   suited = verdicts.count(verdict => verdict.suits)

@@ -1,5 +1,6 @@
 // The rule about how many entries a puzzle's theme has.
 import ./findings { Finding, Problem }
+import ./numbering { Entry }
 import ./puzzle { Puzzle }
 
 pub data ThemeSize { min: Size, max: Size } where min <= max, "has a min above its max"
@@ -19,6 +20,10 @@ pub fn wrong_size(puzzle: Puzzle, rule: ThemeSize) -> List<Finding> {
 }
 
 // The rest of this file says what the rule asks and what it reports, for the claims above.
+
+pub spec fn unthemed(puzzle: Puzzle) -> [Entry] {
+  puzzle.entries.filter(entry => not puzzle.theme.has(entry.label))
+}
 
 pub spec fn has_allowed_size(puzzle: Puzzle, rule: ThemeSize) -> Bool {
   rule.min <= puzzle.entries.count(entry => puzzle.theme.has(entry.label)) <= rule.max
