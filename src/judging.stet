@@ -73,7 +73,9 @@ pub fn judge(puzzle: Puzzle, syndicate: Syndicate, dates: [Date]) -> Judgment {
   }
 
   claim if succeeds {
-    every verdict in result.verdicts { is_right(verdict, puzzle, syndicate, result.score) }
+    every verdict in result.verdicts {
+      is_right(verdict, puzzle, syndicate, result.score, result.score_without_theme)
+    }
   }
 
   claim if succeeds {
@@ -137,7 +139,7 @@ pub fn judge(puzzle: Puzzle, syndicate: Syndicate, dates: [Date]) -> Judgment {
 
   // Nor is the constructor left to guess which squares or clues to mend.
   claim if succeeds {
-    every verdict in result.verdicts { says_where(verdict, puzzle) }
+    every verdict in result.verdicts { says_where(verdict, theming.unthemed(puzzle).is_empty()) }
   }
 
   claim if succeeds {
@@ -147,8 +149,8 @@ pub fn judge(puzzle: Puzzle, syndicate: Syndicate, dates: [Date]) -> Judgment {
   unlisted = unlisted_papers(syndicate.archive, syndicate.standards)
   if not unlisted.is_empty() { fail UnlistedPapers { names: unlisted } }
 
-  score = vocabulary.score(puzzle.entries, syndicate.words)
-  score_without_theme = vocabulary.score(puzzle.other_entries(), syndicate.words)
+  whole = Scored.of(puzzle.entries, syndicate.words)
+  unthemed = Scored.of(puzzle.other_entries(), syndicate.words)
   faults = cluing.faults(puzzle)
   papers = syndicate.standards.papers
   prove papers.all_distinct(paper => paper.name)
@@ -156,21 +158,29 @@ pub fn judge(puzzle: Puzzle, syndicate: Syndicate, dates: [Date]) -> Judgment {
   for at, paper in papers {
     invariant every verdict in verdicts {
       any done in papers[..at] {
-        done.name == verdict.paper and is_right_for(done, verdict, puzzle, syndicate, score)
+        done.name == verdict.paper
+          and is_right_for(done, verdict, puzzle, syndicate, whole.score, unthemed.score)
       }
     }
 
-    verdicts.append(judge_paper(puzzle, syndicate, paper, dates, score, faults))
+    verdicts.append(judge_paper(puzzle, syndicate, paper, dates, whole, unthemed, faults))
   }
 
   Judgment {
-    score,
-    score_without_theme,
+    score: whole.score,
+    score_without_theme: unthemed.score,
     theme_entries: puzzle.theme_entries(),
     rebus_squares: puzzle.grid.rebus_squares(),
     faults,
     verdicts,
   }
+}
+
+// Some of a puzzle's entries, with their vocabulary score.
+data Scored { entries: List<Entry>, score: Int }
+
+fn Scored.of(take entries: List<Entry>, words: WordList) -> Scored {
+  Scored { score: vocabulary.score(entries, words), entries }
 }
 
 fn unlisted_papers(archive: [Run], standards: Standards) -> List<Text> {
@@ -196,20 +206,24 @@ fn judge_paper(
   syndicate: Syndicate,
   paper: Paper,
   dates: [Date],
-  score: Int,
+  whole: Scored,
+  unthemed: Scored,
   faults: [Finding],
 ) -> List<Verdict> {
-  proved require vocabulary.is_mean_rating(score, puzzle.entries, syndicate.words)
+  proved require whole.entries == puzzle.entries and unthemed.entries == theming.unthemed(puzzle)
+  proved require vocabulary.is_mean_rating(whole.score, whole.entries, syndicate.words)
+  proved require vocabulary.is_mean_rating(unthemed.score, unthemed.entries, syndicate.words)
   proved require faults.is_empty() == cluing.is_faultless(puzzle)
   claim every verdict in result {
-    verdict.paper == paper.name and is_right_for(paper, verdict, puzzle, syndicate, score)
+    verdict.paper == paper.name
+      and is_right_for(paper, verdict, puzzle, syndicate, whole.score, unthemed.score)
   }
 
   claim every verdict in result {
     dates.has(verdict.date) and verdict.suits == (faults.is_empty() and verdict.blockers.is_empty())
   }
 
-  claim every verdict in result { says_where(verdict, puzzle) }
+  claim every verdict in result { says_where(verdict, theming.unthemed(puzzle).is_empty()) }
   claim answers_each_date(result, paper, dates)
   claim result.all_distinct(verdict => verdict.date)
 
@@ -221,14 +235,28 @@ fn judge_paper(
 
     if not seen.add(date) { continue }
     edition = paper.edition_on(Weekday.of_date(date)) else continue
-    verdicts.push(judge_edition(puzzle, syndicate, paper, edition, date, score, faults))
+    Scored { entries, score } = if accepts_theme(paper, edition, puzzle) { unthemed } else { whole }
+    verdicts.push(judge_edition(puzzle, entries, syndicate, paper, edition, date, score, faults))
   }
 
   verdicts
 }
 
+// A theme rule with a penalty has to be kept too.
+fn accepts_theme(paper: Paper, edition: Edition, puzzle: Puzzle) -> Bool {
+  claim result == is_theme_accepted(paper, edition, puzzle)
+
+  sizes = (paper.rules + edition.rules).filter_map(rule => {
+    if rule.check.value is :theme(size) { size } else { none }
+  })
+
+  not sizes.is_empty() and sizes.all(size => theming.wrong_size(puzzle, size).is_empty())
+}
+
+// `rated` is the entries whose ratings count for this edition, and `score` is theirs.
 fn judge_edition(
   puzzle: Puzzle,
+  rated: [Entry],
   syndicate: Syndicate,
   paper: Paper,
   edition: Edition,
@@ -236,24 +264,25 @@ fn judge_edition(
   score: Int,
   faults: [Finding],
 ) -> Verdict {
-  proved require vocabulary.is_mean_rating(score, puzzle.entries, syndicate.words)
+  proved require vocabulary.is_mean_rating(score, rated, syndicate.words)
   claim result.paper == paper.name and result.date == date
   claim result.suits == (faults.is_empty() and result.blockers.is_empty())
-  claim result.blockers.is_empty() == meets(puzzle, syndicate, paper, edition, date, score)
-  claim gives_reasons(result, puzzle, syndicate, paper, edition, score)
-  claim says_where(result, puzzle)
+  claim result.blockers.is_empty() == meets(puzzle, rated, syndicate, paper, edition, date, score)
+  claim gives_reasons(result, puzzle, rated, syndicate, paper, edition, score)
+  claim says_where(result, rated.is_empty())
 
   rules = paper.rules_for(edition)
   var blockers = List<Finding>(), warnings = List<Warning>(), penalties = 0
   for at, rule in rules {
-    invariant blockers.is_empty() == keeps_mandatory(rules[..at], puzzle, syndicate, paper, date)
-    invariant penalties == total_penalty(rules[..at], puzzle, syndicate, paper, date)
-    invariant blockers == mandatory_findings(rules[..at], puzzle, syndicate, paper, date)
-    invariant warnings == penalized_findings(rules[..at], puzzle, syndicate, paper, date)
+    invariant blockers.is_empty()
+      == keeps_mandatory(rules[..at], puzzle, rated, syndicate, paper, date)
+    invariant penalties == total_penalty(rules[..at], puzzle, rated, syndicate, paper, date)
+    invariant blockers == mandatory_findings(rules[..at], puzzle, rated, syndicate, paper, date)
+    invariant warnings == penalized_findings(rules[..at], puzzle, rated, syndicate, paper, date)
     invariant every warning in warnings { has_place(warning.finding) }
     invariant if warnings.is_empty() { penalties == 0 }
 
-    found = breaches(rule.check.value, puzzle, syndicate, paper.id(), date)
+    found = breaches(rule.check.value, puzzle, rated, syndicate, paper.id(), date)
     if rule.penalty is some(penalty) {
       penalties += found.size * penalty
       warnings.append(found.map(finding => Warning { finding, penalty }))
@@ -263,7 +292,7 @@ fn judge_edition(
   }
 
   if score - penalties < edition.pass_mark {
-    blockers.push(low_score(puzzle.entries, syndicate.words, score, penalties, edition.pass_mark))
+    blockers.push(low_score(rated, syndicate.words, score, penalties, edition.pass_mark))
   }
 
   suits = faults.is_empty() and blockers.is_empty()
@@ -291,12 +320,13 @@ fn low_score(
 fn breaches(
   check: Check,
   puzzle: Puzzle,
+  rated: [Entry],
   syndicate: Syndicate,
   paper: PaperId,
   date: Date,
 ) -> List<Finding> {
-  claim result.is_empty() == keeps(check, puzzle, syndicate, paper, date)
-  claim reports(result, check, puzzle, syndicate, paper, date)
+  claim result.is_empty() == keeps(check, puzzle, rated, syndicate, paper, date)
+  claim reports(result, check, puzzle, rated, syndicate, paper, date)
   claim every finding in result { has_place(finding) }
 
   Puzzle { grid, entries, clues, .. } = puzzle
@@ -309,9 +339,8 @@ fn breaches(
     :max_entries(rule) => shape.too_many_entries(entries, rule.count)
     :max_rebus(rule) => shape.too_many_rebuses(grid, rule.count)
     :min_length(rule) => shape.short_entries(entries, rule.length)
-    :min_rating(rule) => vocabulary.low_rated(entries, syndicate.words, rule.rating)
-    :no_obscure_crossings(rule) =>
-      vocabulary.obscure_crossings(entries, syndicate.words, rule.below)
+    :min_rating(rule) => vocabulary.low_rated(rated, syndicate.words, rule.rating)
+    :no_obscure_crossings(rule) => vocabulary.obscure_crossings(rated, syndicate.words, rule.below)
     :no_duplicates => vocabulary.duplicate_answers(entries)
     :no_giveaways(rule) => clue_text.giveaways(puzzle, rule)
     :max_clue_length(rule) => clue_text.long_clues(clues, rule.length)
@@ -343,9 +372,16 @@ spec fn are_the_unlisted(names: [Text], archive: [Run], standards: Standards) ->
     }
 }
 
-spec fn is_right(verdict: Verdict, puzzle: Puzzle, syndicate: Syndicate, score: Int) -> Bool {
+spec fn is_right(
+  verdict: Verdict,
+  puzzle: Puzzle,
+  syndicate: Syndicate,
+  score: Int,
+  score_without_theme: Int,
+) -> Bool {
   any paper in syndicate.standards.papers {
-    paper.name == verdict.paper and is_right_for(paper, verdict, puzzle, syndicate, score)
+    paper.name == verdict.paper
+      and is_right_for(paper, verdict, puzzle, syndicate, score, score_without_theme)
   }
 }
 
@@ -354,21 +390,33 @@ spec fn is_right_for(
   verdict: Verdict,
   puzzle: Puzzle,
   syndicate: Syndicate,
-  score: Int,
+  whole_score: Int,
+  score_without_theme: Int,
 ) -> Bool {
   opaque
 
   any edition in paper.editions {
+    is_accepted = is_theme_accepted(paper, edition, puzzle)
+    rated = if is_accepted { theming.unthemed(puzzle) } else { puzzle.entries }
+    score = if is_accepted { score_without_theme } else { whole_score }
     edition.days.has(Weekday.of_date(verdict.date))
       and verdict.suits
         == (cluing.is_faultless(puzzle)
-          and meets(puzzle, syndicate, paper, edition, verdict.date, score))
-      and gives_reasons(verdict, puzzle, syndicate, paper, edition, score)
+          and meets(puzzle, rated, syndicate, paper, edition, verdict.date, score))
+      and gives_reasons(verdict, puzzle, rated, syndicate, paper, edition, score)
+  }
+}
+
+spec fn is_theme_accepted(paper: Paper, edition: Edition, puzzle: Puzzle) -> Bool {
+  rules = paper.rules + edition.rules
+  (any rule in rules { rule.check.value is :theme(_) }) and every rule in rules {
+    if rule.check.value is :theme(size) { theming.has_allowed_size(puzzle, size) }
   }
 }
 
 spec fn meets(
   puzzle: Puzzle,
+  rated: [Entry],
   syndicate: Syndicate,
   paper: Paper,
   edition: Edition,
@@ -376,26 +424,31 @@ spec fn meets(
   score: Int,
 ) -> Bool {
   rules = paper.rules_for(edition)
-  keeps_mandatory(rules, puzzle, syndicate, paper, date)
-    and score - total_penalty(rules, puzzle, syndicate, paper, date) >= edition.pass_mark
+  keeps_mandatory(rules, puzzle, rated, syndicate, paper, date)
+    and score - total_penalty(rules, puzzle, rated, syndicate, paper, date) >= edition.pass_mark
 }
 
 spec fn keeps_mandatory(
   rules: [Rule],
   puzzle: Puzzle,
+  rated: [Entry],
   syndicate: Syndicate,
   paper: Paper,
   date: Date,
 ) -> Bool {
   every rule in rules {
-    if rule.penalty is none { keeps(rule.check.value, puzzle, syndicate, paper.id(), date) }
+    if rule.penalty is none {
+      keeps(rule.check.value, puzzle, rated, syndicate, paper.id(), date)
+    }
   }
 }
 
-// What each rule asks, without reference to the code that checks it.
+// What each rule asks, without reference to the code that checks it. Only the two rules on ratings
+// leave out the entries that aren't `rated`.
 spec fn keeps(
   check: Check,
   puzzle: Puzzle,
+  rated: [Entry],
   syndicate: Syndicate,
   paper: PaperId,
   date: Date,
@@ -413,9 +466,9 @@ spec fn keeps(
     :max_entries(rule) => entries.size <= rule.count
     :max_rebus(rule) => shape.has_few_rebuses(grid, rule.count)
     :min_length(rule) => every entry in entries { entry.length >= rule.length }
-    :min_rating(rule) => every entry in entries { words.rating(entry.answer) >= rule.rating }
+    :min_rating(rule) => every entry in rated { words.rating(entry.answer) >= rule.rating }
     :no_obscure_crossings(rule) => every square: Square {
-      not vocabulary.is_guess(square, entries, words, rule.below)
+      not vocabulary.is_guess(square, rated, words, rule.below)
     }
     :no_duplicates => entries.all_distinct(entry => entry.answer)
     :no_giveaways(rule) => clue_text.gives_nothing_away(puzzle, rule)
@@ -432,6 +485,7 @@ spec fn reports(
   found: [Finding],
   check: Check,
   puzzle: Puzzle,
+  rated: [Entry],
   syndicate: Syndicate,
   paper: PaperId,
   date: Date,
@@ -449,8 +503,8 @@ spec fn reports(
     :max_entries(rule) => shape.reports_entry_count(found, entries, rule.count)
     :max_rebus(rule) => shape.reports_rebuses(found, grid, rule.count)
     :min_length(rule) => shape.reports_short_entries(found, entries, rule.length)
-    :min_rating(rule) => vocabulary.reports_low_rated(found, entries, words, rule.rating)
-    :no_obscure_crossings(rule) => vocabulary.reports_crossings(found, entries, words, rule.below)
+    :min_rating(rule) => vocabulary.reports_low_rated(found, rated, words, rule.rating)
+    :no_obscure_crossings(rule) => vocabulary.reports_crossings(found, rated, words, rule.below)
     :no_duplicates => vocabulary.reports_duplicates(found, entries)
     :no_giveaways(rule) => clue_text.reports_giveaways(found, puzzle, rule)
     :max_clue_length(rule) => clue_text.reports_long_clues(found, clues, rule.length)
@@ -462,12 +516,14 @@ spec fn reports(
 spec fn total_penalty(
   rules: [Rule],
   puzzle: Puzzle,
+  rated: [Entry],
   syndicate: Syndicate,
   paper: Paper,
   date: Date,
 ) -> Int {
   rules.sum(rule => {
-    breaches(rule.check.value, puzzle, syndicate, paper.id(), date).size * (rule.penalty else 0)
+    breaches(rule.check.value, puzzle, rated, syndicate, paper.id(), date).size
+      * (rule.penalty else 0)
   })
 }
 
@@ -475,6 +531,7 @@ spec fn total_penalty(
 spec fn gives_reasons(
   verdict: Verdict,
   puzzle: Puzzle,
+  rated: [Entry],
   syndicate: Syndicate,
   paper: Paper,
   edition: Edition,
@@ -484,30 +541,29 @@ spec fn gives_reasons(
 
   Verdict { date, blockers, warnings, .. } = verdict
   rules = paper.rules_for(edition)
-  broken = mandatory_findings(rules, puzzle, syndicate, paper, date)
-  penalties = total_penalty(rules, puzzle, syndicate, paper, date)
-  warnings == penalized_findings(rules, puzzle, syndicate, paper, date)
+  broken = mandatory_findings(rules, puzzle, rated, syndicate, paper, date)
+  penalties = total_penalty(rules, puzzle, rated, syndicate, paper, date)
+  warnings == penalized_findings(rules, puzzle, rated, syndicate, paper, date)
     and if score - penalties >= edition.pass_mark {
       blockers == broken
     } else {
       blockers.last() is some(last)
         and blockers == broken + [last]
-        and reports_low_score(
-          last, puzzle.entries, syndicate.words, score, penalties, edition.pass_mark,
-        )
+        and reports_low_score(last, rated, syndicate.words, score, penalties, edition.pass_mark)
     }
 }
 
 spec fn mandatory_findings(
   rules: [Rule],
   puzzle: Puzzle,
+  rated: [Entry],
   syndicate: Syndicate,
   paper: Paper,
   date: Date,
 ) -> [Finding] {
   rules.flat_map(rule => {
     if rule.penalty is none {
-      breaches(rule.check.value, puzzle, syndicate, paper.id(), date)
+      breaches(rule.check.value, puzzle, rated, syndicate, paper.id(), date)
     } else {
       []
     }
@@ -517,13 +573,14 @@ spec fn mandatory_findings(
 spec fn penalized_findings(
   rules: [Rule],
   puzzle: Puzzle,
+  rated: [Entry],
   syndicate: Syndicate,
   paper: Paper,
   date: Date,
 ) -> [Warning] {
   rules.flat_map(rule => {
     if rule.penalty is some(penalty) {
-      breaches(rule.check.value, puzzle, syndicate, paper.id(), date)
+      breaches(rule.check.value, puzzle, rated, syndicate, paper.id(), date)
         .map(finding => Warning { finding, penalty })
     } else {
       []
@@ -548,16 +605,15 @@ spec fn reports_low_score(
       == entries.filter(entry => words.rating(entry.answer) < pass_mark).map(entry => entry.label)
 }
 
-// A low score may point nowhere if the warnings that lowered it do, or if there's no entry to
-// blame.
-spec fn says_where(verdict: Verdict, puzzle: Puzzle) -> Bool {
+// A low score may point nowhere if the warnings that lowered it do, or if no entry is rated.
+spec fn says_where(verdict: Verdict, rates_nothing: Bool) -> Bool {
   opaque
 
   (every warning in verdict.warnings { has_place(warning.finding) })
     and every blocker in verdict.blockers {
       has_place(blocker)
         or (blocker.problem is :low_score(_, _, _)
-          and (not verdict.warnings.is_empty() or puzzle.entries.is_empty()))
+          and (not verdict.warnings.is_empty() or rates_nothing))
     }
 }
 

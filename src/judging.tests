@@ -74,6 +74,24 @@ test "a caller gets the theme entries and both scores" {
   expect (judgment.score, judgment.score_without_theme) == (50, without)
 }
 
+test "an accepted theme of every entry scores 0, and has no entry to blame" {
+  themed = samples.puzzle("AT #O", ["A1. x", "D2. y"], theme: "A1, D2")
+  rule = `{"rule": "theme", "min": 0, "max": 2}`
+  expect suited(themed, syndicate_with(rule, 0)).size == 4
+  expect shown(judge(themed, syndicate_with(rule, 1), week).verdicts[0].blockers)
+    == ["the score is 0, and the pass mark is 1"]
+}
+
+test "a theme entry's twin is still rated, and they're still duplicates" {
+  twins = samples.puzzle("XY Y#", ["A1. a", "D1. b"], theme: "A1")
+  rules = `{"rule": "theme", "min": 1, "max": 1}, {"rule": "min_rating", "rating": 1}, `
+  syndicate = syndicate_with(rules + `{"rule": "no_duplicates"}`, 0)
+  expect shown(judge(twins, syndicate, week).verdicts[0].blockers) == [
+    "XY is rated 0, and the minimum is 1 [1-Down]",
+    "XY is in the grid more than once [1-Across, 1-Down]",
+  ]
+}
+
 test "a repeat blocks only the paper that ran it, and only until it's old enough" {
   var syndicate = syndicate_with(`{"rule": "no_repeats", "days": 7}`, 0)
   syndicate.standards = Standards {

@@ -407,3 +407,106 @@ test "a theme's missing entry blocks every paper, and only a real one changes th
     expect run_judge().stdout.starts_with("Vocabulary score 50. Suits 0 of 1.\n")
   })
 }
+
+// The sample's list without SCENT and FLEET.
+const fill_words = sample_words.replace("SCENT;60\n", "").replace("FLEET;60\n", "")
+
+fn theme_rule(least: Int, most: Int, more: Str = "") -> Text {
+  "\{\"rule\": \"theme\", \"min\": {least}, \"max\": {most}{more}}"
+}
+
+fn write_themed(headers: Str, puzzle: Str = sample_puzzle) {
+  write_file("puzzle", puzzle.replace("Title: Five Square", headers))
+}
+
+test "theme entries aren't rated, but only by a paper that accepts the theme" with scenarios {
+  with_sample(() => {
+    rules = `{"rule": "min_rating", "rating": 30}, {"rule": "no_obscure_crossings", "below": 35}`
+    post = paper("Post", [rules, theme_rule(2, 5)], [("monday", 45, "")])
+    write_syndicate([post, paper("Herald", [rules], [("monday", 45, "")])], fill_words)
+    write_themed("Theme: A1, a9")
+    expect run_judge() == CommandResult {
+      stdout: """
+        Vocabulary score 39, or 48 without the theme. Suits 1 of 2.
+
+        Suits Post: Monday 2027-01-11
+
+        Blocked for Herald: Monday 2027-01-11
+          must fix: SCENT is rated 0, and the minimum is 30 [1-Across]
+          must fix: FLEET is rated 0, and the minimum is 30 [9-Across]
+          must fix: obscure SCENT crosses obscure NOOSE [1-Across, 4-Down, r1c4]
+          must fix: obscure FLEET crosses obscure NOOSE [9-Across, 4-Down, r5c4]
+          must fix: the score is 39, and the pass mark is 45 [1-Across, 4-Down, 7-Across, 9-Across]
+
+        """,
+    }
+  })
+}
+
+test "a theme is accepted only if it keeps every theme rule, mandatory or not" with scenarios {
+  with_sample(() => {
+    post = paper(
+      "Post",
+      [theme_rule(0, 5)],
+      [
+        ("monday", 30, theme_rule(3, 5)),
+        ("tuesday", 45, theme_rule(0, 1, `, "penalty": 1`)),
+        ("wednesday", 48, theme_rule(2, 2)),
+        ("saturday", 30, theme_rule(0, 0)),
+      ],
+    )
+
+    write_syndicate([post], fill_words)
+    write_themed("Theme: A9, A1\nTheme: A1")
+    expect run_judge() == CommandResult {
+      stdout: """
+        Vocabulary score 39, or 48 without the theme. Suits 1 of 4.
+
+        Blocked for Post: Monday 2027-01-11
+          must fix: the theme has 2 entries, and the minimum is 3 [1-Across, 9-Across]
+
+        Blocked for Post: Tuesday 2027-01-12
+          must fix: the score is 39 less 1 in penalties, and the pass mark is 45 [1-Across, 4-Down, 7-Across, 9-Across]
+          costs 1: the theme has 2 entries, and the limit is 1 [1-Across, 9-Across]
+
+        Suits Post: Wednesday 2027-01-13
+
+        Blocked for Post: Saturday 2027-01-16
+          must fix: the theme has 2 entries, and the limit is 0 [1-Across, 9-Across]
+
+        """,
+    }
+  })
+}
+
+test "an accepted theme excuses nothing else, and its own ratings don't help" with scenarios {
+  with_sample(() => {
+    rules = [
+      `{"rule": "min_rating", "rating": 35}`,
+      `{"rule": "no_obscure_crossings", "below": 40}`,
+      `{"rule": "no_repeats", "days": 30}`,
+      `{"rule": "no_giveaways"}`,
+    ]
+
+    post = paper("Post", rules, [("monday", 49, theme_rule(1, 5))])
+    write_syndicate([post], "{fill_words}SCENT;100", past: "Published: Post 2027-01-04\n\nSCENT")
+    write_themed(
+      "Theme: A1, A9",
+      sample_puzzle.replace("Snowman's neckwear", "Neckwear in the fleet"),
+    )
+    expect run_judge() == CommandResult {
+      exit_code: 1,
+      stdout: """
+        Vocabulary score 49, or 48 without the theme. Suits 0 of 1.
+
+        Blocked for Post: Monday 2027-01-11
+          must fix: NOOSE is rated 30, and the minimum is 35 [4-Down]
+          must fix: obscure ARSON crosses obscure NOOSE [7-Across, 4-Down, r3c4]
+          must fix: SCENT is in this paper's puzzle of 2027-01-04 [1-Across]
+          must fix: the first clue gives away the second's answer, FLEET [1-Down, 9-Across]
+          must fix: the score is 48, and the pass mark is 49 [3-Down, 4-Down, 7-Across]
+
+        """,
+    }
+  })
+}
