@@ -3,7 +3,8 @@
 import random
 import ./findings { Finding }
 import ./grid { Square }
-import ./judging { Syndicate }
+import ./judging { Syndicate, Verdict }
+import ./numbering { Label }
 import ./samples
 import ./shape { Symmetry }
 import ./standards
@@ -133,13 +134,17 @@ fn rating(word: Word) -> Int {
 }
 
 fn Board.judged(self, rule: Str, clues: [Str] = []) -> judging.Judgment {
-  rows = @cells.map(row => row.map(cell => cell.written).join(""))
-  puzzle = samples.puzzle(rows.join(" "), clues)
   any_rebus = "\{\"rule\": \"max_rebus\", \"count\": {@height * @width}}"
   edition = `{"days": ["monday"], "pass_mark": 0, "rules": [{"rule": ` + "{rule}}, {any_rebus}]}"
+  @judged_by(`{"papers": [{"name": "Post", "editions": [` + "{edition}]}]}", clues)
+}
+
+fn Board.judged_by(self, json: Str, clues: [Str] = [], theme: Str = "") -> judging.Judgment {
+  rows = @cells.map(row => row.map(cell => cell.written).join(""))
+  puzzle = samples.puzzle(rows.join(" "), clues, theme)
   listed = @words().filter(word => rating(word) > 0)
   syndicate = Syndicate {
-    standards: standards.parse(`{"papers": [{"name": "Post", "editions": [` + "{edition}]}]}"),
+    standards: standards.parse(json),
     words: word_list.parse(listed.map(word => "{word.text};{rating(word)}").join("\n")),
     archive: [],
   }
@@ -258,4 +263,81 @@ test "a clue gives away the answers that its words spell" (tiny: Tiny, clue: [Ce
     == board.words().count(word => phrases.has(word.text))
   expect board.judged(`"max_clue_length", "length": 6`, [line]).verdicts[0].blockers.is_empty()
     == (text.trim().size <= 6)
+}
+
+// Theme rules are drawn from few sizes, so that a theme often keeps one and breaks another.
+type Few = Int where 0 <= it <= 3
+data ThemeRule { min: Few, spare: Few, has_penalty: Bool }
+type ThemeRules = List<ThemeRule> where it.size <= 2
+type Picks = List<Small> where it.size <= 4
+data Terms { of_paper: ThemeRules, of_edition: ThemeRules, limit: Small, pass_mark: Small }
+
+fn ThemeRule.json(self) -> Text {
+  penalty = if @has_penalty { `, "penalty": 1` } else { "" }
+  `{"rule": "theme", "min": ` + "{@min}, \"max\": {@min + @spare}{penalty}}"
+}
+
+fn Terms.json(self) -> Text {
+  others = [
+    `{"rule": "min_rating", "rating": ` + "{@limit}}",
+    `{"rule": "no_obscure_crossings", "below": ` + "{@limit}}",
+    `{"rule": "min_length", "length": 3}`,
+    `{"rule": "max_rebus", "count": 25}`,
+  ]
+
+  own = @of_edition.map(rule => rule.json()).join(", ")
+  edition = `{"days": ["monday"], "pass_mark": ` + "{@pass_mark}, \"rules\": [{own}]}"
+  shared = (others + @of_paper.map(rule => rule.json())).join(", ")
+  `{"papers": [{"name": "Post", "rules": [` + "{shared}], \"editions\": [{edition}]}]}"
+}
+
+// Counts the numbered squares up to the word's first.
+fn Board.label(self, word: Word) -> Label {
+  [first, second, ..] = word.squares else panic("a word has two squares")
+  starts = @letters().filter(square => @words().any(each => each.squares[0] == square))
+  number = (starts.find(first) else panic("it starts a word")) + 1
+  Label { number, direction: if first.row == second.row { :across } else { :down } }
+}
+
+fn mean(words: [Word]) -> Int { words.sum(word => rating(word)) / max(words.size, 1) }
+
+test "a theme excuses just its own ratings, and only where it's accepted" (
+  tiny: Tiny,
+  picks: Picks,
+  terms: Terms,
+) {
+  board = tiny.board()
+  words = board.words()
+  themed = Set.of(picks.filter_map(at => board.label(try words.get(at % max(words.size, 1)))))
+  others = words.filter(word => not themed.has(board.label(word)))
+  theme = themed.map(label => "{label.direction.title[..1]}{label.number}").join(",")
+  judged = board.judged_by(terms.json(), theme: theme)
+  expect (judged.score, judged.score_without_theme) == (mean(words), mean(others))
+
+  rules = terms.of_paper + terms.of_edition
+  broken = rules.filter(rule => not (rule.min <= themed.size <= rule.min + rule.spare))
+  rated = if not rules.is_empty() and broken.is_empty() { others } else { words }
+  obscure = rated.filter(word => rating(word) < terms.limit)
+  guesses = board.letters().count(square => obscure.count(word => word.squares.has(square)) == 2)
+  penalties = broken.count(rule => rule.has_penalty)
+
+  Verdict { blockers, warnings, .. } = judged.verdicts[0]
+  expect warnings.size == penalties
+  expect blockers.count(finding => finding.problem is :small_theme(_, _) | :large_theme(_, _))
+    == broken.size - penalties
+  expect blockers.count(finding => finding.problem is :obscure_crossing(_, _)) == guesses
+  expect blockers.count(finding => finding.problem is :too_short(_, _) | :too_few_squares(_, _))
+    == words.count(word => word.squares.size < 3)
+
+  low_rated = blockers.filter(finding => finding.problem is :low_rated(_, _, _))
+  expect Set.of(low_rated.flat_map(finding => finding.clues))
+    == Set.of(obscure.map(word => board.label(word)))
+
+  low_score = blockers.first_where(finding => finding.problem is :low_score(_, _, _))
+  expect (low_score is none) == (mean(rated) - penalties >= terms.pass_mark)
+  if low_score is some(finding) {
+    weak = rated.filter(word => rating(word) < terms.pass_mark)
+    expect finding.problem == :low_score(mean(rated), penalties, terms.pass_mark)
+    expect Set.of(finding.clues) == Set.of(weak.map(word => board.label(word)))
+  }
 }
