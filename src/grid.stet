@@ -57,6 +57,12 @@ pub fn Grid.parse(rows: [Str]) -> Grid fails GridError {
 
   var cells = List<List<Letter?>>(), rebuses = Map<Square, Rebus>()
   for row, text in rows {
+    invariant cells.size == row and every square, _ in rebuses { square.row < row }
+    invariant every done in 0..row { is_filled(written_squares(rows[done].bytes)) }
+    invariant every done in 0..row {
+      is_row_read_as(done, written_squares(rows[done].bytes), cells[done], rebuses)
+    }
+
     cells.push(parse_row(row, split_squares(text.bytes), edit rebuses))
   }
 
@@ -82,8 +88,24 @@ fn split_squares(row: [u8]) -> List<[u8]> {
 }
 
 fn parse_row(row: Int, squares: [[u8]], edit rebuses: Map<Square, Rebus>) -> List<Letter?> {
+  proved require every written in squares { is_one_square(written) }
+  proved require every square, _ in rebuses { square.row < row }
+  claim succeeds == is_filled(squares)
+  claim if succeeds { is_row_read_as(row, squares, result, rebuses) }
+  claim every square: Square {
+    if square.row != row { rebuses.get(square) == (old rebuses).get(square) }
+  }
+
   var cells = List<Letter?>()
   for column, written in squares {
+    invariant is_filled(squares[..column])
+      and is_row_read_as(row, squares[..column], cells, rebuses)
+    invariant every square: Square {
+      if square.row != row or square.column >= column {
+        rebuses.get(square) == (old rebuses).get(square)
+      }
+    }
+
     square = Square { row, column }
     if written[0] == '[' {
       letters = parse_brackets(written) else fail GridError.bad_rebus(square)
@@ -100,6 +122,12 @@ fn parse_row(row: Int, squares: [[u8]], edit rebuses: Map<Square, Rebus>) -> Lis
 }
 
 fn parse_brackets(written: [u8]) -> Text? {
+  proved require written is ['[', ..]
+  claim (result is not none) == is_letters(written)
+  claim if result is some(letters) {
+    not letters.is_empty() and is_read_as(written, letters.bytes)
+  }
+
   ['[', _, .., ']'] = written else return none
   var letters = ""
   for byte in written[1..written.size - 1] { letters.push(try Letter.of(byte.upper_ascii())) }
@@ -159,9 +187,10 @@ pub fn Grid.letter_squares(self) -> List<Square> {
 // Returns the squares that hold several letters, in reading order.
 pub fn Grid.rebus_squares(self) -> List<Square> {
   claim @are_the_rebuses(result)
+  claim result.size == @squares().count(square => @is_rebus(square))
 
   if @rebuses.is_empty() { return [] }
-  @letter_squares().filter(square => @rebuses.has(square))
+  @squares().filter(square => @has_letter(square) and @rebuses.has(square))
 }
 
 // `letter` and `has_letter` for claims, whose numbers may be of any size.
@@ -171,8 +200,13 @@ pub spec fn Grid.letter_at(self, row: Int, column: Int) -> Letter? {
 
 // All that a square holds, which for a block is nothing.
 pub spec fn Grid.letters_at(self, row: Int, column: Int) -> [u8] {
-  letter = @letter_at(row, column) else return []
-  if @rebuses.get(Square { row, column }) is some(rebus) { rebus.bytes } else { [letter] }
+  if not @is_open(row, column) { return [] }
+  letters_in(@letter_at(row, column), @rebuses, Square { row, column })
+}
+
+spec fn letters_in(cell: Letter?, rebuses: Map<Square, Rebus>, square: Square) -> [u8] {
+  letter = cell else return []
+  if rebuses.get(square) is some(rebus) { rebus.bytes } else { [letter] }
 }
 
 pub spec fn Grid.is_open(self, row: Int, column: Int) -> Bool {
@@ -211,9 +245,17 @@ pub spec fn Grid.is_in_run(self, square: Square, direction: Direction) -> Bool {
 
 // What's written for each square of a row: from a [ as far as the next ], or else one byte.
 spec fn written_squares(row: [u8]) -> [[u8]] {
+  claim every written in result { is_one_square(written) }
+
   if row.is_empty() { return [] }
   size = if row[0] != '[' { 1 } else if row.find(']') is some(at) { at + 1 } else { row.size }
   [row[..size]] + written_squares(row[size..])
+}
+
+spec fn is_one_square(written: [u8]) -> Bool { written is [_] | ['[', ..] }
+
+spec fn is_filled(squares: [[u8]]) -> Bool {
+  every written in squares { is_letters(written) or written is ['#'] }
 }
 
 spec fn is_filled_rectangle(rows: [Str]) -> Bool {
@@ -222,7 +264,7 @@ spec fn is_filled_rectangle(rows: [Str]) -> Bool {
   })
     and every text in rows {
       written_squares(text.bytes).size == written_squares(rows[0].bytes).size
-        and every written in written_squares(text.bytes) { is_letters(written) or written is ['#'] }
+        and is_filled(written_squares(text.bytes))
     }
 }
 
@@ -232,6 +274,18 @@ spec fn without_brackets(written: [u8]) -> [u8] {
 
 spec fn is_letters(written: [u8]) -> Bool {
   every byte in without_brackets(written) { byte is 'A'..='Z' | 'a'..='z' }
+}
+
+spec fn is_row_read_as(
+  row: Int,
+  squares: [[u8]],
+  cells: [Letter?],
+  rebuses: Map<Square, Rebus>,
+) -> Bool {
+  cells.size == squares.size and every column, written in squares {
+    (cells[column] is not none) == is_letters(written)
+      and is_read_as(written, letters_in(cells[column], rebuses, Square { row, column }))
+  }
 }
 
 spec fn is_read_as(written: [u8], letters: [u8]) -> Bool {

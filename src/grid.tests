@@ -22,6 +22,7 @@ test "brackets make one square, and one letter in them is a plain letter" {
   grid = Grid.parse(["[cAt]C[h]", "E#[EL]"])
   expect (grid.height(), grid.width) == (2, 3)
   expect grid.squares().map(square => grid.rebus(square) else "") == ["CAT", "", "", "", "", "EL"]
+  expect grid.letter(Square { row: 1, column: 2 }) == 'E'
   expect grid == Grid.parse(["[CAT]CH", "[E]#[el]"])
   expect grid != Grid.parse([each("CCH", "[CA]CH", "[COT]CH", "C[ATC]H"), "E#[EL]"])
 }

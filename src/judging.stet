@@ -103,14 +103,12 @@ pub fn judge(puzzle: Puzzle, syndicate: Syndicate, dates: [Date]) -> Judgment {
     }
   }
 
-  // No paper is sent a rebus that it hasn't said it can print.
+  // No paper is sent a rebus that it can't print, or a word that it hasn't agreed to overlook.
   claim if succeeds {
     every verdict in result.verdicts {
-      if verdict.suits and not result.rebus_squares.is_empty() {
+      if verdict.suits {
         any paper in syndicate.standards.papers {
-          paper.name == verdict.paper and any edition in paper.editions {
-            edition.days.has(Weekday.of_date(verdict.date)) and paper.mentions_rebus(edition)
-          }
+          paper.name == verdict.paper and is_safe_on(verdict.date, paper, puzzle, syndicate.words)
         }
       }
     }
@@ -224,6 +222,10 @@ fn judge_paper(
   }
 
   claim every verdict in result { says_where(verdict, theming.unthemed(puzzle).is_empty()) }
+  claim every verdict in result {
+    if verdict.suits { is_safe_on(verdict.date, paper, puzzle, syndicate.words) }
+  }
+
   claim answers_each_date(result, paper, dates)
   claim result.all_distinct(verdict => verdict.date)
 
@@ -265,9 +267,14 @@ fn judge_edition(
   faults: [Finding],
 ) -> Verdict {
   proved require vocabulary.is_mean_rating(score, rated, syndicate.words)
+  proved require every entry in puzzle.entries {
+    rated.has(entry) or is_excused(entry, paper, edition, puzzle)
+  }
+
   claim result.paper == paper.name and result.date == date
   claim result.suits == (faults.is_empty() and result.blockers.is_empty())
   claim result.blockers.is_empty() == meets(puzzle, rated, syndicate, paper, edition, date, score)
+  claim if result.suits { is_safe_for(paper, edition, puzzle, syndicate.words) }
   claim gives_reasons(result, puzzle, rated, syndicate, paper, edition, score)
   claim says_where(result, rated.is_empty())
 
@@ -281,6 +288,11 @@ fn judge_edition(
     invariant warnings == penalized_findings(rules[..at], puzzle, rated, syndicate, paper, date)
     invariant every warning in warnings { has_place(warning.finding) }
     invariant if warnings.is_empty() { penalties == 0 }
+    invariant every done in rules[..at] {
+      if blockers.is_empty() and done.penalty is none {
+        is_heeded(done.check.value, puzzle, rated, syndicate.words)
+      }
+    }
 
     found = breaches(rule.check.value, puzzle, rated, syndicate, paper.id(), date)
     if rule.penalty is some(penalty) {
@@ -328,6 +340,7 @@ fn breaches(
   claim result.is_empty() == keeps(check, puzzle, rated, syndicate, paper, date)
   claim reports(result, check, puzzle, rated, syndicate, paper, date)
   claim every finding in result { has_place(finding) }
+  claim if result.is_empty() { is_heeded(check, puzzle, rated, syndicate.words) }
 
   Puzzle { grid, entries, clues, .. } = puzzle
   match check {
@@ -411,6 +424,40 @@ spec fn is_theme_accepted(paper: Paper, edition: Edition, puzzle: Puzzle) -> Boo
   rules = paper.rules + edition.rules
   (any rule in rules { rule.check.value is :theme(_) }) and every rule in rules {
     if rule.check.value is :theme(size) { theming.has_allowed_size(puzzle, size) }
+  }
+}
+
+spec fn is_excused(entry: Entry, paper: Paper, edition: Edition, puzzle: Puzzle) -> Bool {
+  puzzle.theme.has(entry.label) and is_theme_accepted(paper, edition, puzzle)
+}
+
+spec fn is_safe_on(date: Date, paper: Paper, puzzle: Puzzle, words: WordList) -> Bool {
+  any edition in paper.editions {
+    edition.days.has(Weekday.of_date(date)) and is_safe_for(paper, edition, puzzle, words)
+  }
+}
+
+// There's no rebus unless a rule speaks of them, and no entry below a mandatory rating unless it's
+// in a theme that the edition accepts.
+spec fn is_safe_for(paper: Paper, edition: Edition, puzzle: Puzzle, words: WordList) -> Bool {
+  opaque
+
+  (paper.mentions_rebus(edition) or every square: Square { not puzzle.grid.is_rebus(square) })
+    and every rule in paper.rules + edition.rules {
+      if rule.penalty is none and rule.check.value is :min_rating(least) {
+        every entry in puzzle.entries {
+          words.rating(entry.answer) >= least.rating or is_excused(entry, paper, edition, puzzle)
+        }
+      }
+    }
+}
+
+// What `is_safe_for` needs from a rule that found nothing.
+spec fn is_heeded(check: Check, puzzle: Puzzle, rated: [Entry], words: WordList) -> Bool {
+  match check {
+    :max_rebus(rule) => rule.count > 0 or every square: Square { not puzzle.grid.is_rebus(square) }
+    :min_rating(rule) => every entry in rated { words.rating(entry.answer) >= rule.rating }
+    else => true
   }
 }
 

@@ -63,6 +63,10 @@ fn read_entry(grid: Grid, start: Square, label: Label) -> Entry {
 
   var answer = "", length = 0
   loop {
+    invariant answer.size >= length
+      and (answer.size > length)
+        == any i in 0..length { letters_along(grid, start, label.direction, i).size > 1 }
+
     square = start.step(label.direction, length)
     letter = grid.letter(square) else break
     if grid.rebus(square) is some(letters) { answer.add(letters) } else { answer.push(letter) }
