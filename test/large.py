@@ -40,9 +40,9 @@ def write_puzzle(side):
     return rows, rows + columns
 
 
-def judge(paper_count, past):
+def judge(paper_count, past, rules=RULES):
     edition = {"days": DAYS, "pass_mark": 50}
-    papers = [{"name": f"P{n}", "rules": RULES, "editions": [edition]} for n in range(paper_count)]
+    papers = [{"name": f"P{n}", "rules": rules, "editions": [edition]} for n in range(paper_count)]
     write("standards", [json.dumps({"papers": papers})])
     start = time.time()
     options = f"--standards standards --words words --past {past} --from 2027-01-11".split()
@@ -72,3 +72,31 @@ rows, answers = write_puzzle(500)
 write("words", [f"{word};60" for word in answers])
 os.mkdir("none")
 assert "Suits 7 of 7" in judge(1, "none")
+
+# The same size with 90,000 rebus squares, and 40,000 unlisted entries that are all in the theme.
+cells = [
+    ["#" if row % 5 == 4 or column % 5 == 4 else letters(1) for column in range(500)]
+    for row in range(500)
+]
+labels, number = [], 0
+for row, line in enumerate(cells):
+    for column, cell in enumerate(line):
+        if cell == "#":
+            continue
+        directions = "A" * (column % 5 == 0) + "D" * (row % 5 == 0)
+        number += bool(directions)
+        labels += [f"{direction}{number}" for direction in directions]
+        if not directions:
+            line[column] = f"[{letters(3)}]"
+theme = [label for label in labels if label[0] == "A"]
+rows = ["".join(line) for line in cells]
+write("puzzle", ["Theme: " + ", ".join(theme)] + rows + [""] + [f"{label}. ?" for label in labels])
+columns = ["".join(line).replace("[", "").replace("]", "") for line in zip(*cells)]
+write("words", [f"{word};60" for column in columns for word in column.split("#") if word])
+themed_rules = [
+    {"rule": "theme", "min": 40_000, "max": 40_000},
+    {"rule": "max_rebus", "count": 90_000},
+    {"rule": "min_rating", "rating": 60},
+    {"rule": "no_obscure_crossings", "below": 60},
+]
+assert "or 60 without the theme. Suits 7 of 7" in judge(1, "none", themed_rules)

@@ -8,6 +8,10 @@ cd sample
   --from 2027-01-11 > out
 diff report.txt out
 
+"$PROGRAM" judge themed/puzzle.txt --standards themed/standards.json --words words.txt \
+  --past past --from 2027-01-11 > out
+diff themed/report.txt out
+
 "$PROGRAM" number puzzle.txt > out
 grep -qx '4-Down NOOSE at r1c4' out
 
