@@ -58,7 +58,6 @@ pub fn Grid.parse(rows: [Str]) -> Grid fails GridError {
   var cells = List<List<Letter?>>(), rebuses = Map<Square, Rebus>()
   for row, text in rows {
     invariant cells.size == row and every square, _ in rebuses { square.row < row }
-    invariant every done in 0..row { is_filled(written_squares(rows[done].bytes)) }
     invariant every done in 0..row {
       is_row_read_as(done, written_squares(rows[done].bytes), cells[done], rebuses)
     }

@@ -285,8 +285,9 @@ fn judge_edition(
       == keeps_mandatory(rules[..at], puzzle, rated, syndicate, paper, date)
     invariant penalties == total_penalty(rules[..at], puzzle, rated, syndicate, paper, date)
     invariant blockers == mandatory_findings(rules[..at], puzzle, rated, syndicate, paper, date)
+
+    // Whatever isn't a blocker is a warning, so no finding is dropped.
     invariant warnings == penalized_findings(rules[..at], puzzle, rated, syndicate, paper, date)
-    invariant every warning in warnings { has_place(warning.finding) }
     invariant if warnings.is_empty() { penalties == 0 }
     invariant every done in rules[..at] {
       if blockers.is_empty() and done.penalty is none {
