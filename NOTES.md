@@ -1,14 +1,14 @@
 # Notes
 
 ## Open questions
-There are none.
+- With `--paper`, should history under a name that the standards don't list still stop the judging? The ticket says that the other papers' puzzles play no part, but rule 9 must always hold, and the name may be a chosen paper's, mistyped, which would hide a repeat. So it still stops it.
 
 ## Rules that must always hold
 1. My entries get the numbers that a solver would see in the printed grid.
 2. No puzzle passes unless every entry has exactly one clue, under its correct number, and no clue is left over.
 3. A high vocabulary score never outweighs a broken mandatory rule.
 4. A repeated answer counts against a paper only if that same paper ran it.
-5. Unless my input is refused, I get an answer for every day on which a paper runs a crossword, and a puzzle that meets its standards isn't turned away.
+5. Unless my input is refused, I get an answer for every day on which a paper runs a crossword, and a puzzle that meets its standards isn't turned away. If I choose papers, that goes for those.
 6. When a puzzle is blocked, I'm told why, and which squares or clues to mend.
 7. A puzzle is never blocked or penalized for a giveaway that begins at a tail, such as the 's of "Reader's aid".
 8. A tail never hides a giveaway that begins anywhere else.
@@ -18,6 +18,8 @@ There are none.
 12. A theme excuses only its own entries' ratings, and only for an edition that accepts it.
 13. A puzzle with a rebus never suits an edition unless it or its paper has a `max_rebus` rule.
 14. A rebus is one square in the numbering, and never hides a repeat, duplicate or giveaway of the whole answer.
+15. I get a verdict for each day of each paper that I chose, and for no other paper.
+16. Choosing a paper never changes its verdicts or their reasons.
 
 ## Other rules
 - Each paper chooses which of its rules are mandatory. Only one that it gives a penalty can be made up for by a high vocabulary score. No paper can waive the rules on clues and numbers, or a theme's label that the grid doesn't have.
@@ -47,5 +49,8 @@ There are none.
 - A repeat window includes its last day. The nearest run that counts is named, and the earlier of two that are as near.
 - A date that the library is given twice is judged once.
 - Papers' names are compared without case or extra spaces. An unlisted paper that's typed in several such ways is named once, as it's first written, in the past folder and then in the submitted puzzle.
+- A chosen name that matches no paper is given once too, as it's first typed, in the order typed. Such names are refused before the history's unlisted papers, and after any file that can't be read.
+- Every file is read whichever papers are chosen, so a mistake in another paper's standards or past puzzles is still refused.
+- A program that gives the library an empty list of names has chosen no paper, and gets no verdicts.
 - The past folder includes its subfolders, and names that begin with a dot are skipped, with no warning. Any other file there has to be a puzzle with a Published header. A link there is refused if it leads to a folder, or out of the past folder.
 - A puzzle's headers are Title, Published, Theme, Author, Editor, Copyright, Date and Notes. Any other is refused, as is an unknown name in the standards, or a paper or a day that's listed twice.
