@@ -8,7 +8,7 @@ import ./src/clue_text
 import ./src/findings
 import ./src/grid
 import ./src/history
-import ./src/judging { is_listed }
+import ./src/judging { Choice, is_listed }
 import ./src/numbering
 import ./src/puzzle
 import ./src/puzzle_file
@@ -53,6 +53,18 @@ pub fn judge(submitted: PuzzleFile, take syndicate: Syndicate, dates: [Date]) ->
   }
 
   judging.judge(submitted.puzzle, with_own_runs(submitted, syndicate), dates)
+}
+
+// Like `judge`, but gives verdicts for the named papers alone, in the standards' order. All of the
+// history still has to be of listed papers, since a mistyped name could hide a chosen one's repeat.
+pub fn judge_for(
+  submitted: PuzzleFile,
+  take syndicate: Syndicate,
+  dates: [Date],
+  names: [Text],
+) -> Judgment fails UnknownPapers | UnlistedPapers {
+  choice = Choice.of(names, syndicate.standards)
+  judging.judge(submitted.puzzle, with_own_runs(submitted, syndicate), dates, choice)
 }
 
 fn with_own_runs(submitted: PuzzleFile, take syndicate: Syndicate) -> Syndicate {
@@ -122,6 +134,7 @@ pub type Problem = findings.Problem
 
 // Failures.
 pub type UnlistedPapers = judging.UnlistedPapers
+pub type UnknownPapers = judging.UnknownPapers
 pub type NotPublished = puzzle_file.NotPublished
 pub type BadPuzzleLine = puzzle_file.BadLine
 pub type LineProblem = puzzle_file.Problem

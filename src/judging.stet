@@ -54,6 +54,37 @@ pub UnlistedPapers is Shown {
   }
 }
 
+// The chosen names that match no paper, each as it's first given.
+pub data UnknownPapers { names: List<Text> }
+
+pub UnknownPapers is Shown {
+  fn text(self) -> Text {
+    "no paper in the standards is called {@names.map(name => "\"{name}\"").join(" or ")}"
+  }
+}
+
+// Which papers get verdicts.
+pub type Choice = every_paper | only(Set<PaperId>)
+
+pub fn Choice.of(names: [Text], standards: Standards) -> Choice {
+  listed = Set.of(standards.papers.map(paper => paper.id()))
+  var chosen = Set<PaperId>(), unknown = List<Text>()
+  for name in names {
+    id = PaperId.of(name)
+    if chosen.add(id) and not listed.has(id) { unknown.push(name) }
+  }
+
+  if not unknown.is_empty() { fail UnknownPapers { names: unknown } }
+  :only(chosen)
+}
+
+pub fn Choice.has(self, paper: Paper) -> Bool {
+  match self {
+    :every_paper => true
+    :only(chosen) => chosen.has(paper.id())
+  }
+}
+
 // Returns a date for each weekday, starting at `first`, or none if the calendar ends too soon.
 pub fn week_from(first: Date) -> List<Date>? {
   claim (result is none) == (first.plus_days(6) is none)
@@ -64,9 +95,14 @@ pub fn week_from(first: Date) -> List<Date>? {
   first.through(try first.plus_days(6))
 }
 
-// Gives a verdict for each paper, on each of these dates on which it runs a crossword.
-pub fn judge(puzzle: Puzzle, syndicate: Syndicate, dates: [Date]) -> Judgment {
-  // A run whose paper isn't listed may be a listed paper's, mistyped, and so hide a repeat.
+// Gives a verdict for each chosen paper, on each of these dates on which it runs a crossword.
+pub fn judge(
+  puzzle: Puzzle,
+  syndicate: Syndicate,
+  dates: [Date],
+  choice: Choice = :every_paper,
+) -> Judgment {
+  // A run whose paper isn't listed may be a chosen paper's, mistyped, and so hide a repeat.
   claim succeeds == every run in syndicate.archive { is_listed(run.paper, syndicate.standards) }
   claim if fails UnlistedPapers { names } {
     are_the_unlisted(names, syndicate.archive, syndicate.standards)
@@ -79,7 +115,9 @@ pub fn judge(puzzle: Puzzle, syndicate: Syndicate, dates: [Date]) -> Judgment {
   }
 
   claim if succeeds {
-    every paper in syndicate.standards.papers { answers_each_date(result.verdicts, paper, dates) }
+    every paper in syndicate.standards.papers {
+      if choice.has(paper) { answers_each_date(result.verdicts, paper, dates) }
+    }
   }
 
   // No paper gets two answers for one date, or an answer for a date that wasn't asked about.
@@ -161,6 +199,7 @@ pub fn judge(puzzle: Puzzle, syndicate: Syndicate, dates: [Date]) -> Judgment {
       }
     }
 
+    if not choice.has(paper) { continue }
     verdicts.append(judge_paper(puzzle, syndicate, paper, dates, whole, unthemed, faults))
   }
 
