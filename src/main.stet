@@ -1,6 +1,6 @@
 // The command, which reads the editor's files and prints what the library makes of them.
 import cli
-import crossword { PuzzleFile, Run, Syndicate }
+import crossword { PuzzleFile, Run, Syndicate, UnknownPapers, UnlistedPapers }
 import io
 import system
 import time { Date }
@@ -15,10 +15,14 @@ data Sources {
   words: cli.File,      // the rated word list
   past: cli.File,       // a folder of past puzzles
   from: Date,           // the first day of the week to judge
+  papers: List<Text>,   // a paper to judge for, in place of them all
 }
 
 Command is cli.Cli
-Sources is cli.Cli { past as "--past FOLDER", from as "--from DATE" }
+
+Sources is cli.Cli {
+  past as "--past FOLDER", from as "--from DATE", papers as "--paper NAME"
+}
 
 data Outcome { output: Text, exit_code: u8 = 0 }
 data BadInput { message: Text }
@@ -62,15 +66,26 @@ fn judge(path: Path, sources: Sources) -> Outcome {
     archive: load_archive(sources.past.path(), edit files),
   }
 
-  judgment = crossword.judge(file, syndicate, week) catch unlisted {
-    for name in unlisted.names {
-      // A name that no past puzzle has is from the submitted one.
-      found_in = files.get(name) else "{path}"
-      line = "{found_in}: the standards don't list \"{name}\""
-      Log.line("crossword: {system.unquoted_line(line)}")
+  judgment = {
+    if sources.papers.is_empty() {
+      crossword.judge(file, syndicate, week)
+    } else {
+      crossword.judge_for(file, syndicate, week, sources.papers)
     }
+  } catch e {
+    match e {
+      UnknownPapers(unknown) => fail BadInput { message: "--paper: {unknown}" }
+      UnlistedPapers(unlisted) => {
+        for name in unlisted.names {
+          // A name that no past puzzle has is from the submitted one.
+          found_in = files.get(name) else "{path}"
+          line = "{found_in}: the standards don't list \"{name}\""
+          Log.line("crossword: {system.unquoted_line(line)}")
+        }
 
-    fail BadInput { message: unlisted.advice() }
+        fail BadInput { message: unlisted.advice() }
+      }
+    }
   }
 
   Outcome {

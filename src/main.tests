@@ -19,8 +19,9 @@ fn with_sample(scene: fn()) {
   scenarios.run(main, autostart: false, files: files.map(x => (x.0, x.1.bytes)), scene)
 }
 
-fn run_judge(from: Str = "2027-01-11", past: Str = "past") -> CommandResult {
-  run_command("judge puzzle --standards standards --words words --past {past} --from {from}")
+fn run_judge(from: Str = "2027-01-11", past: Str = "past", papers: [Str] = []) -> CommandResult {
+  sources = "--standards standards --words words --past {past} --from {from}"
+  run_command("judge puzzle {sources}{papers.map(name => " --paper '{name}'").join("")}")
 }
 
 fn refused(message: Str) -> CommandResult {
@@ -508,5 +509,127 @@ test "an accepted theme excuses nothing else, and its own ratings don't help" wi
 
         """,
     }
+  })
+}
+
+const cat_puzzle: Str = """
+  CAT
+  ORE
+  WED
+
+  A1. Mouser
+  A4. Mine find
+  A5. Tie the knot
+  D1. Dairy animal
+  D2. Exist
+  D3. Spread hay
+  """
+
+const cat_words: Str = "CAT;50\nCOW;50\nARE;50\nTED;50\nORE;50\nWED;50\n"
+const no_repeats: Str = `{"rule": "no_repeats", "days": 30}`
+
+// Four papers, of which one's name begins with another's, and one has left.
+fn with_four_papers(gazette_rules: [Str], scene: fn()) {
+  few_entries = `{"rule": "max_entries", "count": 5, "penalty": 5}`
+  papers = [
+    paper("Valley Gazette", gazette_rules, [("monday", 50, ""), ("friday", 50, "")]),
+    paper("Harbor Herald", [no_repeats], [("wednesday", 50, "")]),
+    paper("Harbor Herald Weekly", [few_entries], [("sunday", 45, "")]),
+    paper("Evening Star", [], []),
+  ]
+
+  with_sample(() => {
+    write_syndicate(papers, cat_words, past: "Published: Harbor Herald 2027-01-04\n\nCAT\n")
+    write_file("past/ore", "Published: Evening Star 2026-12-30\n\nORE\n")
+    write_file("puzzle", cat_puzzle)
+    scene()
+  })
+}
+
+const gazette_paragraph: Str = "\nSuits Valley Gazette: Monday 2027-01-11, Friday 2027-01-15\n"
+const herald_paragraph: Str = """
+
+  Blocked for Harbor Herald: Wednesday 2027-01-13
+    must fix: CAT is in this paper's puzzle of 2027-01-04 [1-Across]
+
+  """
+
+const weekly_paragraph: Str = """
+
+  Suits Harbor Herald Weekly: Sunday 2027-01-17
+    costs 5: the grid has 6 entries, and the limit is 5
+
+  """
+
+fn scored_50(exit_code: u8, suits: Str, paragraphs: [Str]) -> CommandResult {
+  CommandResult { exit_code, stdout: "Vocabulary score 50. Suits {suits}.\n{paragraphs.join("")}" }
+}
+
+test "the report and the exit code are for the chosen papers, or else for all" with scenarios {
+  with_four_papers([no_repeats], () => {
+    expect run_judge()
+      == scored_50(0, "3 of 4", [gazette_paragraph, herald_paragraph, weekly_paragraph])
+    expect run_judge(papers: ["Valley Gazette"]) == scored_50(0, "2 of 2", [gazette_paragraph])
+    expect run_judge(papers: ["harbor  HERALD"]) == scored_50(1, "0 of 1", [herald_paragraph])
+    expect run_judge(papers: ["Evening Star"]) == scored_50(1, "0 of 0", [])
+  })
+}
+
+test "chosen papers come once each, in the standards' order and spelling" with scenarios {
+  with_four_papers([no_repeats], () => {
+    expect run_judge(papers: ["Harbor Herald Weekly", "valley gazette", "Valley Gazette"])
+      == scored_50(0, "3 of 3", [gazette_paragraph, weekly_paragraph])
+  })
+}
+
+test "a name that matches no paper stops the judging, even beside a good one" with scenarios {
+  with_four_papers([no_repeats], () => {
+    expect run_judge(papers: ["Valley Gazette", "Metro Courier"])
+      == refused(`--paper: no paper in the standards is called "Metro Courier"`)
+    expect run_judge(papers: ["Harbor", "Valley Gazette, Evening Star", ""]) == refused(
+      `--paper: no paper in the standards is called "Harbor" or "Valley Gazette, Evening Star" or ""`
+    )
+  })
+}
+
+test "what blocks every paper is still reported for a chosen one" with scenarios {
+  with_four_papers([no_repeats], () => {
+    write_file("puzzle", cat_puzzle.replace("D3. Spread hay", ""))
+    fault = "\nBlocked everywhere\n  must fix: TED has no clue [3-Down]\n"
+    expect run_judge(papers: ["Harbor Herald"]) == scored_50(1, "0 of 1", [fault, herald_paragraph])
+    expect run_judge(papers: ["Evening Star"]) == scored_50(1, "0 of 0", [fault])
+  })
+}
+
+test "a chosen paper still accepts a theme, and counts the puzzle's own booking" with scenarios {
+  with_four_papers([no_repeats, theme_rule(1, 2)], () => {
+    write_file("words", cat_words.replace("WED;50\n", ""))
+    write_file("puzzle", "Theme: A5\nPublished: Valley Gazette 2027-01-11\n\n{cat_puzzle}")
+    expect run_judge(papers: ["Valley Gazette"]) == CommandResult {
+      stdout: """
+        Vocabulary score 41, or 50 without the theme. Suits 1 of 2.
+
+        Suits Valley Gazette: Monday 2027-01-11
+
+        Blocked for Valley Gazette: Friday 2027-01-15
+          must fix: CAT is in this paper's puzzle of 2027-01-11 [1-Across]
+          must fix: COW is in this paper's puzzle of 2027-01-11 [1-Down]
+          must fix: ARE is in this paper's puzzle of 2027-01-11 [2-Down]
+          must fix: TED is in this paper's puzzle of 2027-01-11 [3-Down]
+          must fix: ORE is in this paper's puzzle of 2027-01-11 [4-Across]
+          must fix: WED is in this paper's puzzle of 2027-01-11 [5-Across]
+
+        """,
+    }
+  })
+}
+
+test "a mistyped paper in the history stops the judging, whichever is chosen" with scenarios {
+  chosen = each("Valley Gazette", "Harbor Herald", "Evening Star")
+  with_four_papers([no_repeats], () => {
+    write_file("puzzle", "Published: Valley Gazete 2027-01-08\n\n{cat_puzzle}")
+    write_file("past/cow", "Published: Vally Gazette 2027-01-04\n\nCOW\n")
+    expect run_judge(papers: [chosen])
+      == refused_for_papers([("Vally Gazette", "past/cow"), ("Valley Gazete", "puzzle")])
   })
 }
