@@ -8,7 +8,7 @@ import ./src/clue_text
 import ./src/findings
 import ./src/grid
 import ./src/history
-import ./src/judging { Choice, is_listed }
+import ./src/judging { Choice, are_the_unknown, is_listed, is_named, verdicts_for }
 import ./src/numbering
 import ./src/puzzle
 import ./src/puzzle_file
@@ -63,8 +63,37 @@ pub fn judge_for(
   dates: [Date],
   names: [Text],
 ) -> Judgment fails UnknownPapers | UnlistedPapers {
+  // Choosing is no way around the rule on unlisted papers.
+  claim succeeds
+    == ((every name in names { is_listed(PaperId.of(name), syndicate.standards) })
+      and (every run in syndicate.archive { is_listed(run.paper, syndicate.standards) })
+      and every printing in submitted.printings {
+        is_listed(PaperId.of(printing.paper_name), syndicate.standards)
+      })
+
+  // A name that matches no paper is always reported, whatever is in the history.
+  claim if any name in names { not is_listed(PaperId.of(name), syndicate.standards) } {
+    fails UnknownPapers { names: unknown } and are_the_unknown(unknown, names, syndicate.standards)
+  }
+
+  claim if succeeds {
+    every verdict in result.verdicts { is_named(PaperId.of(verdict.paper), names) }
+  }
+
+  // A named paper gets just the verdicts that `judge` gives it, with the same scores and faults.
+  claim if succeeds and judge(submitted, syndicate, dates) returns all {
+    result == Judgment { ..all, verdicts: result.verdicts }
+      and every paper in syndicate.standards.papers {
+        if is_named(paper.id(), names) {
+          verdicts_for(paper, result.verdicts) == verdicts_for(paper, all.verdicts)
+        }
+      }
+  }
+
   choice = Choice.of(names, syndicate.standards)
-  judging.judge(submitted.puzzle, with_own_runs(submitted, syndicate), dates, choice)
+  complete = with_own_runs(submitted, syndicate)
+  proof judging.choosing_changes_no_verdict(submitted.puzzle, complete, dates, choice)
+  judging.judge(submitted.puzzle, complete, dates, choice)
 }
 
 fn with_own_runs(submitted: PuzzleFile, take syndicate: Syndicate) -> Syndicate {

@@ -67,9 +67,18 @@ pub UnknownPapers is Shown {
 pub type Choice = every_paper | only(Set<PaperId>)
 
 pub fn Choice.of(names: [Text], standards: Standards) -> Choice {
+  claim succeeds == every name in names { is_listed(PaperId.of(name), standards) }
+  claim if fails UnknownPapers { names: unknown } { are_the_unknown(unknown, names, standards) }
+  claim if succeeds {
+    every id: PaperId { result.has(id) == is_named(id, names) }
+  }
+
   listed = Set.of(standards.papers.map(paper => paper.id()))
   var chosen = Set<PaperId>(), unknown = List<Text>()
-  for name in names {
+  for at, name in names {
+    invariant every each: PaperId { chosen.has(each) == is_named(each, names[..at]) }
+    invariant are_the_unknown(unknown, names[..at], standards)
+
     id = PaperId.of(name)
     if chosen.add(id) and not listed.has(id) { unknown.push(name) }
   }
@@ -78,10 +87,10 @@ pub fn Choice.of(names: [Text], standards: Standards) -> Choice {
   :only(chosen)
 }
 
-pub fn Choice.has(self, paper: Paper) -> Bool {
+pub fn Choice.has(self, paper: PaperId) -> Bool {
   match self {
     :every_paper => true
-    :only(chosen) => chosen.has(paper.id())
+    :only(chosen) => chosen.has(paper)
   }
 }
 
@@ -116,8 +125,30 @@ pub fn judge(
 
   claim if succeeds {
     every paper in syndicate.standards.papers {
-      if choice.has(paper) { answers_each_date(result.verdicts, paper, dates) }
+      if choice.has(paper.id()) { answers_each_date(result.verdicts, paper, dates) }
     }
+  }
+
+  // A paper that wasn't chosen gets no verdict, so it can't make the puzzle seem to suit.
+  claim if succeeds {
+    every verdict in result.verdicts { choice.has(PaperId.of(verdict.paper)) }
+  }
+
+  // Each chosen paper is judged without knowing what else was chosen.
+  claim if succeeds {
+    every paper in syndicate.standards.papers {
+      if choice.has(paper.id()) {
+        verdicts_for(paper, result.verdicts) == judged_alone(paper, puzzle, syndicate, dates)
+      }
+    }
+  }
+
+  // Nor does the rest of the judgment depend on it.
+  claim if succeeds {
+    result.score == vocabulary.score(puzzle.entries, syndicate.words)
+      and result.score_without_theme == vocabulary.score(puzzle.other_entries(), syndicate.words)
+      and result.rebus_squares == puzzle.grid.rebus_squares()
+      and result.faults == cluing.faults(puzzle)
   }
 
   // No paper gets two answers for one date, or an answer for a date that wasn't asked about.
@@ -199,8 +230,28 @@ pub fn judge(
       }
     }
 
-    if not choice.has(paper) { continue }
-    verdicts.append(judge_paper(puzzle, syndicate, paper, dates, whole, unthemed, faults))
+    invariant every done in papers[..at] {
+      if choice.has(done.id()) {
+        verdicts_for(done, verdicts) == judged_alone(done, puzzle, syndicate, dates)
+      }
+    }
+
+    invariant every verdict in verdicts { choice.has(PaperId.of(verdict.paper)) }
+
+    if not choice.has(paper.id()) { continue }
+    own = judge_paper(puzzle, syndicate, paper, dates, whole, unthemed, faults)
+    prove own == judged_alone(paper, puzzle, syndicate, dates)
+    prove verdicts_for(paper, verdicts + own) == own by {
+      adds_to_one_paper(paper, paper, verdicts, own)
+    }
+
+    prove every done in papers[..at] {
+      verdicts_for(done, verdicts + own) == verdicts_for(done, verdicts)
+    } by {
+      adds_to_one_paper(done, paper, verdicts, own)
+    }
+
+    verdicts.append(own)
   }
 
   Judgment {
@@ -211,6 +262,32 @@ pub fn judge(
     faults,
     verdicts,
   }
+}
+
+// Choosing a paper changes none of its verdicts or their reasons, and nothing that all papers
+// share.
+pub proof fn choosing_changes_no_verdict(
+  puzzle: Puzzle,
+  syndicate: Syndicate,
+  dates: [Date],
+  choice: Choice,
+) {
+  claim if judge(puzzle, syndicate, dates) returns all
+      and judge(puzzle, syndicate, dates, choice) returns part {
+    part == Judgment { ..all, verdicts: part.verdicts }
+      and every paper in syndicate.standards.papers {
+        if choice.has(paper.id()) {
+          verdicts_for(paper, part.verdicts) == verdicts_for(paper, all.verdicts)
+        }
+      }
+  }
+}
+
+proof fn adds_to_one_paper(asked: Paper, paper: Paper, before: [Verdict], own: [Verdict]) {
+  require every verdict in before { verdict.paper != paper.name }
+  require every verdict in own { verdict.paper == paper.name }
+  claim verdicts_for(asked, before + own)
+    == if asked.name == paper.name { own } else { verdicts_for(asked, before) }
 }
 
 // Some of a puzzle's entries, with their vocabulary score.
@@ -408,7 +485,7 @@ pub spec fn is_listed(id: PaperId, standards: Standards) -> Bool {
   any paper in standards.papers { paper.id() == id }
 }
 
-spec fn is_named(id: PaperId, names: [Text]) -> Bool {
+pub spec fn is_named(id: PaperId, names: [Text]) -> Bool {
   any name in names { PaperId.of(name) == id }
 }
 
@@ -423,6 +500,32 @@ spec fn are_the_unlisted(names: [Text], archive: [Run], standards: Standards) ->
     and every run in archive {
       is_listed(run.paper, standards) or is_named(run.paper, names)
     }
+}
+
+// Each is a given name that matches no paper, and each such name is there once, however it's typed.
+pub spec fn are_the_unknown(unknown: [Text], given: [Text], standards: Standards) -> Bool {
+  unknown.all_distinct(name => PaperId.of(name))
+    and (every name in unknown {
+      given.has(name) and not is_listed(PaperId.of(name), standards)
+    })
+    and every name in given {
+      is_listed(PaperId.of(name), standards) or is_named(PaperId.of(name), unknown)
+    }
+}
+
+pub spec fn verdicts_for(paper: Paper, verdicts: [Verdict]) -> [Verdict] {
+  verdicts.filter(verdict => verdict.paper == paper.name)
+}
+
+spec fn judged_alone(
+  paper: Paper,
+  puzzle: Puzzle,
+  syndicate: Syndicate,
+  dates: [Date],
+) -> [Verdict] {
+  whole = Scored.of(puzzle.entries, syndicate.words)
+  unthemed = Scored.of(puzzle.other_entries(), syndicate.words)
+  judge_paper(puzzle, syndicate, paper, dates, whole, unthemed, cluing.faults(puzzle))
 }
 
 spec fn is_right(
