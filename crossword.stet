@@ -8,7 +8,9 @@ import ./src/clue_text
 import ./src/findings
 import ./src/grid
 import ./src/history
-import ./src/judging { Choice, are_the_unknown, is_listed, is_named, verdicts_for }
+import ./src/judging {
+  Choice, answers_each_date, are_the_unknown, is_listed, is_named, verdicts_for,
+}
 import ./src/numbering
 import ./src/puzzle
 import ./src/puzzle_file
@@ -47,7 +49,12 @@ pub fn judge(submitted: PuzzleFile, take syndicate: Syndicate, dates: [Date]) ->
         is_listed(PaperId.of(printing.paper_name), syndicate.standards)
       })
 
-  // So all that's claimed of `judging.judge` holds here.
+  // A caller that doesn't choose gets every paper's verdicts.
+  claim if succeeds {
+    every paper in syndicate.standards.papers { answers_each_date(result.verdicts, paper, dates) }
+  }
+
+  // All that's claimed of `judging.judge` holds here.
   claim if succeeds {
     judging.judge(submitted.puzzle, with_own_runs(submitted, syndicate), dates) returns result
   }
@@ -74,6 +81,13 @@ pub fn judge_for(
   // A name that matches no paper is always reported, whatever is in the history.
   claim if any name in names { not is_listed(PaperId.of(name), syndicate.standards) } {
     fails UnknownPapers { names: unknown } and are_the_unknown(unknown, names, syndicate.standards)
+  }
+
+  // Each named paper gets a verdict for each of its days, and no other paper gets any.
+  claim if succeeds {
+    every paper in syndicate.standards.papers {
+      if is_named(paper.id(), names) { answers_each_date(result.verdicts, paper, dates) }
+    }
   }
 
   claim if succeeds {

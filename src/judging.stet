@@ -264,8 +264,7 @@ pub fn judge(
   }
 }
 
-// Choosing a paper changes none of its verdicts or their reasons, and nothing that all papers
-// share.
+// Choosing a paper changes none of its verdicts or their reasons, nor the scores and faults.
 pub proof fn choosing_changes_no_verdict(
   puzzle: Puzzle,
   syndicate: Syndicate,
@@ -807,7 +806,7 @@ spec fn says_where(verdict: Verdict, rates_nothing: Bool) -> Bool {
     }
 }
 
-spec fn answers_each_date(verdicts: [Verdict], paper: Paper, dates: [Date]) -> Bool {
+pub spec fn answers_each_date(verdicts: [Verdict], paper: Paper, dates: [Date]) -> Bool {
   every date in dates {
     if runs_on(paper, date) { has_verdict(verdicts, paper, date) }
   }
