@@ -40,16 +40,17 @@ def write_puzzle(side):
     return rows, rows + columns
 
 
-def judge(paper_count, past, rules=RULES):
+def judge(paper_count, past, rules=RULES, chosen=()):
     edition = {"days": DAYS, "pass_mark": 50}
     papers = [{"name": f"P{n}", "rules": rules, "editions": [edition]} for n in range(paper_count)]
     write("standards", [json.dumps({"papers": papers})])
     start = time.time()
     options = f"--standards standards --words words --past {past} --from 2027-01-11".split()
+    options += [f"--paper=p{n}" for n in chosen]
     result = subprocess.run(
         [os.environ["PROGRAM"], "judge", "puzzle", *options], capture_output=True, text=True
     )
-    print(f"{paper_count} papers: {time.time() - start:.1f} s")
+    print(f"{len(set(chosen)) or paper_count} of {paper_count} papers: {time.time() - start:.1f} s")
     assert (result.returncode, result.stderr) == (0, ""), result.stderr
     return result.stdout
 
@@ -66,6 +67,8 @@ write("past/repeat", ["Published: P7 2020-01-01", rows[0]])
 report = judge(50, "past")
 assert "Suits 343 of 350" in report and "Blocked for P7:" in report, report
 assert f"{rows[0]} is in this paper's puzzle of 2020-01-01 [1-Across]" in report, report
+assert judge(50, "past", chosen=[*reversed(range(50))] * 100) == report
+assert "Suits 7 of 14" in judge(50, "past", chosen=[7, 49])
 
 # A grid of 250,000 squares.
 rows, answers = write_puzzle(500)

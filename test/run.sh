@@ -12,6 +12,19 @@ diff report.txt out
   --past past --from 2027-01-11 > out
 diff themed/report.txt out
 
+# The sample suits other papers, but not the chosen one.
+code=0
+"$PROGRAM" judge puzzle.txt --standards standards.json --words words.txt --past past \
+  --from 2027-01-11 --paper "metro courier" > out || code=$?
+test "$code" = 1
+diff - out <<END
+Five Square
+Vocabulary score 51. Suits 0 of 1.
+
+Blocked for Metro Courier: Sunday 2027-01-17
+  must fix: the grid is 5x5, and must be 21x21
+END
+
 "$PROGRAM" number puzzle.txt > out
 grep -qx '4-Down NOOSE at r1c4' out
 
