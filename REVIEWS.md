@@ -30,3 +30,29 @@ I saw each of these, and each could hurt an editor. README.md or NOTES.md alread
 5. **Another paper's history can stop `--paper`.** One 2020 puzzle from an unlisted Evening Star means no verdict for Harbor Herald. This is the open question in NOTES.md.
 6. **A past puzzle that's cut short at the end of a row is read as a smaller grid.** With the rows `CAB`, `A#E`, `N#T`, `O#A` and `E#S`, CANOE is a repeat. Lose the last two, and it passes with no warning. Nothing in such a file shows that it's cut.
 7. **Only letters and digits count in a clue.** "R&B" doesn't give away RANDB, and "Go & at" gives away GOAT.
+
+## 2027-01-09, a second look, where the first didn't go
+I found one bug, which is slowness in the library, and no verdict that breaks the written rules. The link bug above is still there.
+
+### What I tried
+- 2,974 random puzzles against a separate model of symmetry, connectedness, unchecked and stray letters, blocks, giveaways and clue length. They had rebuses, tails, blanks, endings and each kind of line end. All 20,234 printed reasons agreed, in their order, and so did the exit codes.
+- About 70 clues, with ligatures, ™, full-width letters, markup and odd spaces. Invisible characters at the edges of lines, UTF-16, trailing NULs, and 24 odd rules in the standards.
+- Options that are doubled or cut short, and the past folder named in eleven ways. In it, file names that aren't UTF-8, a pipe, a dangling link and 300 levels of subfolders.
+- The library from another project, changing only the number of dates, the repeat window or the number of runs.
+
+### Bug: judging a year's dates takes minutes, though little of the history can count
+**Input.** Call `crossword.judge` with the 365 dates from 2027-01-11, as a program would to find a puzzle a slot in the coming year. The puzzle is 15x15. There are 50 daily papers, each with `connected`, `no_giveaways` and `{"rule": "no_repeats", "days": 90}`. The archive is the larger one under "Size" in README.md: 11,000 daily puzzles up to 2027-01-10, each published in all 50.
+
+**The right answer** should take seconds, since only the last 90 days of each paper's history can count. Calling `judge_for` for each paper, with just those runs, gave the very same 18,250 verdicts in 1.5 s, including picking out the runs.
+
+**What happened.** The one call took 70 s, and 116 s on a second run, not counting any reading. It took 2 s for 7 dates and 26 s for 91. With a window of ten years, the year took 166 s and 213 s. If each puzzle ran in only ten papers, it took 11 s with the 90-day window. The command judges only seven dates, so it isn't affected.
+
+### For the owner to decide
+I saw each of these in a copy of sample/, with README.md's first `judge` command, which gives "Suits 3 of 8". None gives a warning. The first three hide Harbor Herald's repeat of CANOE, and give 5 of 8.
+1. **A second `--past` replaces the first.** With an empty folder `booked`, `--past past --past booked` never reads `past`. The same goes for `--words` and `--from`. It's a common way to read options, but an editor may expect them to add up, as `--paper` does.
+2. **An empty past folder is taken as no history.** That suits a new syndicate, but a drive that isn't mounted looks the same, and the report doesn't say how many past puzzles were read.
+3. **A Published header is lost if it follows a Unicode line separator.** In paddle.txt, end the Title line with U+2028, which some editors show as a line break. The next header becomes part of the title. NOTES.md allows only line feeds and carriage returns.
+4. **A word that's commented out still counts.** Add `#NOOSE;90` to the list, and NOOSE is rated 90. Its obscure crossing goes, and the puzzle suits 5 of 8. NOTES.md says that punctuation is ignored.
+5. **A later line can't lower a rating.** Add `CANOE;0` to ban the word, and it's still rated 60, as NOTES.md says.
+6. **An ending that changes the spelling hides a giveaway.** Valley Gazette lists "ed" and "ing". "Go canoeing" gives away CANOE, but "Rousing, roused" doesn't give away ROUSE, as NOTES.md says.
+7. **A word list that's cut short in a rating is accepted.** Lose its last two bytes, and TENET is rated 5, not 50, so the puzzle suits 1 of 8.
