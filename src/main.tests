@@ -633,3 +633,35 @@ test "a mistyped paper in the history stops the judging, whichever is chosen" wi
       == refused_for_papers([("Vally Gazette", "past/cow"), ("Valley Gazete", "puzzle")])
   })
 }
+
+const judge_sample: Str =
+  "judge puzzle --standards standards --words words --past past --from 2027-01-11"
+
+test "a second past folder doesn't hide the first one's repeat" with scenarios {
+  with_sample(() => {
+    write_file("booked/dog", "Published: Harbor Herald 2027-01-18\n\nDOG\n")
+    expect run_command("{judge_sample} --past booked")
+      == refused("--past was given twice (see --help)")
+  })
+}
+
+test "no option but --paper may be repeated, however it's written" with scenarios {
+  (option, value) = each(
+    ("--standards", "standards"),
+    ("--words", "words"),
+    ("--past", "past"),
+    ("--from", "2027-01-11"),
+    ("--from", "2027-01-18"),
+  )
+
+  again = "{option}{each(" ", "=")}{value}"
+  command = each(
+    "{judge_sample} {again}",
+    "{judge_sample} --paper 'Harbor Herald' {again}",
+    judge_sample.replace("judge", "judge {again}"),
+  )
+
+  with_sample(() => {
+    expect run_command(command) == refused("{option} was given twice (see --help)")
+  })
+}
