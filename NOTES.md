@@ -20,6 +20,7 @@
 14. A rebus is one square in the numbering, and never hides a repeat, duplicate or giveaway of the whole answer.
 15. I get a verdict for each day of each paper that I chose, and for no other paper.
 16. Choosing a paper never changes its verdicts or their reasons.
+17. I never get a verdict while an option that I gave has been dropped.
 
 ## Other rules
 - Each paper chooses which of its rules are mandatory. Only one that it gives a penalty can be made up for by a high vocabulary score. No paper can waive the rules on clues and numbers, or a theme's label that the grid doesn't have.

@@ -104,7 +104,7 @@ fn run(command: Command) -> Outcome {
 }
 
 fn main() -> u8 {
-  command = cli.read<Command>("crossword") catch e { return cli.report(e) }
+  command = cli.read<Command>("crossword", reject_repeats: true) catch e { return cli.report(e) }
   outcome = run(command) catch e {
     return io.report(2, "crossword: {system.unquoted_line(e.message)}")
   }
