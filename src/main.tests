@@ -1,5 +1,5 @@
 // These tests run the real main on a simulated machine that has the sample's files.
-import server/scenarios { CommandResult, run_command, write_file }
+import server/scenarios { CommandResult, read_file, run_command, write_file }
 
 const sample_puzzle: Str = embed "../sample/puzzle.txt"
 const sample_standards: Str = embed "../sample/standards.json"
@@ -663,5 +663,54 @@ test "no option but --paper may be repeated, however it's written" with scenario
 
   with_sample(() => {
     expect run_command(command) == refused("{option} was given twice (see --help)")
+  })
+}
+
+// The sample's puzzle, for one paper on one day.
+fn with_herald(rules: [Str], words: Str, scene: fn()) {
+  with_sample(() => {
+    herald = paper("Harbor Herald", rules, [("monday", 40, "")])
+    write_syndicate([herald], words, past: "Published: Harbor Herald 2020-01-06\n\nDOG\n")
+    write_file("puzzle", sample_puzzle.replace("Title: Five Square\n", ""))
+    scene()
+  })
+}
+
+const even_words: Str = """
+  SCENT;50\nSCARF;50\nCAROL;50\nENSUE;50\nNOOSE;50
+  TENET;50\nCANOE;50\nARSON;50\nROUSE;50\nFLEET;50
+  """
+
+// Takes whole lines, which replace the clues that have their labels.
+fn write_clues(clues: [Str]) {
+  puzzle = read_file("puzzle") else panic("a puzzle")
+  lines =
+    puzzle.lines().map(line => clues.first_where(clue => line.starts_with(clue[..3])) else line)
+  write_file("puzzle", lines.join("\n"))
+}
+
+test "a clue that's left as a template's tilde is blank" with scenarios {
+  with_herald([], even_words, () => {
+    write_clues(["A1. ~", "D3.  ~ \u{200b}"])
+    expect run_judge() == CommandResult {
+      exit_code: 1,
+      stdout: """
+        Vocabulary score 50. Suits 0 of 1.
+
+        Blocked everywhere
+          must fix: the clue is blank [1-Across]
+          must fix: the clue is blank [3-Down]
+
+        Blocked for Harbor Herald: Monday 2027-01-11
+
+        """,
+    }
+  })
+}
+
+test "a tilde with anything else to see is a clue" with scenarios {
+  with_herald([], even_words, () => {
+    write_clues(["A1. ~ ~ SCENT", "A6. Name for ~", "A7. ~ ?"])
+    expect run_judge() == scored_50(0, "1 of 1", ["\nSuits Harbor Herald: Monday 2027-01-11\n"])
   })
 }
