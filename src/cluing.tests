@@ -51,3 +51,27 @@ test "each theme label that the grid lacks is one fault, as written and after th
       "the theme names an entry that the grid doesn't have [0-Across]",
     ]
 }
+
+// What may be typed where a clue goes, and what it shows. None is a word, which could be an answer.
+table Mark   | typed: Str | shows: Str {
+  tilde      | "~"        | "~"
+  query      | "?"        | "?"
+  space      | " "        | ""
+  hard_space | "\u{a0}"   | ""
+  zero_width | "\u{200b}" | ""
+  direction  | "\u{200e}" | ""
+  filler     | "\u{3164}" | ""
+  control    | "\u{1a}"   | ""
+}
+
+type Marks = List<Mark> where it.size <= 5
+
+test "a clue is blank just when it shows no more than the tilde that leads to its answer" (
+  marks: Marks,
+) {
+  answer = each("", "~ TO")
+  line = "D2.{marks.map(mark => mark.typed).join("")}{answer}"
+  shown = "{marks.map(mark => mark.shows).join("")}{answer}"
+  is_blank = shown is "" | "~" | "~ TO"
+  expect faults_of(["A1. x", line]) == if is_blank { ["the clue is blank [2-Down]"] } else { [] }
+}
