@@ -33,8 +33,8 @@
 - A label that the grid doesn't have isn't counted by a `theme` rule.
 - A theme with too few entries points to those that it has, so with none it points nowhere.
 - Invisible characters, such as direction marks, soft hyphens and joiners, are ignored in clues, answers, listed words, endings and papers' names. They don't split a word, or add to a clue's length.
-- A clue with only an answer, or with nothing that can be seen, is blank, and blocks every paper.
-- A clue's answer is what follows its last `~`, so a clue with a `~` of its own has to give its answer.
+- A clue that shows nothing, only one `~`, or only `~ ANSWER` is blank, and blocks every paper.
+- A clue's answer is what follows its last `~`, if that has a letter or a digit. So `Name for ~` and `~ ?` are clues with no answer, and `~ ~ SCENT` is the clue `~`. A clue has to give its answer only if a letter or a digit follows a `~` of its own, with no later `~`.
 - Words are compared without case, accents, spaces or punctuation. If the list has an answer twice, in any spelling, the higher rating counts, whichever line is later.
 - A line may end with a line feed, a carriage return or both.
 - In the word list, anything after a second semicolon is ignored.

@@ -101,8 +101,9 @@ fn parse_clue(line: Str) -> Clue? {
   label = try parse_label(name)
   body = try rest
 
-  // A tilde with no word after it is part of the clue.
+  // A tilde with no word after it is part of the clue, unless there's nothing else to see.
   if body.cut_last('~') is (text, some(written)) {
+    if wording.is_blank(text) and wording.is_blank(written) { return Clue { label, text: "" } }
     answer = wording.as_answer(written)
     if not answer.is_empty() { return Clue { label, text: unicode.trim(text), answer } }
   }

@@ -116,6 +116,8 @@ table Body    | written: Str              | text: Str         | answer: Str? {
   bare_tilde  | " Name for ~ ?"           | "Name for ~ ?"    | none
   hard_spaces | "\u{a0}# sign\u{a0}~HASH" | "# sign"          | "HASH"
   only_answer | " ~ CAT"                  | ""                | "CAT"
+  only_tilde  | " ~"                      | ""                | none
+  tilde_clue  | " ~ ~ MARK"               | "~"               | "MARK"
   nothing     | ""                        | ""                | none
 }
 
