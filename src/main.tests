@@ -714,3 +714,45 @@ test "a tilde with anything else to see is a clue" with scenarios {
     expect run_judge() == scored_50(0, "1 of 1", ["\nSuits Harbor Herald: Monday 2027-01-11\n"])
   })
 }
+
+test "a word that's commented out changes no report" with scenarios {
+  with_sample(() => {
+    write_file("words", "{sample_words}#NOOSE;90\n")
+    expect run_judge() == CommandResult { stdout: sample_report }
+  })
+}
+
+// Takes the score, and the one reason that blocks the puzzle.
+fn blocked_for_herald(score: Int, reason: Str) -> CommandResult {
+  CommandResult {
+    exit_code: 1,
+    stdout: """
+      Vocabulary score {score}. Suits 0 of 1.
+
+      Blocked for Harbor Herald: Monday 2027-01-11
+        must fix: {reason}
+
+      """,
+  }
+}
+
+test "a comment doesn't hide an obscure crossing" with scenarios {
+  rule = `{"rule": "no_obscure_crossings", "below": 40}`
+  with_herald([rule], "{sample_words}#NOOSE;90\n", () => {
+    expect run_judge()
+      == blocked_for_herald(51, "obscure ARSON crosses obscure NOOSE [7-Across, 4-Down, r3c4]")
+  })
+}
+
+test "a comment may be indented or have no rating, and a later # starts none" with scenarios {
+  words = "# House list\n#\n{sample_words.replace("TENET", "  # TENET")}ROUSE#;70\n"
+  with_herald([`{"rule": "min_rating", "rating": 30}`], words, () => {
+    expect run_judge() == blocked_for_herald(48, "TENET is rated 0, and the minimum is 30 [5-Down]")
+  })
+}
+
+test "comments count in the word list's line numbers" with scenarios {
+  with_herald([], "# House list\n#NOOSE;90\nCANOE\n{sample_words}", () => {
+    expect run_judge() == refused("words: line 3: expected a word and its rating, such as OREO;50")
+  })
+}
