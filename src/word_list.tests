@@ -20,3 +20,36 @@ test "each word gets its best rating, however each line ends" (lines: List<Line>
     expect words.rating(word.answer) == (ratings.max() else 0)
   }
 }
+
+// Nothing in any of these can be seen.
+table Margin | text: Str {
+  flush      | ""
+  spaces     | " \t"
+  hard_space | "\u{a0}"
+  pasted     | "\u{200b} \u{200e}"
+  order_mark | "\u{feff}"
+  control    | "\u{1a}"
+}
+
+type Row = listed(Margin, Line) | commented_out(Margin, Line) | remark(Margin, Text, Newline)
+
+fn Row.written(self) -> Text {
+  match self {
+    :listed(margin, line) => "{margin.text}{line.written()}"
+    :commented_out(margin, line) => "{margin.text}#{line.written()}"
+    :remark(margin, text, newline) =>
+      "{margin.text}#{text.replace("\n", "").replace("\r", "")}{newline.text}"
+  }
+}
+
+test "a comment changes no rating and is never refused, but counts as a line" (rows: List<Row>) {
+  text = rows.map(row => row.written()).join("")
+  lines = rows.filter_map(row => if row is :listed(_, line) { line } else { none })
+  expect parse(text) == parse(lines.map(line => line.written()).join(""))
+  expect parse("{text}CAT") fails BadLine { line_number: rows.size + 1 }
+}
+
+test "a # that follows anything visible is only punctuation" {
+  word = each("C#AT", "CAT#", "'#CAT", "＃CAT")
+  expect parse("{word};50").rating("CAT") == 50
+}
