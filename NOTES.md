@@ -21,6 +21,7 @@
 15. I get a verdict for each day of each paper that I chose, and for no other paper.
 16. Choosing a paper never changes its verdicts or their reasons.
 17. I never get a verdict while an option that I gave has been dropped.
+18. A comment in the word list never changes a rating.
 
 ## Other rules
 - Each paper chooses which of its rules are mandatory. Only one that it gives a penalty can be made up for by a high vocabulary score. No paper can waive the rules on clues and numbers, or a theme's label that the grid doesn't have.
@@ -37,7 +38,8 @@
 - A clue's answer is what follows its last `~`, if that has a letter or a digit. So `Name for ~` and `~ ?` are clues with no answer, and `~ ~ SCENT` is the clue `~`. A clue has to give its answer only if a letter or a digit follows a `~` of its own, with no later `~`.
 - Words are compared without case, accents, spaces or punctuation. If the list has an answer twice, in any spelling, the higher rating counts, whichever line is later.
 - A line may end with a line feed, a carriage return or both.
-- In the word list, anything after a second semicolon is ignored.
+- In the word list, anything after a second semicolon is ignored. A comment line counts in line numbers, and a `#` that follows anything visible is only punctuation.
+- A file that isn't UTF-8 is refused whole, even if the bad bytes are in a comment.
 - A clue gives an answer away as a whole word or several in a row, so "go at" gives away GOAT, but "catalog" doesn't give away CAT. A word isn't split at n't, wherever that is in it, so "don't" doesn't give away DON, nor "gin'n'tonic" TONIC.
 - Any other punctuation parts words, so a giveaway may begin inside an abbreviation, and "U.S. aid" gives away SAID.
 - An apostrophe may curl either way, or be a prime ′, the full-width ＇, or a modifier letter such as those of Oʻahu and Qurʾan. They're all the same, in papers' names too. A ´ or a backtick isn't one.

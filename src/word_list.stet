@@ -38,11 +38,12 @@ pub BadLine is Shown {
   }
 }
 
-// Reads a line such as OREO;50 for each word. Anything after a second semicolon is a comment.
+// Reads a line such as OREO;50 for each word. Anything after a second semicolon is a comment, and
+// so is a line that begins with #.
 pub fn parse(text: Str) -> WordList {
   var words = WordList.new()
   for index, line in wording.trimmed_lines(text) {
-    if line.is_empty() { continue }
+    if line.is_empty() or wording.first_visible(line) == '#' { continue }
     (word, rating) = parse_line(line) else fail BadLine { line_number: index + 1 }
     words.add(word, rating)
   }

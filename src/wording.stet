@@ -20,6 +20,8 @@ fn is_apostrophe(c: Char) -> Bool {
 
 pub fn is_blank(text: Str) -> Bool { text.chars.all(c => leaves_no_mark(c)) }
 
+pub fn first_visible(text: Str) -> Char? { text.chars.first_where(c => not leaves_no_mark(c)) }
+
 // Counts characters as a reader would. It can't use `as_seen`, which takes a joined emoji apart.
 pub fn length(text: Str) -> Int {
   unicode.graphemes(unicode.trim_where(text, c => leaves_no_mark(c)))
