@@ -25,6 +25,13 @@ Blocked for Metro Courier: Sunday 2027-01-17
   must fix: the grid is 5x5, and must be 21x21
 END
 
+# A paper's folder may link to the puzzles that it ran.
+mkdir past/herald
+ln -s ../paddle.txt past/herald/paddle.txt
+"$PROGRAM" judge puzzle.txt --standards standards.json --words words.txt --past past \
+  --from 2027-01-11 > out
+diff report.txt out
+
 "$PROGRAM" number puzzle.txt > out
 grep -qx '4-Down NOOSE at r1c4' out
 
