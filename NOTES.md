@@ -22,6 +22,7 @@
 16. Choosing a paper never changes its verdicts or their reasons.
 17. I never get a verdict while an option that I gave has been dropped.
 18. A comment in the word list never changes a rating.
+19. No link makes the program take a past puzzle from outside the past folder.
 
 ## Other rules
 - Each paper chooses which of its rules are mandatory. Only one that it gives a penalty can be made up for by a high vocabulary score. No paper can waive the rules on clues and numbers, or a theme's label that the grid doesn't have.
@@ -55,5 +56,6 @@
 - A chosen name that matches no paper is given once too, as it's first typed, in the order typed. Such names are refused before the history's unlisted papers, and after any file that can't be read.
 - Every file is read whichever papers are chosen, so a mistake in another paper's standards or past puzzles is still refused.
 - A program that gives the library an empty list of names has chosen no paper, and gets no verdicts.
-- The past folder includes its subfolders, and names that begin with a dot are skipped, with no warning. Any other file there has to be a puzzle with a Published header. A link there is refused if it leads to a folder, or out of the past folder.
+- The past folder includes its subfolders, and names that begin with a dot are skipped, with no warning. Any other file there has to be a puzzle with a Published header.
+- Only where a link ends matters, so it may leave the past folder and come back, or end at a file whose name begins with a dot. A loop of links leads nowhere. A mistake in a linked puzzle is reported under the link's name.
 - A puzzle's headers are Title, Published, Theme, Author, Editor, Copyright, Date and Notes. Any other is refused, as is an unknown name in the standards, or a paper or a day that's listed twice.

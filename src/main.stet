@@ -27,17 +27,45 @@ Sources is cli.Cli {
 data Outcome { output: Text, exit_code: u8 = 0 }
 data BadInput { message: Text }
 
-// Reads a file, and puts its name on any failure to parse it.
 fn load<T: Owned, E: Shown>(path: Path, parse: fn(Str) -> T fails E) -> T {
-  text = io.read_text(path) catch e { fail BadInput { message: "{e.unquoted()}" } }
-  parse(text) catch e { fail BadInput { message: "{path}: {e}" } }
+  load_as("{path}", path, parse)
+}
+
+// Reads a file, and puts `name` on any failure to read or parse it.
+fn load_as<T: Owned, E: Shown>(name: Str, path: Path, parse: fn(Str) -> T fails E) -> T {
+  text = io.read_text(path) catch e {
+    fail BadInput { message: io.Error { ..e, path: name }.unquoted() }
+  }
+
+  parse(text) catch e { fail BadInput { message: "{name}: {e}" } }
 }
 
 fn load_puzzle(path: Path) -> PuzzleFile { load(path, text => crossword.parse_puzzle(text)) }
 
-// Reads every file in the folder and those below it, apart from hidden ones. `files` gets the first
-// file that has each way of writing a paper's name.
-fn load_archive(folder: Path, edit files: Map<Text, Text>) -> List<Run> {
+// Returns the file in `past` that a link ends at, however it gets there. The link is only followed
+// to learn that. The result is confined to `past`, so changing a link meanwhile can't lead it out.
+fn linked_file(link: Path, past: Path) -> Path {
+  {
+    end = io.real_path(link.any_links())
+    top = io.real_path(past)
+    if end == top { fail bad_link(link, "leads to a folder") }
+    below = end.strip_prefix("{top.trim_suffix("/")}/")
+      else fail bad_link(link, "leads outside the past folder")
+    file = past.inside(below) else panic("a real path has only plain names")
+    if io.stat(file)?.kind == :folder { fail bad_link(link, "leads to a folder") }
+    file
+  } catch io.Error(e) {
+    // A loop of links is `invalid`.
+    if e.reason is :missing | :not_folder | :invalid { fail bad_link(link, "leads nowhere") }
+    fail bad_link(link, "can't be followed: {e.reason}")
+  }
+}
+
+fn bad_link(link: Path, why: Str) -> BadInput { BadInput { message: "{link}: this link {why}" } }
+
+// Reads every file in `folder`, which is in `past`, and in those below it, apart from hidden ones.
+// `files` gets the first file that has each way of writing a paper's name.
+fn load_archive(past: Path, folder: Path, edit files: Map<Text, Text>) -> List<Run> {
   listing = io.list(folder) catch e { fail BadInput { message: "{e.unquoted()}" } }
   var archive = List<Run>()
   for item in listing {
@@ -45,9 +73,10 @@ fn load_archive(folder: Path, edit files: Map<Text, Text>) -> List<Run> {
     path: Path = "{folder}/{item.name}"
     if item.stat.kind is :folder {
       // allow(may-not-terminate): a link isn't listed as a folder, so this only goes down the tree.
-      archive.append(load_archive(path, edit files))
+      archive.append(load_archive(past, path, edit files))
     } else {
-      runs = load(path, text => crossword.parse_past_puzzle(text))
+      file = if item.stat.kind is :link { linked_file(path, past) } else { path }
+      runs = load_as("{path}", file, text => crossword.parse_past_puzzle(text))
       for run in runs { _ = files.get_or_insert_by(run.paper_name, () => "{path}") }
       archive.append(runs)
     }
@@ -63,7 +92,7 @@ fn judge(path: Path, sources: Sources) -> Outcome {
   syndicate = Syndicate {
     standards: load(sources.standards.path(), text => crossword.parse_standards(text)),
     words: load(sources.words.path(), text => crossword.parse_word_list(text)),
-    archive: load_archive(sources.past.path(), edit files),
+    archive: load_archive(sources.past.path(), sources.past.path(), edit files),
   }
 
   judgment = {
