@@ -151,6 +151,11 @@ fn Booking.paper(self) -> Str {
   if @is_gazette { "Gazette" } else { "Herald" }
 }
 
+fn Booking.runs(self) -> List<Run> {
+  rows = @fill.rows.replace(" ", "\n")
+  puzzle_file.parse("Published: {@paper()} {january(@day)}\n{rows}").runs()
+}
+
 // Looks outward from the judged day, earlier before later.
 fn day_to_name(answer: Text, bookings: [Booking], judged: Int, window: Int) -> Int? {
   for distance in 0..=window {
@@ -168,10 +173,7 @@ test "a puzzle's own booking is passed over on its date, and the nearest other r
   window: Window,
 ) {
   var syndicate = syndicate_with("\{\"rule\": \"no_repeats\", \"days\": {window}}", 0)
-  syndicate.archive = bookings.flat_map(booking => {
-    rows = booking.fill.rows.replace(" ", "\n")
-    puzzle_file.parse("Published: {booking.paper()} {january(booking.day)}\n{rows}").runs()
-  })
+  syndicate.archive = bookings.flat_map(booking => booking.runs())
 
   for verdict in judge(tiny, syndicate, week).verdicts {
     own = bookings.filter(booking => booking.paper() == verdict.paper)
@@ -179,5 +181,61 @@ test "a puzzle's own booking is passed over on its date, and the nearest other r
       day = try day_to_name(entry.answer, own, verdict.date.day, window)
       Finding { problem: :repeat(entry.answer, january(day)), clues: [entry.label] }
     })
+  }
+}
+
+// A rule on repeats. The Gazette may have one, and so may its Monday and its Friday.
+data Limit { window: Window, exempts_all: Bool, has_penalty: Bool }
+data Limits { paper: Limit?, monday: Limit?, friday: Limit? }
+type Days = List<Day> where it.size <= 8
+
+fn Limit.written(self) -> Text {
+  length = if @exempts_all { 3 } else { 2 }
+  penalty = if @has_penalty { `, "penalty": 0` } else { "" }
+  "\{\"rule\": \"no_repeats\", \"days\": {@window}, \"min_length\": {length}{penalty}}"
+}
+
+fn rules_with(limit: Limit?) -> Text { "\"rules\": [{limit.map(each => each.written()) else ""}]" }
+
+fn Limits.standards(self) -> Standards {
+  editions = [
+    "\{\"days\": [\"monday\"], \"pass_mark\": 0, {rules_with(@monday)}}",
+    "\{\"days\": [\"friday\"], \"pass_mark\": 0, {rules_with(@friday)}}",
+    `{"days": ["tuesday", "wednesday", "thursday", "saturday"], "pass_mark": 0}`,
+  ]
+
+  gazette = "\{\"name\": \"Gazette\", {rules_with(@paper)}, \"editions\": [{editions.join(", ")}]}"
+  standards.parse("\{\"papers\": [{gazette}, " + `{"name": "Herald", "editions": []}]}`)
+}
+
+test "each date gets its own repeats under each of its rules, whatever other dates are judged" (
+  bookings: Bookings,
+  limits: Limits,
+  days: Days,
+) {
+  archive = bookings.flat_map(booking => booking.runs())
+  syndicate = Syndicate { standards: limits.standards(), words: WordList.new(), archive }
+  verdicts = judge(tiny, syndicate, days.map(day => january(day))).verdicts
+  expect verdicts.map(verdict => Int(verdict.date.day))
+    == Set.of(days).keys().filter(day => day != 10).map(day => Int(day))
+
+  own = bookings.filter(booking => booking.is_gazette)
+  for verdict in verdicts {
+    judged = verdict.date.day
+    extra = if judged == 11 { limits.monday } else if judged == 8 { limits.friday } else { none }
+    var blockers = List<Finding>(), warnings = List<Finding>()
+    for rule in [limits.paper, extra] {
+      some(limit) = rule else continue
+      if limit.exempts_all { continue }
+      found = tiny.entries.filter_map(entry => {
+        day = try day_to_name(entry.answer, own, judged, limit.window)
+        Finding { problem: :repeat(entry.answer, january(day)), clues: [entry.label] }
+      })
+
+      if limit.has_penalty { warnings.append(found) } else { blockers.append(found) }
+    }
+
+    expect verdict.blockers == blockers
+    expect verdict.warnings.map(warning => warning.finding) == warnings
   }
 }

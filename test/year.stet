@@ -96,4 +96,15 @@ fn main() {
     rules = `{"rule": "connected"}, {"rule": "no_giveaways"}, ` + no_repeats(window)
     check_year("a window of {window} days", file, daily_papers(rules, copy runs), is_chosen)
   }
+
+  // Nor does the time depend much on how many runs are repeats, their order or the window.
+  var rng = random.new(1)
+  for letter_count in [2, 4, 8] {
+    var shuffled = archive(letter_count)
+    rng.shuffle(edit shuffled)
+    window = rng.below(11_000)
+    title = "{letter_count} letters and a window of {window} days"
+    syndicate = daily_papers(no_repeats(window), shuffled)
+    check_year(title, submitted(letter_count), syndicate, rng.below(2) == 0)
+  }
 }
