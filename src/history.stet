@@ -56,74 +56,171 @@ pub data Repeats {
   min_length: Size = 0,
 }
 
-// Finds the answers that `paper` ran too close to `date`, each with the nearest such run. A run of
-// this very grid on that date is the puzzle's own booking, and isn't a repeat of it.
+// Finds, for each date, the answers that `paper` ran too close to it, each with the nearest such
+// run. A run of this very grid on that date is the puzzle's own booking, and isn't a repeat of it.
+// The archive is searched once for all of the dates, since it may be far larger than the answer.
 pub fn repeats(
   puzzle: Puzzle,
   archive: [Run],
   paper: PaperId,
-  date: Date,
+  dates: [Date],
   rule: Repeats,
-) -> List<Finding> {
-  claim result.is_empty() == every entry in puzzle.entries {
-    not is_repeat(entry.answer, puzzle.grid, archive, paper, date, rule)
+) -> Map<Date, List<Finding>> {
+  claim every date in dates { result.has(date) }
+  claim every date, found in result {
+    found.is_empty() == every entry in puzzle.entries {
+      not is_repeat(entry.answer, puzzle.grid, archive, paper, date, rule)
+    }
   }
 
-  claim reports_repeats(result, puzzle.entries, puzzle.grid, archive, paper, date, rule)
+  claim every date, found in result {
+    reports_repeats(found, puzzle.entries, puzzle.grid, archive, paper, date, rule)
+  }
 
   // No puzzle is blamed for what another paper ran, or for its own booking.
-  claim every finding in result {
-    finding.problem is :repeat(answer, ran_on) and any run in archive {
-      run.paper == paper
-        and run.date == ran_on
-        and run.answers.has(answer)
-        and (ran_on != date or run.grid.value != puzzle.grid)
+  claim every date, found in result {
+    every finding in found {
+      finding.problem is :repeat(answer, ran_on) and any run in archive {
+        run.paper == paper
+          and run.date == ran_on
+          and run.answers.has(answer)
+          and (ran_on != date or run.grid.value != puzzle.grid)
+      }
     }
   }
 
   Puzzle { grid, entries, .. } = puzzle
-  recent = archive.filter_map(run => {
-    if run.paper != paper or days_apart(run.date, date) > rule.days { return none }
-    if run.date == date and run.grid.value == grid { return none }
-    RecentRun { date: run.date, answers: run.answers }
-  })
-
-  // The recent runs are all that matter, so the search below misses nothing.
-  prove every entry in entries {
-    is_repeat(entry.answer, grid, archive, paper, date, rule)
-      == (entry.answer.size >= rule.min_length
-        and any run in recent { run.answers.has(entry.answer) })
-  }
-
-  var found = List<Finding>()
-  for at, entry in entries {
-    invariant reports_repeats(found, entries[..at], grid, archive, paper, date, rule)
-
-    if entry.answer.size < rule.min_length { continue }
-    ran_on = nearest_use(entry.answer, recent, date) else continue
-    found.push(Finding { problem: :repeat(entry.answer, ran_on), clues: [entry.label] })
-  }
-
-  found
-}
-
-// A run without its paper's name, which would be slow to copy for each date that's judged.
-data RecentRun { date: Date, answers: Frozen<Set<Text>> }
-
-fn nearest_use(answer: Str, runs: [RecentRun], date: Date) -> Date? {
-  claim (result is none) == every run in runs { not run.answers.has(answer) }
-  claim if result is some(ran_on) {
-    any run in runs { run.date == ran_on and run.answers.has(answer) }
-  }
-
-  claim if result is some(ran_on) {
-    every run in runs {
-      if run.answers.has(answer) { is_as_near(ran_on, run.date, date) }
+  recent = recent_runs(grid, archive, paper, dates, rule)
+  uses = entries.map(entry => uses_of(entry.answer, recent, rule))
+  prove every at, entry in entries {
+    every date in dates {
+      are_the_uses(uses[at], entry.answer, grid, archive, paper, date, rule)
     }
   }
 
-  dates = runs.filter_map(run => if run.answers.has(answer) { run.date } else { none })
-  dates.min_by(ran_on => (days_apart(ran_on, date), ran_on.day_number()))
+  var by_date = Map<Date, List<Finding>>()
+  for done, date in dates {
+    invariant every each in dates[..done] { by_date.has(each) }
+    invariant every each, found in by_date {
+      reports_repeats(found, entries, grid, archive, paper, each, rule)
+    }
+
+    var found = List<Finding>()
+    for at, entry in entries {
+      invariant reports_repeats(found, entries[..at], grid, archive, paper, date, rule)
+
+      proof nearest_use_decides(uses[at], entry.answer, grid, archive, paper, date, rule)
+      ran_on = nearest_use(uses[at], date) else continue
+      if days_apart(ran_on, date) > rule.days { continue }
+      found.push(Finding { problem: :repeat(entry.answer, ran_on), clues: [entry.label] })
+    }
+
+    by_date[date] = found
+  }
+
+  by_date
+}
+
+// A time that an answer ran, and whether that was in the submitted grid.
+data Use { date: Date, is_same_grid: Bool }
+
+fn Use.is_own_booking(self, date: Date) -> Bool { @date == date and @is_same_grid }
+
+// A run without its paper's name, which would be slow to copy.
+data RecentRun { use: Use, answers: Frozen<Set<Text>> }
+
+// Returns the paper's runs from the first date's window to the last's, in order of date.
+fn recent_runs(
+  grid: Grid,
+  archive: [Run],
+  paper: PaperId,
+  dates: [Date],
+  rule: Repeats,
+) -> List<RecentRun> {
+  claim result.sorted((a, b) => a.use.date.day_number() < b.use.date.day_number())
+  claim every kept in result {
+    any run in archive { run.paper == paper and stands_for(kept, run, grid) }
+  }
+
+  claim every date in dates {
+    every run in archive {
+      if run.paper == paper and days_apart(run.date, date) <= rule.days {
+        any kept in result { stands_for(kept, run, grid) }
+      }
+    }
+  }
+
+  days = dates.map(date => Int(date.day_number()))
+  first = days.min() else return []
+  last = days.max() else return []
+  var recent = archive.filter_map(run => {
+    if run.paper != paper { return none }
+    if not (first - rule.days <= run.date.day_number() <= last + rule.days) { return none }
+    use = Use { date: run.date, is_same_grid: run.grid.value == grid }
+    RecentRun { use, answers: run.answers }
+  })
+
+  recent.sort_by_int(run => run.use.date.day_number())
+  recent
+}
+
+fn uses_of(answer: Text, runs: [RecentRun], rule: Repeats) -> List<Use> {
+  claim if runs.sorted((a, b) => a.use.date.day_number() < b.use.date.day_number()) {
+    are_in_order(result)
+  }
+
+  claim every use in result {
+    answer.size >= rule.min_length
+      and any run in runs { run.use == use and run.answers.has(answer) }
+  }
+
+  claim every run in runs {
+    if answer.size >= rule.min_length and run.answers.has(answer) { result.has(run.use) }
+  }
+
+  if answer.size < rule.min_length { return [] }
+  runs.filter_map(run => if run.answers.has(answer) { run.use } else { none })
+}
+
+fn nearest_use(uses: [Use], date: Date) -> Date? {
+  proved require are_in_order(uses)
+  claim (result is none) == every use in uses { use.is_own_booking(date) }
+  claim if result is some(ran_on) {
+    any use in uses { use.date == ran_on and not use.is_own_booking(date) }
+  }
+
+  claim if result is some(ran_on) {
+    every use in uses {
+      use.is_own_booking(date) or is_as_near(ran_on, use.date, date)
+    }
+  }
+
+  start = uses.partition_point(use => use.date.day_number() < date.day_number())
+  before = uses[..start].last()?.date
+  after = uses[start..].first_where(use => not use.is_own_booking(date))?.date
+  earlier = before else return after
+  later = after else return earlier
+  if days_apart(earlier, date) <= days_apart(later, date) { earlier } else { later }
+}
+
+proof fn nearest_use_decides(
+  uses: [Use],
+  answer: Text,
+  grid: Grid,
+  archive: [Run],
+  paper: PaperId,
+  date: Date,
+  rule: Repeats,
+) {
+  require are_the_uses(uses, answer, grid, archive, paper, date, rule)
+  claim if nearest_use(uses, date) returns nearest {
+    if nearest is some(ran_on) and days_apart(ran_on, date) <= rule.days {
+      is_repeat(answer, grid, archive, paper, date, rule)
+        and is_nearest_use(ran_on, answer, grid, archive, paper, date, rule)
+    } else {
+      not is_repeat(answer, grid, archive, paper, date, rule)
+    }
+  }
 }
 
 fn days_apart(first: Date, second: Date) -> Int { (first.day_number() - second.day_number()).abs() }
@@ -173,8 +270,11 @@ spec fn is_nearest_use(
     }
 }
 
+// Of two that are equally far, the earlier wins.
 spec fn is_as_near(one: Date, other: Date, date: Date) -> Bool {
-  (one.day_number() - date.day_number()).abs() <= (other.day_number() - date.day_number()).abs()
+  gap = (one.day_number() - date.day_number()).abs()
+  other_gap = (other.day_number() - date.day_number()).abs()
+  gap < other_gap or (gap == other_gap and one.day_number() <= other.day_number())
 }
 
 pub spec fn reports_repeats(
@@ -193,4 +293,40 @@ pub spec fn reports_repeats(
       and answer == entry.answer
       and is_nearest_use(ran_on, answer, grid, archive, paper, date, rule)
   }
+}
+
+spec fn stands_for(kept: RecentRun, run: Run, grid: Grid) -> Bool {
+  kept.use.date == run.date
+    and kept.use.is_same_grid == (run.grid.value == grid)
+    and identical(kept.answers, run.answers)
+}
+
+spec fn are_in_order(uses: [Use]) -> Bool {
+  uses.sorted((a, b) => a.date.day_number() < b.date.day_number())
+}
+
+// Each is a real use of an answer that isn't exempt, and none that counts on `date` is missing.
+spec fn are_the_uses(
+  uses: [Use],
+  answer: Text,
+  grid: Grid,
+  archive: [Run],
+  paper: PaperId,
+  date: Date,
+  rule: Repeats,
+) -> Bool {
+  are_in_order(uses)
+    and (every use in uses {
+      answer.size >= rule.min_length and any run in archive {
+        run.paper == paper
+          and run.answers.has(answer)
+          and use.date == run.date
+          and use.is_same_grid == (run.grid.value == grid)
+      }
+    })
+    and every run in archive {
+      if answer.size >= rule.min_length and is_recent_use(run, answer, grid, paper, date, rule) {
+        any use in uses { use.date == run.date and not use.is_own_booking(date) }
+      }
+    }
 }

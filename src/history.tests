@@ -7,9 +7,9 @@ fn run(paper: Str, day: Str, answer: Str) -> Run {
 
 // Judges CAT for the Gazette of 10 March 2027.
 fn repeats_in(archive: [Run], rule: Repeats = Repeats { days: 9 }) -> List<Text> {
-  shown(
-    repeats(samples.puzzle("CAT"), archive, PaperId.of("The Gazette"), date("2027-03-10"), rule)
-  )
+  day = date("2027-03-10")
+  found = repeats(samples.puzzle("CAT"), archive, PaperId.of("The Gazette"), [day], rule)
+  shown(found.get(day) else panic("the date's repeats"))
 }
 
 test "only the paper's own history counts, however its name was typed" {

@@ -4,7 +4,7 @@ import ./clue_text
 import ./cluing
 import ./findings { Finding, has_place }
 import ./grid { Square }
-import ./history { PaperId, Run }
+import ./history { PaperId, Repeats, Run }
 import ./numbering { Entry }
 import ./puzzle { Puzzle }
 import ./regions
@@ -119,7 +119,7 @@ pub fn judge(
 
   claim if succeeds {
     every verdict in result.verdicts {
-      is_right(verdict, puzzle, syndicate, result.score, result.score_without_theme)
+      is_right(verdict, puzzle, syndicate, dates, result.score, result.score_without_theme)
     }
   }
 
@@ -226,7 +226,7 @@ pub fn judge(
     invariant every verdict in verdicts {
       any done in papers[..at] {
         done.name == verdict.paper
-          and is_right_for(done, verdict, puzzle, syndicate, whole.score, unthemed.score)
+          and is_right_for(done, verdict, puzzle, syndicate, dates, whole.score, unthemed.score)
       }
     }
 
@@ -329,7 +329,7 @@ fn judge_paper(
   proved require faults.is_empty() == cluing.is_faultless(puzzle)
   claim every verdict in result {
     verdict.paper == paper.name
-      and is_right_for(paper, verdict, puzzle, syndicate, whole.score, unthemed.score)
+      and is_right_for(paper, verdict, puzzle, syndicate, dates, whole.score, unthemed.score)
   }
 
   claim every verdict in result {
@@ -344,6 +344,7 @@ fn judge_paper(
   claim answers_each_date(result, paper, dates)
   claim result.all_distinct(verdict => verdict.date)
 
+  repeats = PaperRepeats.of(puzzle, syndicate.archive, paper, dates)
   var verdicts = List<Verdict>(), seen = Set<Date>()
   for at, date in dates {
     invariant every each: Date { seen.has(each) == dates[..at].has(each) }
@@ -353,10 +354,43 @@ fn judge_paper(
     if not seen.add(date) { continue }
     edition = paper.edition_on(Weekday.of_date(date)) else continue
     Scored { entries, score } = if accepts_theme(paper, edition, puzzle) { unthemed } else { whole }
-    verdicts.push(judge_edition(puzzle, entries, syndicate, paper, edition, date, score, faults))
+    verdicts.push(
+      judge_edition(puzzle, entries, syndicate, repeats, paper, edition, date, score, faults)
+    )
   }
 
   verdicts
+}
+
+// What each of one paper's rules on repeats finds, on each date that the rule applies to.
+data PaperRepeats { paper: PaperId, found: Map<Repeats, Map<Date, List<Finding>>> }
+
+fn PaperRepeats.of(puzzle: Puzzle, archive: [Run], paper: Paper, dates: [Date]) -> PaperRepeats {
+  claim result.paper == paper.id() and result.are_right(puzzle, archive)
+  claim every date in dates {
+    every rule in paper.repeat_rules_on(date) { result.has(rule, date) }
+  }
+
+  id = paper.id()
+  rules = Set.of(dates.flat_map(date => paper.repeat_rules_on(date))).keys()
+  prove every date in dates {
+    every rule in paper.repeat_rules_on(date) { rules.has(rule) }
+  }
+
+  var repeats = PaperRepeats { paper: id, found: Map() }
+  for at, rule in rules {
+    invariant repeats.paper == id and repeats.are_right(puzzle, archive)
+    invariant every done in rules[..at] {
+      every date in dates {
+        if paper.repeat_rules_on(date).has(done) { repeats.has(done, date) }
+      }
+    }
+
+    due = dates.filter(date => paper.repeat_rules_on(date).has(rule))
+    repeats.found[rule] = history.repeats(puzzle, archive, id, due, rule)
+  }
+
+  repeats
 }
 
 // A theme rule with a penalty has to be kept too.
@@ -375,12 +409,18 @@ fn judge_edition(
   puzzle: Puzzle,
   rated: [Entry],
   syndicate: Syndicate,
+  repeats: PaperRepeats,
   paper: Paper,
   edition: Edition,
   date: Date,
   score: Int,
   faults: [Finding],
 ) -> Verdict {
+  proved require repeats.paper == paper.id() and repeats.are_right(puzzle, syndicate.archive)
+  proved require every rule in paper.rules_for(edition) {
+    if rule.check.value is :no_repeats(limit) { repeats.has(limit, date) }
+  }
+
   proved require vocabulary.is_mean_rating(score, rated, syndicate.words)
   proved require every entry in puzzle.entries {
     rated.has(entry) or is_excused(entry, paper, edition, puzzle)
@@ -388,9 +428,10 @@ fn judge_edition(
 
   claim result.paper == paper.name and result.date == date
   claim result.suits == (faults.is_empty() and result.blockers.is_empty())
-  claim result.blockers.is_empty() == meets(puzzle, rated, syndicate, paper, edition, date, score)
+  claim result.blockers.is_empty()
+    == meets(puzzle, rated, syndicate, repeats, paper, edition, date, score)
   claim if result.suits { is_safe_for(paper, edition, puzzle, syndicate.words) }
-  claim gives_reasons(result, puzzle, rated, syndicate, paper, edition, score)
+  claim gives_reasons(result, puzzle, rated, syndicate, repeats, paper, edition, score)
   claim says_where(result, rated.is_empty())
 
   rules = paper.rules_for(edition)
@@ -398,11 +439,11 @@ fn judge_edition(
   for at, rule in rules {
     invariant blockers.is_empty()
       == keeps_mandatory(rules[..at], puzzle, rated, syndicate, paper, date)
-    invariant penalties == total_penalty(rules[..at], puzzle, rated, syndicate, paper, date)
-    invariant blockers == mandatory_findings(rules[..at], puzzle, rated, syndicate, paper, date)
+    invariant penalties == total_penalty(rules[..at], puzzle, rated, syndicate, repeats, date)
+    invariant blockers == mandatory_findings(rules[..at], puzzle, rated, syndicate, repeats, date)
 
     // Whatever isn't a blocker is a warning, so no finding is dropped.
-    invariant warnings == penalized_findings(rules[..at], puzzle, rated, syndicate, paper, date)
+    invariant warnings == penalized_findings(rules[..at], puzzle, rated, syndicate, repeats, date)
     invariant if warnings.is_empty() { penalties == 0 }
     invariant every done in rules[..at] {
       if blockers.is_empty() and done.penalty is none {
@@ -410,7 +451,7 @@ fn judge_edition(
       }
     }
 
-    found = breaches(rule.check.value, puzzle, rated, syndicate, paper.id(), date)
+    found = breaches(rule.check.value, puzzle, rated, syndicate, repeats, date)
     if rule.penalty is some(penalty) {
       penalties += found.size * penalty
       warnings.append(found.map(finding => Warning { finding, penalty }))
@@ -450,12 +491,15 @@ fn breaches(
   puzzle: Puzzle,
   rated: [Entry],
   syndicate: Syndicate,
-  paper: PaperId,
+  repeats: PaperRepeats,
   date: Date,
 ) -> List<Finding> {
-  claim result.is_empty() == keeps(check, puzzle, rated, syndicate, paper, date)
-  claim reports(result, check, puzzle, rated, syndicate, paper, date)
-  claim every finding in result { has_place(finding) }
+  claim if repeats.are_right(puzzle, syndicate.archive) {
+    result.is_empty() == keeps(check, puzzle, rated, syndicate, repeats.paper, date)
+      and reports(result, check, puzzle, rated, syndicate, repeats.paper, date)
+      and every finding in result { has_place(finding) }
+  }
+
   claim if result.is_empty() { is_heeded(check, puzzle, rated, syndicate.words) }
 
   Puzzle { grid, entries, clues, .. } = puzzle
@@ -473,7 +517,8 @@ fn breaches(
     :no_duplicates => vocabulary.duplicate_answers(entries)
     :no_giveaways(rule) => clue_text.giveaways(puzzle, rule)
     :max_clue_length(rule) => clue_text.long_clues(clues, rule.length)
-    :no_repeats(rule) => history.repeats(puzzle, syndicate.archive, paper, date, rule)
+    :no_repeats(rule) =>
+      repeats.found.get(rule)?.get(date) else panic("the rule applies on this date")
     :theme(rule) => theming.wrong_size(puzzle, rule)
   }
 }
@@ -531,12 +576,13 @@ spec fn is_right(
   verdict: Verdict,
   puzzle: Puzzle,
   syndicate: Syndicate,
+  dates: [Date],
   score: Int,
   score_without_theme: Int,
 ) -> Bool {
   any paper in syndicate.standards.papers {
     paper.name == verdict.paper
-      and is_right_for(paper, verdict, puzzle, syndicate, score, score_without_theme)
+      and is_right_for(paper, verdict, puzzle, syndicate, dates, score, score_without_theme)
   }
 }
 
@@ -545,21 +591,37 @@ spec fn is_right_for(
   verdict: Verdict,
   puzzle: Puzzle,
   syndicate: Syndicate,
+  dates: [Date],
   whole_score: Int,
   score_without_theme: Int,
 ) -> Bool {
   opaque
 
-  any edition in paper.editions {
-    is_accepted = is_theme_accepted(paper, edition, puzzle)
-    rated = if is_accepted { theming.unthemed(puzzle) } else { puzzle.entries }
-    score = if is_accepted { score_without_theme } else { whole_score }
-    edition.days.has(Weekday.of_date(verdict.date))
-      and verdict.suits
-        == (cluing.is_faultless(puzzle)
-          and meets(puzzle, rated, syndicate, paper, edition, verdict.date, score))
-      and gives_reasons(verdict, puzzle, rated, syndicate, paper, edition, score)
+  repeats = PaperRepeats.of(puzzle, syndicate.archive, paper, dates)
+  repeats.paper == paper.id()
+    and repeats.are_right(puzzle, syndicate.archive)
+    and any edition in paper.editions {
+      is_accepted = is_theme_accepted(paper, edition, puzzle)
+      rated = if is_accepted { theming.unthemed(puzzle) } else { puzzle.entries }
+      score = if is_accepted { score_without_theme } else { whole_score }
+      edition.days.has(Weekday.of_date(verdict.date))
+        and verdict.suits
+          == (cluing.is_faultless(puzzle)
+            and meets(puzzle, rated, syndicate, repeats, paper, edition, verdict.date, score))
+        and gives_reasons(verdict, puzzle, rated, syndicate, repeats, paper, edition, score)
+    }
+}
+
+spec fn PaperRepeats.are_right(self, puzzle: Puzzle, archive: [Run]) -> Bool {
+  every rule, by_date in @found {
+    every date, found in by_date {
+      history.reports_repeats(found, puzzle.entries, puzzle.grid, archive, @paper, date, rule)
+    }
   }
+}
+
+spec fn PaperRepeats.has(self, rule: Repeats, date: Date) -> Bool {
+  @found.get(rule) is some(by_date) and by_date.has(date)
 }
 
 spec fn is_theme_accepted(paper: Paper, edition: Edition, puzzle: Puzzle) -> Bool {
@@ -607,6 +669,7 @@ spec fn meets(
   puzzle: Puzzle,
   rated: [Entry],
   syndicate: Syndicate,
+  repeats: PaperRepeats,
   paper: Paper,
   edition: Edition,
   date: Date,
@@ -614,7 +677,7 @@ spec fn meets(
 ) -> Bool {
   rules = paper.rules_for(edition)
   keeps_mandatory(rules, puzzle, rated, syndicate, paper, date)
-    and score - total_penalty(rules, puzzle, rated, syndicate, paper, date) >= edition.pass_mark
+    and score - total_penalty(rules, puzzle, rated, syndicate, repeats, date) >= edition.pass_mark
 }
 
 spec fn keeps_mandatory(
@@ -707,12 +770,11 @@ spec fn total_penalty(
   puzzle: Puzzle,
   rated: [Entry],
   syndicate: Syndicate,
-  paper: Paper,
+  repeats: PaperRepeats,
   date: Date,
 ) -> Int {
   rules.sum(rule => {
-    breaches(rule.check.value, puzzle, rated, syndicate, paper.id(), date).size
-      * (rule.penalty else 0)
+    breaches(rule.check.value, puzzle, rated, syndicate, repeats, date).size * (rule.penalty else 0)
   })
 }
 
@@ -722,6 +784,7 @@ spec fn gives_reasons(
   puzzle: Puzzle,
   rated: [Entry],
   syndicate: Syndicate,
+  repeats: PaperRepeats,
   paper: Paper,
   edition: Edition,
   score: Int,
@@ -730,9 +793,9 @@ spec fn gives_reasons(
 
   Verdict { date, blockers, warnings, .. } = verdict
   rules = paper.rules_for(edition)
-  broken = mandatory_findings(rules, puzzle, rated, syndicate, paper, date)
-  penalties = total_penalty(rules, puzzle, rated, syndicate, paper, date)
-  warnings == penalized_findings(rules, puzzle, rated, syndicate, paper, date)
+  broken = mandatory_findings(rules, puzzle, rated, syndicate, repeats, date)
+  penalties = total_penalty(rules, puzzle, rated, syndicate, repeats, date)
+  warnings == penalized_findings(rules, puzzle, rated, syndicate, repeats, date)
     and if score - penalties >= edition.pass_mark {
       blockers == broken
     } else {
@@ -747,12 +810,12 @@ spec fn mandatory_findings(
   puzzle: Puzzle,
   rated: [Entry],
   syndicate: Syndicate,
-  paper: Paper,
+  repeats: PaperRepeats,
   date: Date,
 ) -> [Finding] {
   rules.flat_map(rule => {
     if rule.penalty is none {
-      breaches(rule.check.value, puzzle, rated, syndicate, paper.id(), date)
+      breaches(rule.check.value, puzzle, rated, syndicate, repeats, date)
     } else {
       []
     }
@@ -764,12 +827,12 @@ spec fn penalized_findings(
   puzzle: Puzzle,
   rated: [Entry],
   syndicate: Syndicate,
-  paper: Paper,
+  repeats: PaperRepeats,
   date: Date,
 ) -> [Warning] {
   rules.flat_map(rule => {
     if rule.penalty is some(penalty) {
-      breaches(rule.check.value, puzzle, rated, syndicate, paper.id(), date)
+      breaches(rule.check.value, puzzle, rated, syndicate, repeats, date)
         .map(finding => Warning { finding, penalty })
     } else {
       []

@@ -95,6 +95,14 @@ pub fn Paper.rules_for(self, edition: Edition) -> List<Rule> {
   rules
 }
 
+// Returns the `no_repeats` rules of that date's edition and its paper, if there's an edition.
+pub fn Paper.repeat_rules_on(self, date: Date) -> List<Repeats> {
+  edition = @edition_on(Weekday.of_date(date)) else return []
+  @rules_for(edition).filter_map(rule => {
+    if rule.check.value is :no_repeats(limit) { limit } else { none }
+  })
+}
+
 pub spec fn Paper.mentions_rebus(self, edition: Edition) -> Bool {
   any rule in @rules + edition.rules { rule.check.value is :max_rebus(_) }
 }
