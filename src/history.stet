@@ -121,10 +121,10 @@ pub fn repeats(
   by_date
 }
 
-// A time that an answer ran, and whether that was in the submitted grid.
-data Use { date: Date, is_same_grid: Bool }
+// A time that an answer ran. On a date that's judged, a run of the submitted grid is a booking.
+data Use { date: Date, is_booking: Bool }
 
-fn Use.is_own_booking(self, date: Date) -> Bool { @date == date and @is_same_grid }
+fn Use.is_own_booking(self, date: Date) -> Bool { @date == date and @is_booking }
 
 // A run without its paper's name, which would be slow to copy.
 data RecentRun { use: Use, answers: Frozen<Set<Text>> }
@@ -139,13 +139,13 @@ fn recent_runs(
 ) -> List<RecentRun> {
   claim result.sorted((a, b) => a.use.date.day_number() < b.use.date.day_number())
   claim every kept in result {
-    any run in archive { run.paper == paper and stands_for(kept, run, grid) }
+    any run in archive { run.paper == paper and stands_for(kept, run, grid, dates) }
   }
 
   claim every date in dates {
     every run in archive {
       if run.paper == paper and days_apart(run.date, date) <= rule.days {
-        any kept in result { stands_for(kept, run, grid) }
+        any kept in result { stands_for(kept, run, grid, dates) }
       }
     }
   }
@@ -155,9 +155,10 @@ fn recent_runs(
   last = days.max() else return []
   var recent = archive.filter_map(run => {
     if run.paper != paper { return none }
-    if not (first - rule.days <= run.date.day_number() <= last + rule.days) { return none }
-    use = Use { date: run.date, is_same_grid: run.grid.value == grid }
-    RecentRun { use, answers: run.answers }
+    day = run.date.day_number()
+    if not (first - rule.days <= day <= last + rule.days) { return none }
+    is_booking = first <= day <= last and run.grid.value == grid
+    RecentRun { use: Use { date: run.date, is_booking }, answers: run.answers }
   })
 
   recent.sort_by_int(run => run.use.date.day_number())
@@ -295,9 +296,9 @@ pub spec fn reports_repeats(
   }
 }
 
-spec fn stands_for(kept: RecentRun, run: Run, grid: Grid) -> Bool {
+spec fn stands_for(kept: RecentRun, run: Run, grid: Grid, dates: [Date]) -> Bool {
   kept.use.date == run.date
-    and kept.use.is_same_grid == (run.grid.value == grid)
+    and (not dates.has(run.date) or kept.use.is_booking == (run.grid.value == grid))
     and identical(kept.answers, run.answers)
 }
 
@@ -321,7 +322,7 @@ spec fn are_the_uses(
         run.paper == paper
           and run.answers.has(answer)
           and use.date == run.date
-          and use.is_same_grid == (run.grid.value == grid)
+          and (run.date != date or use.is_booking == (run.grid.value == grid))
       }
     })
     and every run in archive {
