@@ -1,7 +1,7 @@
 # Notes
 
 ## Open questions
-- With `--paper`, should history under a name that the standards don't list still stop the judging? The ticket says that the other papers' puzzles play no part, but rule 9 must always hold, and the name may be a chosen paper's, mistyped, which would hide a repeat. So it still stops it.
+None.
 
 ## Rules that must always hold
 1. My entries get the numbers that a solver would see in the printed grid.
@@ -12,7 +12,7 @@
 6. When a puzzle is blocked, I'm told why, and which squares or clues to mend.
 7. A puzzle is never blocked or penalized for a giveaway that begins at a tail, such as the 's of "Reader's aid".
 8. A tail never hides a giveaway that begins anywhere else.
-9. I never get a verdict while some of the history belongs to a paper that the standards don't list.
+9. I never get a verdict while some of the history belongs to a paper that the standards don't list, even with `--paper`.
 10. A puzzle's own booking never counts against that date, and never hides a repeat from any other run.
 11. The words on the two sides of a blank are never joined into a giveaway.
 12. A theme excuses only its own entries' ratings, and only for an edition that accepts it.
@@ -36,7 +36,7 @@
 - A theme with too few entries points to those that it has, so with none it points nowhere.
 - Invisible characters, such as direction marks, soft hyphens and joiners, are ignored in clues, answers, listed words, endings and papers' names. They don't split a word, or add to a clue's length.
 - A clue that shows nothing, only one `~`, or only `~ ANSWER` is blank, and blocks every paper.
-- A clue's answer is what follows its last `~`, if that has a letter or a digit. So `Name for ~` and `~ ?` are clues with no answer, and `~ ~ SCENT` is the clue `~`. A clue has to give its answer only if a letter or a digit follows a `~` of its own, with no later `~`.
+- A clue's answer is what follows its last `~`, if that has a letter or a digit. So `Name for ~` and `~ ?` are clues with no answer, and `~ ~ SCENT` is the clue `~`. A clue has to give its answer only if a letter or a digit follows its own last `~`.
 - Words are compared without case, accents, spaces or punctuation. If the list has an answer twice, in any spelling, the higher rating counts, whichever line is later.
 - A line may end with a line feed, a carriage return or both.
 - In the word list, anything after a second semicolon is ignored. A comment line counts in line numbers, and a `#` that follows anything visible is only punctuation.
