@@ -494,10 +494,18 @@ fn breaches(
   repeats: PaperRepeats,
   date: Date,
 ) -> List<Finding> {
-  claim if repeats.are_right(puzzle, syndicate.archive) {
+  // Only `no_repeats` relies on the table, and `judge_edition` has to prove that it's right.
+  spec can_rely = check is not :no_repeats(_) or repeats.are_right(puzzle, syndicate.archive)
+  claim if can_rely {
     result.is_empty() == keeps(check, puzzle, rated, syndicate, repeats.paper, date)
-      and reports(result, check, puzzle, rated, syndicate, repeats.paper, date)
-      and every finding in result { has_place(finding) }
+  }
+
+  claim if can_rely {
+    reports(result, check, puzzle, rated, syndicate, repeats.paper, date)
+  }
+
+  claim if can_rely {
+    every finding in result { has_place(finding) }
   }
 
   claim if result.is_empty() { is_heeded(check, puzzle, rated, syndicate.words) }
