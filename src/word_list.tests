@@ -1,5 +1,19 @@
 import ./samples { Newline }
 
+test "words are looked up as they'd be written in a grid" {
+  words = parse("Ice cream;60\r\n\r\nus ; 50;pronoun\nU.S.;40\ncafé;20\nCAFE;55\nB2B;30")
+  expect ["ICECREAM", "US", "CAFE", "BB"].map(word => words.rating(word)) == [60, 50, 55, 0]
+}
+
+test "a line without a word and a whole rating is refused" {
+  line = each("CAT", "CAT;", "CAT;-1", "CAT;5.5", "CAT;4294967296", ";50")
+  expect parse("DOG;50\n{line}") fails BadLine { line_number: 2 }
+}
+
+test "a comment ends at a lone carriage return" {
+  expect parse("CAT;50;pet\rDOG;60;pet").rating("DOG") == 60
+}
+
 table Word | written: Str | answer: Str {
   cat      | "CAT"        | "CAT"
   us       | "us"         | "US"
