@@ -1,5 +1,6 @@
 import ./history { Printing }
 import ./puzzle_file
+import ./sample_json { edition_json, paper_json, rule_json, standards_json }
 import ./samples { date, shown }
 import ./standards
 import ./word_list
@@ -9,14 +10,11 @@ const tiny = samples.puzzle("AT #O", ["A1. Located in", "D2. Toward"])
 const week = week_from(date("2027-01-08")) else panic("a week")
 
 // Two papers with the same rules, which both run a crossword on Mondays and Fridays.
-fn syndicate_with(rules: Str, pass_mark: Int, words: Str = "AT;40\nTO;60") -> Syndicate {
-  edition = `{"days": ["monday", "friday"], "pass_mark": ` + "{pass_mark}}"
-  papers = ["Gazette", "Herald"].map(name => {
-    "\{\"name\": \"{name}\", \"rules\": [{rules}], \"editions\": [{edition}]}"
-  })
-
+fn syndicate_with(rules: [Text], pass_mark: Int, words: Str = "AT;40\nTO;60") -> Syndicate {
+  edition = edition_json(["monday", "friday"], pass_mark)
+  papers = ["Gazette", "Herald"].map(name => paper_json(name, rules, [edition]))
   Syndicate {
-    standards: standards.parse("\{\"papers\": [{papers.join(", ")}]}"),
+    standards: standards.parse(standards_json(papers)),
     words: word_list.parse(words),
     archive: [],
   }
@@ -29,22 +27,22 @@ fn suited(puzzle: Puzzle, syndicate: Syndicate) -> List<Text> {
 }
 
 test "each paper is judged on its own days of the coming week" {
-  expect suited(tiny, syndicate_with("", 50))
+  expect suited(tiny, syndicate_with([], 50))
     == ["Gazette 2027-01-08", "Gazette 2027-01-11", "Herald 2027-01-08", "Herald 2027-01-11"]
   expect week_from(date("9999-12-26")) is none
 }
 
 test "a low score blocks, and points to the entries that are below the mark" {
-  verdict = judge(tiny, syndicate_with("", 51), week).verdicts[0]
+  verdict = judge(tiny, syndicate_with([], 51), week).verdicts[0]
   expect not verdict.suits
   expect shown(verdict.blockers) == ["the score is 50, and the pass mark is 51 [1-Across]"]
 }
 
 test "a high score can outweigh penalties, which are for each finding" {
   rule = `{"rule": "min_length", "length": 3, "penalty": 5}`
-  expect suited(tiny, syndicate_with(rule, 40)).size == 4
+  expect suited(tiny, syndicate_with([rule], 40)).size == 4
 
-  verdict = judge(tiny, syndicate_with(rule, 41), week).verdicts[0]
+  verdict = judge(tiny, syndicate_with([rule], 41), week).verdicts[0]
   expect not verdict.suits and verdict.warnings.size == 2
   expect shown(verdict.blockers)
     == ["the score is 50 less 10 in penalties, and the pass mark is 41 [1-Across]"]
@@ -52,24 +50,24 @@ test "a high score can outweigh penalties, which are for each finding" {
 
 test "the highest score doesn't outweigh a mandatory rule, or a missing clue" {
   best = "AT;4294967295\nTO;4294967295"
-  expect suited(tiny, syndicate_with(`{"rule": "all_checked"}`, 0, best)).is_empty()
-  expect suited(samples.puzzle("AT #O", ["A1. x"]), syndicate_with("", 0, best)).is_empty()
+  expect suited(tiny, syndicate_with([`{"rule": "all_checked"}`], 0, best)).is_empty()
+  expect suited(samples.puzzle("AT #O", ["A1. x"]), syndicate_with([], 0, best)).is_empty()
 }
 
 test "a rebus needs a rule that allows it, whatever the score" {
   rebus = samples.puzzle("[CA]T #O", ["A1. Pet", "D2. Toward"])
   best = "CAT;4294967295\nTO;4294967295"
-  judgment = judge(rebus, syndicate_with("", 0, best), week)
+  judgment = judge(rebus, syndicate_with([], 0, best), week)
   expect judgment.rebus_squares == [Square { row: 0, column: 0 }]
   expect judgment.verdicts.all(verdict => not verdict.suits)
   rule =
     each(`{"rule": "max_rebus", "count": 1}`, `{"rule": "max_rebus", "count": 0, "penalty": 9}`)
-  expect suited(rebus, syndicate_with(rule, 0, best)).size == 4
+  expect suited(rebus, syndicate_with([rule], 0, best)).size == 4
 }
 
 test "a caller gets the theme entries and both scores" {
   (theme, answers, without) = each(("D2, A9", "TO", 40), ("D2, A1", "AT TO", 0), ("A9", "", 50))
-  judgment = judge(samples.puzzle("AT #O", theme: theme), syndicate_with("", 0), week)
+  judgment = judge(samples.puzzle("AT #O", theme: theme), syndicate_with([], 0), week)
   expect judgment.theme_entries.map(entry => entry.answer).join(" ") == answers
   expect (judgment.score, judgment.score_without_theme) == (50, without)
 }
@@ -77,23 +75,27 @@ test "a caller gets the theme entries and both scores" {
 test "an accepted theme of every entry scores 0, and has no entry to blame" {
   themed = samples.puzzle("AT #O", ["A1. x", "D2. y"], theme: "A1, D2")
   rule = `{"rule": "theme", "min": 0, "max": 2}`
-  expect suited(themed, syndicate_with(rule, 0)).size == 4
-  expect shown(judge(themed, syndicate_with(rule, 1), week).verdicts[0].blockers)
+  expect suited(themed, syndicate_with([rule], 0)).size == 4
+  expect shown(judge(themed, syndicate_with([rule], 1), week).verdicts[0].blockers)
     == ["the score is 0, and the pass mark is 1"]
 }
 
 test "a theme entry's twin is still rated, and they're still duplicates" {
   twins = samples.puzzle("XY Y#", ["A1. a", "D1. b"], theme: "A1")
-  rules = `{"rule": "theme", "min": 1, "max": 1}, {"rule": "min_rating", "rating": 1}, `
-  syndicate = syndicate_with(rules + `{"rule": "no_duplicates"}`, 0)
-  expect shown(judge(twins, syndicate, week).verdicts[0].blockers) == [
+  rules: List<Text> = [
+    `{"rule": "theme", "min": 1, "max": 1}`,
+    `{"rule": "min_rating", "rating": 1}`,
+    `{"rule": "no_duplicates"}`,
+  ]
+
+  expect shown(judge(twins, syndicate_with(rules, 0), week).verdicts[0].blockers) == [
     "XY is rated 0, and the minimum is 1 [1-Down]",
     "XY is in the grid more than once [1-Across, 1-Down]",
   ]
 }
 
 test "a repeat blocks only the paper that ran it, and only until it's old enough" {
-  var syndicate = syndicate_with(`{"rule": "no_repeats", "days": 7}`, 0)
+  var syndicate = syndicate_with([`{"rule": "no_repeats", "days": 7}`], 0)
   syndicate.standards = Standards {
     papers: syndicate.standards.papers + [Paper { name: "Courier", editions: [] }],
   }
@@ -107,7 +109,7 @@ test "a repeat blocks only the paper that ran it, and only until it's old enough
 }
 
 test "unlisted papers are refused by name, even with no rule on repeats and no date to judge" {
-  var syndicate = syndicate_with("", 0)
+  var syndicate = syndicate_with([], 0)
   names = ["Gazete", "herald", "The Sun", "GAZETE"]
   printings = names.map(name => Printing { paper_name: name, date: date("1999-01-01") })
   syndicate.archive = history.runs_of(samples.puzzle("GO"), printings)
@@ -118,7 +120,7 @@ test "unlisted papers are refused by name, even with no rule on repeats and no d
 
 test "a date that's given twice is judged once" {
   dates = ["2027-01-11", "2027-01-08", "2027-01-11"].map(day => date(day))
-  verdicts = judge(tiny, syndicate_with("", 50), dates).verdicts
+  verdicts = judge(tiny, syndicate_with([], 50), dates).verdicts
   expect verdicts.map(verdict => "{verdict.paper} {verdict.date}")
     == ["Gazette 2027-01-11", "Gazette 2027-01-08", "Herald 2027-01-11", "Herald 2027-01-08"]
 }
@@ -172,7 +174,7 @@ test "a puzzle's own booking is passed over on its date, and the nearest other r
   bookings: Bookings,
   window: Window,
 ) {
-  var syndicate = syndicate_with("\{\"rule\": \"no_repeats\", \"days\": {window}}", 0)
+  var syndicate = syndicate_with([rule_json("no_repeats", [("days", window)])], 0)
   syndicate.archive = bookings.flat_map(booking => booking.runs())
 
   for verdict in judge(tiny, syndicate, week).verdicts {
@@ -189,23 +191,21 @@ data Limit { window: Window, exempts_all: Bool, has_penalty: Bool }
 data Limits { paper: Limit?, monday: Limit?, friday: Limit? }
 type Days = List<Day> where it.size <= 8
 
-fn Limit.written(self) -> Text {
-  length = if @exempts_all { 3 } else { 2 }
-  penalty = if @has_penalty { `, "penalty": 0` } else { "" }
-  "\{\"rule\": \"no_repeats\", \"days\": {@window}, \"min_length\": {length}{penalty}}"
+fn rules_with(limit: Limit?) -> List<Text> {
+  Limit { window, exempts_all, has_penalty } = limit else return []
+  fields = [("days", Int(window)), ("min_length", if exempts_all { 3 } else { 2 })]
+  [rule_json("no_repeats", fields, if has_penalty { 0 } else { none })]
 }
-
-fn rules_with(limit: Limit?) -> Text { "\"rules\": [{limit.map(each => each.written()) else ""}]" }
 
 fn Limits.standards(self) -> Standards {
   editions = [
-    "\{\"days\": [\"monday\"], \"pass_mark\": 0, {rules_with(@monday)}}",
-    "\{\"days\": [\"friday\"], \"pass_mark\": 0, {rules_with(@friday)}}",
-    `{"days": ["tuesday", "wednesday", "thursday", "saturday"], "pass_mark": 0}`,
+    edition_json(["monday"], 0, rules_with(@monday)),
+    edition_json(["friday"], 0, rules_with(@friday)),
+    edition_json(["tuesday", "wednesday", "thursday", "saturday"], 0),
   ]
 
-  gazette = "\{\"name\": \"Gazette\", {rules_with(@paper)}, \"editions\": [{editions.join(", ")}]}"
-  standards.parse("\{\"papers\": [{gazette}, " + `{"name": "Herald", "editions": []}]}`)
+  gazette = paper_json("Gazette", rules_with(@paper), editions)
+  standards.parse(standards_json([gazette, paper_json("Herald")]))
 }
 
 test "each date gets its own repeats under each of its rules, whatever other dates are judged" (

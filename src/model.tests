@@ -5,6 +5,9 @@ import ./findings { Finding }
 import ./grid { Square }
 import ./judging { Syndicate, Verdict }
 import ./numbering { Label }
+import ./sample_json {
+  edition_json, paper_json, rule_json, standards_json, symmetry_json, theme_json,
+}
 import ./samples
 import ./shape { Symmetry }
 import ./standards
@@ -133,10 +136,13 @@ fn rating(word: Word) -> Int {
   }
 }
 
+fn monday_post(of_paper: [Text], pass_mark: Int, of_edition: [Text]) -> Text {
+  standards_json([paper_json("Post", of_paper, [edition_json(["monday"], pass_mark, of_edition)])])
+}
+
 fn Board.judged(self, rule: Str, clues: [Str] = []) -> judging.Judgment {
-  any_rebus = "\{\"rule\": \"max_rebus\", \"count\": {@height * @width}}"
-  edition = `{"days": ["monday"], "pass_mark": 0, "rules": [{"rule": ` + "{rule}}, {any_rebus}]}"
-  @judged_by(`{"papers": [{"name": "Post", "editions": [` + "{edition}]}]}", clues)
+  any_rebus = rule_json("max_rebus", [("count", @height * @width)])
+  @judged_by(monday_post([], 0, [rule, any_rebus]), clues)
 }
 
 fn Board.judged_by(self, json: Str, clues: [Str] = [], theme: Str = "") -> judging.Judgment {
@@ -162,7 +168,7 @@ fn Board.blamed(self, rule: Str) -> Set<Square> {
 fn Board.expect_right_symmetry(self) {
   rows = @rows()
   for symmetry in Symmetry.all {
-    rule = "\"symmetry\", \"any_of\": [\"{symmetry.name}\"]"
+    rule = symmetry_json([symmetry.name])
     moved = image(rows, symmetry)
     expect @found(rule).is_empty() == (@pattern(moved) == @pattern(rows))
     if moved.size == rows.size {
@@ -196,39 +202,40 @@ fn Board.expect_right_regions(self) {
   }
 
   _ = regions.remove(regions.find_min_by(each => -each.size) else panic("there's a letter"))
-  expect @found(`"connected"`).map(finding => Set.of(finding.squares)) == regions
+  expect @found(rule_json("connected")).map(finding => Set.of(finding.squares)) == regions
 }
 
 // Unchecked squares and obscure crossings are found by counting words.
 fn Board.expect_right_crossings(self, below: Small) {
   words = @words()
   unchecked = @letters().filter(square => words.count(word => word.squares.has(square)) < 2)
-  expect @blamed(`"all_checked"`) == Set.of(unchecked)
+  expect @blamed(rule_json("all_checked")) == Set.of(unchecked)
 
   obscure = words.filter(word => rating(word) < below)
   guesses = @letters().filter(square => obscure.count(word => word.squares.has(square)) == 2)
-  expect @blamed(`"no_obscure_crossings", "below": ` + "{below}") == Set.of(guesses)
+  expect @blamed(rule_json("no_obscure_crossings", [("below", below)])) == Set.of(guesses)
 }
 
 fn Board.expect_right_counts(self, limit: Small) {
   words = @words()
-  expect @judged(`"connected"`).score == words.sum(word => rating(word)) / max(words.size, 1)
-  expect @found(`"min_rating", "rating": ` + "{limit}").size
+  expect @judged(rule_json("connected")).score
+    == words.sum(word => rating(word)) / max(words.size, 1)
+  expect @found(rule_json("min_rating", [("rating", limit)])).size
     == words.count(word => rating(word) < limit)
-  expect @found(`"min_length", "length": ` + "{limit}").size
+  expect @found(rule_json("min_length", [("length", limit)])).size
     == words.count(word => word.squares.size < limit)
-  expect @found(`"max_entries", "count": ` + "{limit}").is_empty() == (words.size <= limit)
-  expect @found(`"max_entries", "count": ` + "{words.size}").is_empty()
-  expect @found(`"no_duplicates"`).sum(finding => finding.clues.size)
+  expect @found(rule_json("max_entries", [("count", limit)])).is_empty() == (words.size <= limit)
+  expect @found(rule_json("max_entries", [("count", words.size)])).is_empty()
+  expect @found(rule_json("no_duplicates")).sum(finding => finding.clues.size)
     == words.count(word => words.count(other => other.text == word.text) > 1)
-  expect @found(`"size", "allowed": ["2x3"]`).is_empty() == (@height == 2 and @width == 3)
+  expect @found(`{"rule": "size", "allowed": ["2x3"]}`).is_empty() == (@height == 2 and @width == 3)
 
   rebuses = @letters().filter(square => @cell(square) is :rebus)
-  expect @found(`"max_rebus", "count": ` + "{limit}").flat_map(finding => finding.squares)
+  expect @found(rule_json("max_rebus", [("count", limit)])).flat_map(finding => finding.squares)
     == if rebuses.size > limit { rebuses } else { [] }
 
   area = @height * @width
-  expect @found(`"max_blocks", "percent": ` + "{limit * 5}").is_empty()
+  expect @found(rule_json("max_blocks", [("percent", limit * 5)])).is_empty()
     == ((area - @letters().size) * 100 <= limit * 5 * area)
 }
 
@@ -259,9 +266,10 @@ test "a clue gives away the answers that its words spell" (tiny: Tiny, clue: [Ce
   }
 
   line = "A1. {text}"
-  expect board.judged(`"no_giveaways"`, [line]).verdicts[0].blockers.size
+  expect board.judged(rule_json("no_giveaways"), [line]).verdicts[0].blockers.size
     == board.words().count(word => phrases.has(word.text))
-  expect board.judged(`"max_clue_length", "length": 6`, [line]).verdicts[0].blockers.is_empty()
+  expect board.judged(rule_json("max_clue_length", [("length", 6)]), [line]).verdicts[0].blockers
+      .is_empty()
     == (text.trim().size <= 6)
 }
 
@@ -273,22 +281,19 @@ type Picks = List<Small> where it.size <= 4
 data Terms { of_paper: ThemeRules, of_edition: ThemeRules, limit: Small, pass_mark: Small }
 
 fn ThemeRule.json(self) -> Text {
-  penalty = if @has_penalty { `, "penalty": 1` } else { "" }
-  `{"rule": "theme", "min": ` + "{@min}, \"max\": {@min + @spare}{penalty}}"
+  theme_json(@min, @min + @spare, if @has_penalty { 1 } else { none })
 }
 
 fn Terms.json(self) -> Text {
   others = [
-    `{"rule": "min_rating", "rating": ` + "{@limit}}",
-    `{"rule": "no_obscure_crossings", "below": ` + "{@limit}}",
-    `{"rule": "min_length", "length": 3}`,
-    `{"rule": "max_rebus", "count": 25}`,
+    rule_json("min_rating", [("rating", @limit)]),
+    rule_json("no_obscure_crossings", [("below", @limit)]),
+    rule_json("min_length", [("length", 3)]),
+    rule_json("max_rebus", [("count", 25)]),
   ]
 
-  own = @of_edition.map(rule => rule.json()).join(", ")
-  edition = `{"days": ["monday"], "pass_mark": ` + "{@pass_mark}, \"rules\": [{own}]}"
-  shared = (others + @of_paper.map(rule => rule.json())).join(", ")
-  `{"papers": [{"name": "Post", "rules": [` + "{shared}], \"editions\": [{edition}]}]}"
+  of_paper = others + @of_paper.map(rule => rule.json())
+  monday_post(of_paper, @pass_mark, @of_edition.map(rule => rule.json()))
 }
 
 // Counts the numbered squares up to the word's first.

@@ -1,8 +1,7 @@
+import ./sample_json { edition_json, paper_json, standards_json }
 import ./samples { date }
 
-fn with_rule(rule: Str) -> Text {
-  `{"papers": [{"name": "Gazette", "editions": [], "rules": [` + rule + "]}]}"
-}
+fn with_rules(rules: [Text]) -> Text { standards_json([paper_json("Gazette", rules)]) }
 
 fn refusal(text: Str) -> Text {
   _ = parse(text) catch e { return "{e}" }
@@ -10,13 +9,23 @@ fn refusal(text: Str) -> Text {
 }
 
 test "a rule is mandatory unless it has a penalty" {
-  rules = parse(
-    with_rule(`{"rule": "connected"}, {"rule": "no_repeats", "days": 30, "penalty": 2}`)
-  ).papers[0].rules
-  expect rules == [
+  text = with_rules([`{"rule": "connected"}`, `{"rule": "no_repeats", "days": 30, "penalty": 2}`])
+  expect parse(text).papers[0].rules == [
     Rule { check: Flat(Check.connected) },
     Rule { check: Flat(Check.no_repeats(Repeats { days: 30 })), penalty: 2 },
   ]
+}
+
+test "an empty list of rules is the same as none" {
+  edition = edition_json(["monday"], 0)
+  expect parse(`
+    {"papers": [{
+      "name": "Post",
+      "rules": [],
+      "editions": [{"days": ["monday"], "pass_mark": 0, "rules": []}]
+    }]}
+    `)
+    == parse(standards_json([paper_json("Post", [], [edition])]))
 }
 
 test "a rule that's misspelled, incomplete or out of range is refused" {
@@ -36,21 +45,20 @@ test "a rule that's misspelled, incomplete or out of range is refused" {
     `{"rule": "size", "allowed": []}`,
     `{"rule": "size", "allowed": ["15"]}`,
   )
-  expect refusal(with_rule(rule)).starts_with(`"papers[0].rules[0]`)
+  expect refusal(with_rules([rule])).starts_with(`"papers[0].rules[0]`)
 }
 
 test "a theme's min may equal its max, but not be above it" {
-  expect refusal(with_rule(`{"rule": "theme", "min": 2, "max": 2, "penalty": 1}`)) == "accepted"
-  expect refusal(with_rule(`{"rule": "theme", "min": 3, "max": 2}`))
+  expect refusal(with_rules([`{"rule": "theme", "min": 2, "max": 2, "penalty": 1}`])) == "accepted"
+  expect refusal(with_rules([`{"rule": "theme", "min": 3, "max": 2}`]))
     == `"papers[0].rules[0]": has a min above its max`
 }
 
 test "a paper or a day can't be listed twice" {
-  expect refusal(
-    `{"papers": [{"name": "Post", "editions": []}, {"name": "POST ", "editions": []}]}`
-  ).contains("has two papers with the same name")
-  monday = `{"days": ["monday"], "pass_mark": 0}`
-  expect refusal(`{"papers": [{"name": "Post", "editions": [` + "{monday}, {monday}]}]}")
+  expect refusal(standards_json([paper_json("Post"), paper_json("POST ")]))
+    .contains("has two papers with the same name")
+  monday = edition_json(["monday"], 0)
+  expect refusal(standards_json([paper_json("Post", [], [monday, monday])]))
     .contains("lists a day twice")
 }
 
