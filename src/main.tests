@@ -1,5 +1,6 @@
 // These tests run the real main on a simulated machine that has the sample's files.
-import server/scenarios { CommandResult, read_file, run_command, write_file }
+import server/scenarios { CommandResult, run_command, write_file }
+import ./sample_json { edition_json, paper_json, rule_json, standards_json, theme_json }
 
 const sample_puzzle: Str = embed "../sample/puzzle.txt"
 const sample_standards: Str = embed "../sample/standards.json"
@@ -8,20 +9,50 @@ const sample_past: Str = embed "../sample/past/paddle.txt"
 const sample_report: Str = embed "../sample/report.txt"
 
 fn with_sample(scene: fn()) {
+  with_files(sample_puzzle, sample_standards, sample_words, sample_past, scene)
+}
+
+// Replaces the sample. Unless `past` is given, the only history is an old puzzle of the Post's.
+fn with_syndicate(
+  papers: [Text],
+  words: Str,
+  puzzle: Str,
+  past: Str = "Published: Post 2020-01-06\nOLD",
+  scene: fn(),
+) {
+  with_files(puzzle, standards_json(papers), words, past, scene)
+}
+
+fn with_files(puzzle: Str, standards: Str, words: Str, past: Str, scene: fn()) {
   files = [
-    ("puzzle", sample_puzzle),
-    ("standards", sample_standards),
-    ("words", sample_words),
-    ("past/2026/paddle", sample_past),
+    ("puzzle", puzzle),
+    ("standards", standards),
+    ("words", words),
+    ("past/2026/paddle", past),
     ("past/.hidden", "not a puzzle"),
   ]
 
   scenarios.run(main, autostart: false, files: files.map(x => (x.0, x.1.bytes)), scene)
 }
 
-fn run_judge(from: Str = "2027-01-11", past: Str = "past", papers: [Str] = []) -> CommandResult {
+fn monday_paper(name: Str, pass_mark: Int, rules: [Text] = []) -> Text {
+  paper_json(name, rules, [edition_json(["monday"], pass_mark)])
+}
+
+// Takes the words with spaces between them.
+fn rated_50(words: Str) -> Text { words.words().map(word => "{word};50\n").join("") }
+
+fn judge_command(from: Str = "2027-01-11", past: Str = "past", papers: [Str] = []) -> Text {
   sources = "--standards standards --words words --past {past} --from {from}"
-  run_command("judge puzzle {sources}{papers.map(name => " --paper '{name}'").join("")}")
+  "judge puzzle {sources}{papers.map(name => " --paper '{name}'").join("")}"
+}
+
+fn run_judge(from: Str = "2027-01-11", past: Str = "past", papers: [Str] = []) -> CommandResult {
+  run_command(judge_command(from, past, papers))
+}
+
+fn reported(exit_code: Int, paragraphs: [Text]) -> CommandResult {
+  CommandResult { exit_code, stdout: "{paragraphs.join("\n\n")}\n" }
 }
 
 fn refused(message: Str) -> CommandResult {
@@ -97,16 +128,7 @@ test "a booked puzzle still suits its own date, and is a repeat on the others" w
 
 const stool: Str = "STOOL\nA###A\nI###M\nD###P\n"
 const stool_clues: Str = "\nA1. Seat at a bar\nD1. Spoke\nD2. Light for a desk\n"
-
-// Replaces the sample with papers that allow no repeats, and with one past puzzle.
-fn write_stool_syndicate(names: [Str], days: Str, past: Str) {
-  rules = `"rules": [{"rule": "no_repeats", "days": 30}]`
-  edition = "\{\"days\": [{days}], \"pass_mark\": 0}"
-  papers = names.map(name => "\{\"name\": \"{name}\", {rules}, \"editions\": [{edition}]}")
-  write_file("standards", "\{\"papers\": [{papers.join(", ")}]}")
-  write_file("words", "STOOL;50\nSAID;50\nLAMP;50")
-  write_file("past/2026/paddle", past)
-}
+const stool_words = rated_50("STOOL SAID LAMP")
 
 const stool_repeats: Str = """
     must fix: STOOL is in this paper's puzzle of 2027-01-11 [1-Across]
@@ -115,9 +137,8 @@ const stool_repeats: Str = """
   """
 
 test "a booking counts against the very next day" with scenarios {
-  with_sample(() => {
-    write_stool_syndicate(["Post"], `"monday", "tuesday"`, "Published: Post 2020-01-06\nOLD")
-    write_file("puzzle", "Published: Post 2027-01-11\n{stool}{stool_clues}")
+  post = paper_json("Post", [no_repeats], [edition_json(["monday", "tuesday"], 0)])
+  with_syndicate([post], stool_words, "Published: Post 2027-01-11\n{stool}{stool_clues}", () => {
     expect run_judge() == CommandResult {
       stdout: """
         Vocabulary score 50. Suits 1 of 2.
@@ -133,11 +154,11 @@ test "a booking counts against the very next day" with scenarios {
 }
 
 test "a booking in the past folder is known by its grid, and hides no other run" with scenarios {
-  with_sample(() => {
-    write_stool_syndicate(["Post", "Sun"], `"monday"`, "Published: Post 2027-01-04\nLAMP")
+  papers = ["Post", "Sun"].map(name => monday_paper(name, 0, [no_repeats]))
+  past = "Published: Post 2027-01-04\nLAMP"
+  with_syndicate(papers, stool_words, "{stool}{stool_clues}", past, () => {
     headers = "Title: Working title\nPublished: Post 2027-01-11\nPublished: Sun 2027-01-11"
     write_file("past/booked", "{headers}\n{stool}")
-    write_file("puzzle", "{stool}{stool_clues}")
     expect run_judge() == CommandResult {
       stdout: """
         Vocabulary score 50. Suits 1 of 2.
@@ -153,10 +174,9 @@ test "a booking in the past folder is known by its grid, and hides no other run"
 }
 
 test "another grid on the booked date counts, even with the same answers" with scenarios {
-  with_sample(() => {
-    flipped = "Published: Post 2027-01-11\nSAID\nT###\nO###\nO###\nLAMP"
-    write_stool_syndicate(["Post"], `"monday"`, flipped)
-    write_file("puzzle", "Published: Post 2027-01-11\n{stool}{stool_clues}")
+  puzzle = "Published: Post 2027-01-11\n{stool}{stool_clues}"
+  flipped = "Published: Post 2027-01-11\nSAID\nT###\nO###\nO###\nLAMP"
+  with_syndicate([monday_paper("Post", 0, [no_repeats])], stool_words, puzzle, flipped, () => {
     expect run_judge() == CommandResult {
       exit_code: 1,
       stdout: """
@@ -172,57 +192,67 @@ test "another grid on the booked date counts, even with the same answers" with s
 
 test "a clue's tail neither blocks a puzzle nor costs it anything" with scenarios {
   clue = each("Reader's aid", "Miner’s tool")
-  rule = each(`{"rule": "no_giveaways"}`, `{"rule": "no_giveaways", "penalty": 5}`)
-  with_sample(() => {
-    edition = `{"days": ["monday"], "pass_mark": 50, "rules": [` + "{rule}]}"
-    write_file("standards", `{"papers": [{"name": "Post", "editions": [` + "{edition}]}]}")
-    write_file("words", "STOOL;50\nSAID;50\nLAMP;50")
-    write_file("past/2026/paddle", "Published: Post 2020-01-06\nOLD")
-    write_file("puzzle", "STOOL\nA###A\nI###M\nD###P\n\nA1. Seat at a bar\nD1. Spoke\nD2. {clue}")
+  rule = each(rule_json("no_giveaways"), rule_json("no_giveaways", penalty: 5))
+  puzzle = "{stool}{stool_clues.replace("Light for a desk", clue)}"
+  with_syndicate([monday_paper("Post", 50, [rule])], stool_words, puzzle, () => {
+    expect run_judge()
+      == reported(0, ["Vocabulary score 50. Suits 1 of 1.", "Suits Post: Monday 2027-01-11"])
+  })
+}
+
+test "the words around a blank don't block a puzzle" with scenarios {
+  puzzle = """
+    GOAT
+    ####
+    SHOT
+    ####
+    STAB
+
+    A1. Nanny or billy
+    A2. Go ___ at
+    A3. Have a go at ___
+    """
+
+  post = monday_paper("Post", 0, [rule_json("no_giveaways")])
+  with_syndicate([post], rated_50("GOAT SHOT STAB"), puzzle, () => {
     expect run_judge() == CommandResult {
-      stdout: "Vocabulary score 50. Suits 1 of 1.\n\nSuits Post: Monday 2027-01-11\n",
+      exit_code: 1,
+      stdout: """
+        Vocabulary score 50. Suits 0 of 1.
+
+        Blocked for Post: Monday 2027-01-11
+          must fix: the first clue gives away the second's answer, GOAT [3-Across, 1-Across]
+
+        """,
     }
   })
 }
 
-// Judges a puzzle whose one paper asks only that it gives nothing away, and expects one finding.
-fn expect_one_giveaway(rows: [Str], clues: [Str], finding: Str) {
-  edition = `{"days": ["monday"], "pass_mark": 0, "rules": [{"rule": "no_giveaways"}]}`
-  write_file("standards", `{"papers": [{"name": "Post", "editions": [` + "{edition}]}]}")
-  write_file("words", rows.map(row => "{row.replace("#", "")};50").join("\n"))
-  write_file("past/2026/paddle", "Published: Post 2020-01-06\nOLD")
-  write_file("puzzle", "{rows.join("\n{"#".repeat(rows[0].size)}\n")}\n\n{clues.join("\n")}")
-  expect run_judge() == CommandResult {
-    exit_code: 1,
-    stdout: """
-      Vocabulary score 50. Suits 0 of 1.
-
-      Blocked for Post: Monday 2027-01-11
-        must fix: the first clue gives away the second's answer, {finding}
-
-      """,
-  }
-}
-
-test "the words around a blank don't block a puzzle" with scenarios {
-  with_sample(() => {
-    clues = ["A1. Nanny or billy", "A2. Go ___ at", "A3. Have a go at ___"]
-    expect_one_giveaway(["GOAT", "SHOT", "STAB"], clues, "GOAT [3-Across, 1-Across]")
-  })
-}
-
 test "quotation marks don't hide a giveaway, and a title keeps its tail" with scenarios {
-  with_sample(() => {
-    clues = [
-      "A1. Song from 1927",
-      `A2. "'S Wonderful" composer`,
-      `A3. "Jaws"'s tar, Robert Shaw, for one`,
-    ]
-    expect_one_giveaway(
-      ["SWONDERFUL", "GERSHWIN##", "STAR######"],
-      clues,
-      "SWONDERFUL [2-Across, 1-Across]",
-    )
+  puzzle = `
+    SWONDERFUL
+    ##########
+    GERSHWIN##
+    ##########
+    STAR######
+
+    A1. Song from 1927
+    A2. "'S Wonderful" composer
+    A3. "Jaws"'s tar, Robert Shaw, for one
+    `
+
+  post = monday_paper("Post", 0, [rule_json("no_giveaways")])
+  with_syndicate([post], rated_50("SWONDERFUL GERSHWIN STAR"), puzzle, () => {
+    expect run_judge() == CommandResult {
+      exit_code: 1,
+      stdout: """
+        Vocabulary score 50. Suits 0 of 1.
+
+        Blocked for Post: Monday 2027-01-11
+          must fix: the first clue gives away the second's answer, SWONDERFUL [2-Across, 1-Across]
+
+        """,
+    }
   })
 }
 
@@ -294,38 +324,22 @@ test "input that can't be used is refused, with its file's name" with scenarios 
 }
 
 const rebus_grid: Str = "[CAT]CH\nE#E\n[R]IM\n"
-
-// Takes each edition's day, pass mark and rules.
-fn paper(name: Str, rules: [Str], editions: [(Str, Int, Str)]) -> Text {
-  written = editions.map(((day, pass_mark, own_rules)) => {
-    "\{\"days\": [\"{day}\"], \"pass_mark\": {pass_mark}, \"rules\": [{own_rules}]}"
-  })
-
-  "\{\"name\": \"{name}\", \"rules\": [{rules.join(", ")}], \"editions\": [{written.join(", ")}]}"
-}
-
-fn write_syndicate(papers: [Text], words: Str, past: Str = "Published: Post 2020-01-06\nZOO") {
-  write_file("standards", "\{\"papers\": [{papers.join(", ")}]}")
-  write_file("words", words)
-  write_file("past/2026/paddle", past)
-}
+const rebus_words = rated_50("CATCH CATER HEM RIM")
 
 test "a rebus is blocked, after the other rules, unless there's a rule on it" with scenarios {
-  with_sample(() => {
-    post = paper(
-      "Post",
-      [`{"rule": "size", "allowed": ["3x3"]}`],
-      [
-        ("monday", 50, ""),
-        ("tuesday", 60, `{"rule": "min_length", "length": 4}`),
-        ("thursday", 50, `{"rule": "max_rebus", "count": 1}`),
-        ("friday", 45, `{"rule": "max_rebus", "count": 0, "penalty": 5}`),
-      ],
-    )
+  post = paper_json(
+    "Post",
+    [`{"rule": "size", "allowed": ["3x3"]}`],
+    [
+      edition_json(["monday"], 50),
+      edition_json(["tuesday"], 60, [`{"rule": "min_length", "length": 4}`]),
+      edition_json(["thursday"], 50, [`{"rule": "max_rebus", "count": 1}`]),
+      edition_json(["friday"], 45, [`{"rule": "max_rebus", "count": 0, "penalty": 5}`]),
+    ],
+  )
 
-    write_syndicate([post], "CATCH;50\nCATER;50\nHEM;50\nRIM;50")
-    clues = "A1. Snag ~ CATCH\nA3. Edge\nD1. Supply the food ~ CATER\nD2. Dress's edge"
-    write_file("puzzle", "{rebus_grid}\n{clues}")
+  clues = "A1. Snag ~ CATCH\nA3. Edge\nD1. Supply the food ~ CATER\nD2. Dress's edge"
+  with_syndicate([post], rebus_words, "{rebus_grid}\n{clues}", () => {
     expect run_judge() == CommandResult {
       stdout: """
         Vocabulary score 50. Suits 2 of 4.
@@ -352,21 +366,17 @@ test "a rebus is blocked, after the other rules, unless there's a rule on it" wi
 }
 
 test "a rebus hides no giveaway or repeat, and a booking matches square for square" with scenarios {
-  with_sample(() => {
-    rules = [
-      `{"rule": "max_rebus", "count": 1}`,
-      `{"rule": "no_giveaways", "min_length": 5}`,
-      `{"rule": "no_repeats", "days": 30, "min_length": 5}`,
-    ]
+  post = monday_paper("Post", 50, [
+    `{"rule": "max_rebus", "count": 1}`,
+    `{"rule": "no_giveaways", "min_length": 5}`,
+    `{"rule": "no_repeats", "days": 30, "min_length": 5}`,
+  ])
 
-    write_syndicate(
-      [paper("Post", rules, [("monday", 50, "")])],
-      "CATCH;50\nCATER;50\nHEM;50\nRIM;50",
-      past: "Theme: A1, D7\nPublished: Post 2027-01-04\n\nC[AT]ER",
-    )
+  clues = "A1. Snag ~ CATCH\nA3. Edge\nD1. Serve the catch of the day ~ CATER\nD2. Dress's rim"
+  puzzle = "Published: Post 2027-01-11\n\n{rebus_grid}\n{clues}"
+  past = "Theme: A1, D7\nPublished: Post 2027-01-04\n\nC[AT]ER"
+  with_syndicate([post], rebus_words, puzzle, past, () => {
     write_file("past/b", "Published: Post 2027-01-11\n\nC[ATC]H\nE#E\nRIM")
-    clues = "A1. Snag ~ CATCH\nA3. Edge\nD1. Serve the catch of the day ~ CATER\nD2. Dress's rim"
-    write_file("puzzle", "Published: Post 2027-01-11\n\n{rebus_grid}\n{clues}")
     expect run_judge() == CommandResult {
       exit_code: 1,
       stdout: """
@@ -384,10 +394,8 @@ test "a rebus hides no giveaway or repeat, and a booking matches square for squa
 
 test "a theme's missing entry blocks every paper, and only a real one changes the summary"
     with scenarios {
-  with_sample(() => {
-    post = paper("Post", [`{"rule": "theme", "min": 2, "max": 5}`], [("monday", 50, "")])
-    write_syndicate([post], "AT;40\nTO;60")
-    write_file("puzzle", "Theme: A99, A1, D1, A99\n\nAT\n#O\n\nA1. Located in\n")
+  puzzle = "Theme: A99, A1, D1, A99\n\nAT\n#O\n\nA1. Located in\n"
+  with_syndicate([monday_paper("Post", 50, [theme_json(2, 5)])], "AT;40\nTO;60", puzzle, () => {
     expect run_judge() == CommandResult {
       exit_code: 1,
       stdout: """
@@ -412,20 +420,16 @@ test "a theme's missing entry blocks every paper, and only a real one changes th
 // The sample's list without SCENT and FLEET.
 const fill_words = sample_words.replace("SCENT;60\n", "").replace("FLEET;60\n", "")
 
-fn theme_rule(least: Int, most: Int, more: Str = "") -> Text {
-  "\{\"rule\": \"theme\", \"min\": {least}, \"max\": {most}{more}}"
-}
-
-fn write_themed(headers: Str, puzzle: Str = sample_puzzle) {
-  write_file("puzzle", puzzle.replace("Title: Five Square", headers))
-}
+// The sample's puzzle, with these in place of its title.
+fn themed_sample(headers: Str) -> Text { sample_puzzle.replace("Title: Five Square", headers) }
 
 test "theme entries aren't rated, but only by a paper that accepts the theme" with scenarios {
-  with_sample(() => {
-    rules = `{"rule": "min_rating", "rating": 30}, {"rule": "no_obscure_crossings", "below": 35}`
-    post = paper("Post", [rules, theme_rule(2, 5)], [("monday", 45, "")])
-    write_syndicate([post, paper("Herald", [rules], [("monday", 45, "")])], fill_words)
-    write_themed("Theme: A1, a9")
+  rules: List<Text> = [
+    `{"rule": "min_rating", "rating": 30}`,
+    `{"rule": "no_obscure_crossings", "below": 35}`,
+  ]
+  papers = [monday_paper("Post", 45, rules + [theme_json(2, 5)]), monday_paper("Herald", 45, rules)]
+  with_syndicate(papers, fill_words, themed_sample("Theme: A1, a9"), () => {
     expect run_judge() == CommandResult {
       stdout: """
         Vocabulary score 39, or 48 without the theme. Suits 1 of 2.
@@ -445,20 +449,18 @@ test "theme entries aren't rated, but only by a paper that accepts the theme" wi
 }
 
 test "a theme is accepted only if it keeps every theme rule, mandatory or not" with scenarios {
-  with_sample(() => {
-    post = paper(
-      "Post",
-      [theme_rule(0, 5)],
-      [
-        ("monday", 30, theme_rule(3, 5)),
-        ("tuesday", 45, theme_rule(0, 1, `, "penalty": 1`)),
-        ("wednesday", 48, theme_rule(2, 2)),
-        ("saturday", 30, theme_rule(0, 0)),
-      ],
-    )
+  post = paper_json(
+    "Post",
+    [theme_json(0, 5)],
+    [
+      edition_json(["monday"], 30, [theme_json(3, 5)]),
+      edition_json(["tuesday"], 45, [theme_json(0, 1, penalty: 1)]),
+      edition_json(["wednesday"], 48, [theme_json(2, 2)]),
+      edition_json(["saturday"], 30, [theme_json(0, 0)]),
+    ],
+  )
 
-    write_syndicate([post], fill_words)
-    write_themed("Theme: A9, A1\nTheme: A1")
+  with_syndicate([post], fill_words, themed_sample("Theme: A9, A1\nTheme: A1"), () => {
     expect run_judge() == CommandResult {
       stdout: """
         Vocabulary score 39, or 48 without the theme. Suits 1 of 4.
@@ -481,20 +483,17 @@ test "a theme is accepted only if it keeps every theme rule, mandatory or not" w
 }
 
 test "an accepted theme excuses nothing else, and its own ratings don't help" with scenarios {
-  with_sample(() => {
-    rules = [
-      `{"rule": "min_rating", "rating": 35}`,
-      `{"rule": "no_obscure_crossings", "below": 40}`,
-      `{"rule": "no_repeats", "days": 30}`,
-      `{"rule": "no_giveaways"}`,
-    ]
+  rules: List<Text> = [
+    `{"rule": "min_rating", "rating": 35}`,
+    `{"rule": "no_obscure_crossings", "below": 40}`,
+    `{"rule": "no_repeats", "days": 30}`,
+    `{"rule": "no_giveaways"}`,
+  ]
 
-    post = paper("Post", rules, [("monday", 49, theme_rule(1, 5))])
-    write_syndicate([post], "{fill_words}SCENT;100", past: "Published: Post 2027-01-04\n\nSCENT")
-    write_themed(
-      "Theme: A1, A9",
-      sample_puzzle.replace("Snowman's neckwear", "Neckwear in the fleet"),
-    )
+  post = paper_json("Post", rules, [edition_json(["monday"], 49, [theme_json(1, 5)])])
+  puzzle = themed_sample("Theme: A1, A9").replace("Snowman's neckwear", "Neckwear in the fleet")
+  past = "Published: Post 2027-01-04\n\nSCENT"
+  with_syndicate([post], "{fill_words}SCENT;100", puzzle, past, () => {
     expect run_judge() == CommandResult {
       exit_code: 1,
       stdout: """
@@ -525,60 +524,61 @@ const cat_puzzle: Str = """
   D3. Spread hay
   """
 
-const cat_words: Str = "CAT;50\nCOW;50\nARE;50\nTED;50\nORE;50\nWED;50\n"
+const cat_words = rated_50("CAT COW ARE TED ORE WED")
 const no_repeats: Str = `{"rule": "no_repeats", "days": 30}`
 
 // Four papers, of which one's name begins with another's, and one has left.
-fn with_four_papers(gazette_rules: [Str], scene: fn()) {
+fn with_four_papers(gazette_rules: [Text], scene: fn()) {
   few_entries = `{"rule": "max_entries", "count": 5, "penalty": 5}`
   papers = [
-    paper("Valley Gazette", gazette_rules, [("monday", 50, ""), ("friday", 50, "")]),
-    paper("Harbor Herald", [no_repeats], [("wednesday", 50, "")]),
-    paper("Harbor Herald Weekly", [few_entries], [("sunday", 45, "")]),
-    paper("Evening Star", [], []),
+    paper_json("Valley Gazette", gazette_rules, [
+      edition_json(["monday"], 50),
+      edition_json(["friday"], 50),
+    ]),
+    paper_json("Harbor Herald", [no_repeats], [edition_json(["wednesday"], 50)]),
+    paper_json("Harbor Herald Weekly", [few_entries], [edition_json(["sunday"], 45)]),
+    paper_json("Evening Star"),
   ]
 
-  with_sample(() => {
-    write_syndicate(papers, cat_words, past: "Published: Harbor Herald 2027-01-04\n\nCAT\n")
+  past = "Published: Harbor Herald 2027-01-04\n\nCAT\n"
+  with_syndicate(papers, cat_words, cat_puzzle, past, () => {
     write_file("past/ore", "Published: Evening Star 2026-12-30\n\nORE\n")
-    write_file("puzzle", cat_puzzle)
     scene()
   })
 }
 
-const gazette_paragraph: Str = "\nSuits Valley Gazette: Monday 2027-01-11, Friday 2027-01-15\n"
+const gazette_paragraph: Str = "Suits Valley Gazette: Monday 2027-01-11, Friday 2027-01-15"
 const herald_paragraph: Str = """
-
   Blocked for Harbor Herald: Wednesday 2027-01-13
     must fix: CAT is in this paper's puzzle of 2027-01-04 [1-Across]
-
   """
 
 const weekly_paragraph: Str = """
-
   Suits Harbor Herald Weekly: Sunday 2027-01-17
     costs 5: the grid has 6 entries, and the limit is 5
-
   """
-
-fn scored_50(exit_code: u8, suits: Str, paragraphs: [Str]) -> CommandResult {
-  CommandResult { exit_code, stdout: "Vocabulary score 50. Suits {suits}.\n{paragraphs.join("")}" }
-}
 
 test "the report and the exit code are for the chosen papers, or else for all" with scenarios {
   with_four_papers([no_repeats], () => {
-    expect run_judge()
-      == scored_50(0, "3 of 4", [gazette_paragraph, herald_paragraph, weekly_paragraph])
-    expect run_judge(papers: ["Valley Gazette"]) == scored_50(0, "2 of 2", [gazette_paragraph])
-    expect run_judge(papers: ["harbor  HERALD"]) == scored_50(1, "0 of 1", [herald_paragraph])
-    expect run_judge(papers: ["Evening Star"]) == scored_50(1, "0 of 0", [])
+    expect run_judge() == reported(0, [
+      "Vocabulary score 50. Suits 3 of 4.",
+      gazette_paragraph,
+      herald_paragraph,
+      weekly_paragraph,
+    ])
+    expect run_judge(papers: ["Valley Gazette"])
+      == reported(0, ["Vocabulary score 50. Suits 2 of 2.", gazette_paragraph])
+    expect run_judge(papers: ["harbor  HERALD"])
+      == reported(1, ["Vocabulary score 50. Suits 0 of 1.", herald_paragraph])
+    expect run_judge(papers: ["Evening Star"])
+      == reported(1, ["Vocabulary score 50. Suits 0 of 0."])
   })
 }
 
 test "chosen papers come once each, in the standards' order and spelling" with scenarios {
   with_four_papers([no_repeats], () => {
     expect run_judge(papers: ["Harbor Herald Weekly", "valley gazette", "Valley Gazette"])
-      == scored_50(0, "3 of 3", [gazette_paragraph, weekly_paragraph])
+      == reported(0, ["Vocabulary score 50. Suits 3 of 3.", gazette_paragraph, weekly_paragraph])
   })
 }
 
@@ -595,14 +595,16 @@ test "a name that matches no paper stops the judging, even beside a good one" wi
 test "what blocks every paper is still reported for a chosen one" with scenarios {
   with_four_papers([no_repeats], () => {
     write_file("puzzle", cat_puzzle.replace("D3. Spread hay", ""))
-    fault = "\nBlocked everywhere\n  must fix: TED has no clue [3-Down]\n"
-    expect run_judge(papers: ["Harbor Herald"]) == scored_50(1, "0 of 1", [fault, herald_paragraph])
-    expect run_judge(papers: ["Evening Star"]) == scored_50(1, "0 of 0", [fault])
+    fault = "Blocked everywhere\n  must fix: TED has no clue [3-Down]"
+    expect run_judge(papers: ["Harbor Herald"])
+      == reported(1, ["Vocabulary score 50. Suits 0 of 1.", fault, herald_paragraph])
+    expect run_judge(papers: ["Evening Star"])
+      == reported(1, ["Vocabulary score 50. Suits 0 of 0.", fault])
   })
 }
 
 test "a chosen paper still accepts a theme, and counts the puzzle's own booking" with scenarios {
-  with_four_papers([no_repeats, theme_rule(1, 2)], () => {
+  with_four_papers([no_repeats, theme_json(1, 2)], () => {
     write_file("words", cat_words.replace("WED;50\n", ""))
     write_file("puzzle", "Theme: A5\nPublished: Valley Gazette 2027-01-11\n\n{cat_puzzle}")
     expect run_judge(papers: ["Valley Gazette"]) == CommandResult {
@@ -634,13 +636,10 @@ test "a mistyped paper in the history stops the judging, whichever is chosen" wi
   })
 }
 
-const judge_sample: Str =
-  "judge puzzle --standards standards --words words --past past --from 2027-01-11"
-
 test "a second past folder doesn't hide the first one's repeat" with scenarios {
   with_sample(() => {
     write_file("booked/dog", "Published: Harbor Herald 2027-01-18\n\nDOG\n")
-    expect run_command("{judge_sample} --past booked")
+    expect run_command("{judge_command()} --past booked")
       == refused("--past was given twice (see --help)")
   })
 }
@@ -656,9 +655,9 @@ test "no option but --paper may be repeated, however it's written" with scenario
 
   again = "{option}{each(" ", "=")}{value}"
   command = each(
-    "{judge_sample} {again}",
-    "{judge_sample} --paper 'Harbor Herald' {again}",
-    judge_sample.replace("judge", "judge {again}"),
+    "{judge_command()} {again}",
+    "{judge_command()} --paper 'Harbor Herald' {again}",
+    judge_command().replace("judge", "judge {again}"),
   )
 
   with_sample(() => {
@@ -666,32 +665,19 @@ test "no option but --paper may be repeated, however it's written" with scenario
   })
 }
 
-// The sample's puzzle, for one paper on one day.
-fn with_herald(rules: [Str], words: Str, scene: fn()) {
-  with_sample(() => {
-    herald = paper("Harbor Herald", rules, [("monday", 40, "")])
-    write_syndicate([herald], words, past: "Published: Harbor Herald 2020-01-06\n\nDOG\n")
-    write_file("puzzle", sample_puzzle.replace("Title: Five Square\n", ""))
-    scene()
-  })
-}
+const untitled_puzzle = sample_puzzle.replace("Title: Five Square\n", "")
+const even_words = rated_50("SCENT SCARF CAROL ENSUE NOOSE TENET CANOE ARSON ROUSE FLEET")
 
-const even_words: Str = """
-  SCENT;50\nSCARF;50\nCAROL;50\nENSUE;50\nNOOSE;50
-  TENET;50\nCANOE;50\nARSON;50\nROUSE;50\nFLEET;50
-  """
-
-// Takes whole lines, which replace the clues that have their labels.
-fn write_clues(clues: [Str]) {
-  puzzle = read_file("puzzle") else panic("a puzzle")
-  lines =
-    puzzle.lines().map(line => clues.first_where(clue => line.starts_with(clue[..3])) else line)
-  write_file("puzzle", lines.join("\n"))
+// Takes whole lines, which replace the sample's clues that have their labels.
+fn reclued_sample(clues: [Str]) -> Text {
+  untitled_puzzle.lines()
+    .map(line => clues.first_where(clue => line.starts_with(clue[..3])) else line)
+    .join("\n")
 }
 
 test "a clue that's left as a template's tilde is blank" with scenarios {
-  with_herald([], even_words, () => {
-    write_clues(["A1. ~", "D3.  ~ \u{200b}"])
+  puzzle = reclued_sample(["A1. ~", "D3.  ~ \u{200b}"])
+  with_syndicate([monday_paper("Post", 40)], even_words, puzzle, () => {
     expect run_judge() == CommandResult {
       exit_code: 1,
       stdout: """
@@ -701,7 +687,7 @@ test "a clue that's left as a template's tilde is blank" with scenarios {
           must fix: the clue is blank [1-Across]
           must fix: the clue is blank [3-Down]
 
-        Blocked for Harbor Herald: Monday 2027-01-11
+        Blocked for Post: Monday 2027-01-11
 
         """,
     }
@@ -709,9 +695,10 @@ test "a clue that's left as a template's tilde is blank" with scenarios {
 }
 
 test "a tilde with anything else to see is a clue" with scenarios {
-  with_herald([], even_words, () => {
-    write_clues(["A1. ~ ~ SCENT", "A6. Name for ~", "A7. ~ ?"])
-    expect run_judge() == scored_50(0, "1 of 1", ["\nSuits Harbor Herald: Monday 2027-01-11\n"])
+  puzzle = reclued_sample(["A1. ~ ~ SCENT", "A6. Name for ~", "A7. ~ ?"])
+  with_syndicate([monday_paper("Post", 40)], even_words, puzzle, () => {
+    expect run_judge()
+      == reported(0, ["Vocabulary score 50. Suits 1 of 1.", "Suits Post: Monday 2027-01-11"])
   })
 }
 
@@ -722,37 +709,44 @@ test "a word that's commented out changes no report" with scenarios {
   })
 }
 
-// Takes the score, and the one reason that blocks the puzzle.
-fn blocked_for_herald(score: Int, reason: Str) -> CommandResult {
-  CommandResult {
-    exit_code: 1,
-    stdout: """
-      Vocabulary score {score}. Suits 0 of 1.
-
-      Blocked for Harbor Herald: Monday 2027-01-11
-        must fix: {reason}
-
-      """,
-  }
-}
-
 test "a comment doesn't hide an obscure crossing" with scenarios {
   rule = `{"rule": "no_obscure_crossings", "below": 40}`
-  with_herald([rule], "{sample_words}#NOOSE;90\n", () => {
-    expect run_judge()
-      == blocked_for_herald(51, "obscure ARSON crosses obscure NOOSE [7-Across, 4-Down, r3c4]")
+  post = monday_paper("Post", 40, [rule])
+  with_syndicate([post], "{sample_words}#NOOSE;90\n", untitled_puzzle, () => {
+    expect run_judge() == CommandResult {
+      exit_code: 1,
+      stdout: """
+        Vocabulary score 51. Suits 0 of 1.
+
+        Blocked for Post: Monday 2027-01-11
+          must fix: obscure ARSON crosses obscure NOOSE [7-Across, 4-Down, r3c4]
+
+        """,
+    }
   })
 }
 
 test "a comment may be indented or have no rating, and a later # starts none" with scenarios {
   words = "# House list\n#\n{sample_words.replace("TENET", "  # TENET")}ROUSE#;70\n"
-  with_herald([`{"rule": "min_rating", "rating": 30}`], words, () => {
-    expect run_judge() == blocked_for_herald(48, "TENET is rated 0, and the minimum is 30 [5-Down]")
+  post = monday_paper("Post", 40, [`{"rule": "min_rating", "rating": 30}`])
+  with_syndicate([post], words, untitled_puzzle, () => {
+    expect run_judge() == CommandResult {
+      exit_code: 1,
+      stdout: """
+        Vocabulary score 48. Suits 0 of 1.
+
+        Blocked for Post: Monday 2027-01-11
+          must fix: TENET is rated 0, and the minimum is 30 [5-Down]
+
+        """,
+    }
   })
 }
 
 test "comments count in the word list's line numbers" with scenarios {
-  with_herald([], "# House list\n#NOOSE;90\nCANOE\n{sample_words}", () => {
+  post = monday_paper("Post", 40)
+  words = "# House list\n#NOOSE;90\nCANOE\n{sample_words}"
+  with_syndicate([post], words, untitled_puzzle, () => {
     expect run_judge() == refused("words: line 3: expected a word and its rating, such as OREO;50")
   })
 }
