@@ -1,10 +1,10 @@
 // Clues that don't fit their entries, or give an answer away.
 import server/scenarios { CommandResult, write_file }
 import ../main {
-  monday_paper, rated_50, reported, run_judge, sample_puzzle, untitled_puzzle, with_sample,
-  with_syndicate,
+  cat_puzzle, cat_words, monday_paper, rated_50, reported, run_judge, sample_puzzle,
+  untitled_puzzle, with_sample, with_syndicate,
 }
-import ../sample_json { rule_json }
+import ../sample_json { edition_json, paper_json, rule_json }
 
 test "a misnumbered clue blocks every paper, and the exit code is 1" with scenarios {
   with_sample(() => {
@@ -19,6 +19,45 @@ test "a misnumbered clue blocks every paper, and the exit code is 1" with scenar
         must fix: CANOE has no clue [6-Across]
         must fix: the clue is for CANOE, which is 6-Across [2-Across]
       """)
+  })
+}
+
+test "faults come in order: entries, clues, stray letters and theme labels" with scenarios {
+  puzzle = """
+    Theme: A7
+
+    CAT##
+    ORE##
+    WED#X
+
+    A1. Mouser
+    a1. Tabby
+    A4. Tie the knot ~ WED
+    A5. Soaked ~ WET
+    D1. Dairy animal
+    D3. Spread hay
+    D9. Left over
+    """
+
+  with_syndicate([monday_paper("Post", 50)], cat_words, puzzle, () => {
+    expect run_judge() == CommandResult {
+      exit_code: 1,
+      stdout: """
+        Vocabulary score 50. Suits 0 of 1.
+
+        Blocked everywhere
+          must fix: there are 2 clues for one entry [1-Across]
+          must fix: ARE has no clue [2-Down]
+          must fix: the clue is for WED, which is 5-Across [4-Across]
+          must fix: the clue is for WET, but the grid has WED [5-Across]
+          must fix: there's a clue, but the grid has no such entry [9-Down]
+          must fix: a letter that's in no entry can't be clued [r3c5]
+          must fix: the theme names an entry that the grid doesn't have [7-Across]
+
+        Blocked for Post: Monday 2027-01-11
+
+        """,
+    }
   })
 }
 
@@ -118,6 +157,42 @@ test "quotation marks don't hide a giveaway, and a title keeps its tail" with sc
 
         Blocked for Post: Monday 2027-01-11
           must fix: the first clue gives away the second's answer, SWONDERFUL [2-Across, 1-Across]
+
+        """,
+    }
+  })
+}
+
+test "each edition has its own scope for giveaways, and its own limit on a clue" with scenarios {
+  post = paper_json(
+    "Post",
+    [],
+    [
+      edition_json(["monday"], 50, [`{"rule": "no_giveaways", "scope": "own_clue"}`]),
+      edition_json(["tuesday"], 50, [
+        `{"rule": "no_giveaways", "scope": "own_clue", "endings": ["s"]}`,
+      ]),
+      edition_json(["wednesday"], 50, [
+        `{"rule": "no_giveaways"}`,
+        `{"rule": "max_clue_length", "length": 15}`,
+      ]),
+    ],
+  )
+
+  puzzle = cat_puzzle.replace("Mouser", "One of two cats").replace("Mine find", "Find no cow eats")
+  with_syndicate([post], cat_words, puzzle, () => {
+    expect run_judge() == CommandResult {
+      stdout: """
+        Vocabulary score 50. Suits 1 of 3.
+
+        Suits Post: Monday 2027-01-11
+
+        Blocked for Post: Tuesday 2027-01-12
+          must fix: the clue gives away its own answer, CAT [1-Across]
+
+        Blocked for Post: Wednesday 2027-01-13
+          must fix: the first clue gives away the second's answer, COW [4-Across, 1-Down]
+          must fix: the clue has 16 characters, and the limit is 15 [4-Across]
 
         """,
     }

@@ -1,8 +1,16 @@
 // The past folder, and the papers that its puzzles name. test/links.py tries links.
 import server/scenarios { CommandResult, run_command, write_file }
 import ../main {
-  refused_for_papers, run_judge, sample_past, sample_puzzle, sample_report, sample_standards,
-  with_sample,
+  cat_puzzle, cat_words, monday_paper, refused, refused_for_papers, run_judge, sample_past,
+  sample_puzzle, sample_report, sample_standards, with_sample, with_syndicate,
+}
+
+test "a past puzzle in a subfolder needs a Published header, unless it's hidden" with scenarios {
+  with_syndicate([monday_paper("Post", 50)], cat_words, cat_puzzle, () => {
+    write_file("past/.notes", "not a puzzle\n")
+    write_file("past/2026/draft.txt", "Title: Draft\n\nCAT\n")
+    expect run_judge() == refused("past/2026/draft.txt: a past puzzle needs a Published header")
+  })
 }
 
 test "a mistyped paper in a past puzzle stops the judging" with scenarios {

@@ -1,7 +1,8 @@
 // Answers that a paper has run, and a puzzle's own bookings.
 import server/scenarios { CommandResult, write_file }
 import ../main {
-  monday_paper, no_repeats, rated_50, run_judge, sample_puzzle, with_sample, with_syndicate,
+  cat_puzzle, cat_words, monday_paper, no_repeats, rated_50, run_judge, sample_puzzle, with_sample,
+  with_syndicate,
 }
 import ../sample_json { edition_json, paper_json }
 
@@ -81,6 +82,36 @@ test "another grid on the booked date counts, even with the same answers" with s
 
         Blocked for Post: Monday 2027-01-11
         {stool_repeats}
+
+        """,
+    }
+  })
+}
+
+test "each date names its nearest run, and the earlier of two that are as near" with scenarios {
+  post = paper_json(
+    "Post",
+    [`{"rule": "no_repeats", "days": 2}`],
+    [
+      edition_json(["monday", "tuesday", "wednesday", "saturday"], 45),
+      edition_json(["sunday"], 45, [`{"rule": "no_repeats", "days": 3, "penalty": 5}`]),
+    ],
+  )
+
+  with_syndicate([post], cat_words, cat_puzzle, "Published: Post 2027-01-10\n\nCAT\n", () => {
+    write_file("past/booked", "Published: Post 2027-01-14\n\nCAT\n")
+    expect run_judge() == CommandResult {
+      stdout: """
+        Vocabulary score 50. Suits 1 of 5.
+
+        Blocked for Post: Monday 2027-01-11, Tuesday 2027-01-12
+          must fix: CAT is in this paper's puzzle of 2027-01-10 [1-Across]
+
+        Blocked for Post: Wednesday 2027-01-13, Saturday 2027-01-16
+          must fix: CAT is in this paper's puzzle of 2027-01-14 [1-Across]
+
+        Suits Post: Sunday 2027-01-17
+          costs 5: CAT is in this paper's puzzle of 2027-01-14 [1-Across]
 
         """,
     }
