@@ -8,10 +8,9 @@ import ./src/clue_text
 import ./src/findings
 import ./src/grid
 import ./src/history
-import ./src/judging {
-  Choice, answers_each_date, are_the_unknown, is_listed, is_named, verdicts_for,
-}
+import ./src/judging { answers_each_date, verdicts_for }
 import ./src/numbering
+import ./src/paper_names { Choice, are_the_unknown, is_listed, is_named }
 import ./src/puzzle
 import ./src/puzzle_file
 import ./src/report as reporting
@@ -176,8 +175,8 @@ pub type Finding = findings.Finding
 pub type Problem = findings.Problem
 
 // Failures.
-pub type UnlistedPapers = judging.UnlistedPapers
-pub type UnknownPapers = judging.UnknownPapers
+pub type UnlistedPapers = paper_names.UnlistedPapers
+pub type UnknownPapers = paper_names.UnknownPapers
 pub type NotPublished = puzzle_file.NotPublished
 pub type BadPuzzleLine = puzzle_file.BadLine
 pub type LineProblem = puzzle_file.Problem
