@@ -9,6 +9,7 @@ import ./src/findings
 import ./src/grid
 import ./src/history
 import ./src/judging { answers_each_date, verdicts_for }
+import ./src/no_repeats
 import ./src/numbering
 import ./src/paper_names { Choice, are_the_unknown, is_listed, is_named }
 import ./src/puzzle
@@ -164,7 +165,7 @@ pub type MinRating = standards.MinRating
 pub type Obscure = standards.Obscure
 pub type Giveaways = clue_text.Giveaways
 pub type Scope = clue_text.Scope
-pub type Repeats = history.Repeats
+pub type Repeats = no_repeats.Repeats
 pub type ThemeSize = theming.ThemeSize
 
 // What was found.

@@ -4,7 +4,8 @@ import ./clue_text
 import ./cluing
 import ./findings { Finding, has_place }
 import ./grid { Square }
-import ./history { PaperId, Repeats, Run }
+import ./history { PaperId, Run }
+import ./no_repeats { RepeatTable }
 import ./numbering { Entry }
 import ./paper_names { Choice, UnlistedPapers, are_the_unlisted, is_listed, unlisted_papers }
 import ./puzzle { Puzzle }
@@ -274,7 +275,7 @@ fn judge_paper(
   claim answers_each_date(result, paper, dates)
   claim result.all_distinct(verdict => verdict.date)
 
-  repeats = PaperRepeats.of(puzzle, syndicate.archive, paper, dates)
+  repeat_table = RepeatTable.of(puzzle, syndicate.archive, paper, dates)
   var verdicts = List<Verdict>(), seen = Set<Date>()
   for at, date in dates {
     invariant every each: Date { seen.has(each) == dates[..at].has(each) }
@@ -285,42 +286,11 @@ fn judge_paper(
     edition = paper.edition_on(Weekday.of_date(date)) else continue
     Scored { entries, score } = if accepts_theme(paper, edition, puzzle) { unthemed } else { whole }
     verdicts.push(
-      judge_edition(puzzle, entries, syndicate, repeats, paper, edition, date, score, faults)
+      judge_edition(puzzle, entries, syndicate, repeat_table, paper, edition, date, score, faults)
     )
   }
 
   verdicts
-}
-
-// What each of one paper's rules on repeats finds, on each date that the rule applies to.
-data PaperRepeats { paper: PaperId, found: Map<Repeats, Map<Date, List<Finding>>> }
-
-fn PaperRepeats.of(puzzle: Puzzle, archive: [Run], paper: Paper, dates: [Date]) -> PaperRepeats {
-  claim result.paper == paper.id() and result.are_right(puzzle, archive)
-  claim every date in dates {
-    every rule in paper.repeat_rules_on(date) { result.has(rule, date) }
-  }
-
-  id = paper.id()
-  rules = Set.of(dates.flat_map(date => paper.repeat_rules_on(date))).keys()
-  prove every date in dates {
-    every rule in paper.repeat_rules_on(date) { rules.has(rule) }
-  }
-
-  var repeats = PaperRepeats { paper: id, found: Map() }
-  for at, rule in rules {
-    invariant repeats.paper == id and repeats.are_right(puzzle, archive)
-    invariant every done in rules[..at] {
-      every date in dates {
-        if paper.repeat_rules_on(date).has(done) { repeats.has(done, date) }
-      }
-    }
-
-    due = dates.filter(date => paper.repeat_rules_on(date).has(rule))
-    repeats.found[rule] = history.repeats(puzzle, archive, id, due, rule)
-  }
-
-  repeats
 }
 
 // A theme rule with a penalty has to be kept too.
@@ -339,16 +309,17 @@ fn judge_edition(
   puzzle: Puzzle,
   rated: [Entry],
   syndicate: Syndicate,
-  repeats: PaperRepeats,
+  repeat_table: RepeatTable,
   paper: Paper,
   edition: Edition,
   date: Date,
   score: Int,
   faults: [Finding],
 ) -> Verdict {
-  proved require repeats.paper == paper.id() and repeats.are_right(puzzle, syndicate.archive)
+  proved require repeat_table.paper == paper.id()
+    and repeat_table.is_right(puzzle, syndicate.archive)
   proved require every rule in paper.rules_for(edition) {
-    if rule.check.value is :no_repeats(limit) { repeats.has(limit, date) }
+    if rule.check.value is :no_repeats(limit) { repeat_table.has(limit, date) }
   }
 
   proved require vocabulary.is_mean_rating(score, rated, syndicate.words)
@@ -359,9 +330,9 @@ fn judge_edition(
   claim result.paper == paper.name and result.date == date
   claim result.suits == (faults.is_empty() and result.blockers.is_empty())
   claim result.blockers.is_empty()
-    == meets(puzzle, rated, syndicate, repeats, paper, edition, date, score)
+    == meets(puzzle, rated, syndicate, repeat_table, paper, edition, date, score)
   claim if result.suits { is_safe_for(paper, edition, puzzle, syndicate.words) }
-  claim gives_reasons(result, puzzle, rated, syndicate, repeats, paper, edition, score)
+  claim gives_reasons(result, puzzle, rated, syndicate, repeat_table, paper, edition, score)
   claim says_where(result, rated.is_empty())
 
   rules = paper.rules_for(edition)
@@ -369,11 +340,13 @@ fn judge_edition(
   for at, rule in rules {
     invariant blockers.is_empty()
       == keeps_mandatory(rules[..at], puzzle, rated, syndicate, paper, date)
-    invariant penalties == total_penalty(rules[..at], puzzle, rated, syndicate, repeats, date)
-    invariant blockers == mandatory_findings(rules[..at], puzzle, rated, syndicate, repeats, date)
+    invariant penalties == total_penalty(rules[..at], puzzle, rated, syndicate, repeat_table, date)
+    invariant blockers
+      == mandatory_findings(rules[..at], puzzle, rated, syndicate, repeat_table, date)
 
     // Whatever isn't a blocker is a warning, so no finding is dropped.
-    invariant warnings == penalized_findings(rules[..at], puzzle, rated, syndicate, repeats, date)
+    invariant warnings
+      == penalized_findings(rules[..at], puzzle, rated, syndicate, repeat_table, date)
     invariant if warnings.is_empty() { penalties == 0 }
     invariant every done in rules[..at] {
       if blockers.is_empty() and done.penalty is none {
@@ -381,7 +354,7 @@ fn judge_edition(
       }
     }
 
-    found = breaches(rule.check.value, puzzle, rated, syndicate, repeats, date)
+    found = breaches(rule.check.value, puzzle, rated, syndicate, repeat_table, date)
     if rule.penalty is some(penalty) {
       penalties += found.size * penalty
       warnings.append(found.map(finding => Warning { finding, penalty }))
@@ -421,17 +394,17 @@ fn breaches(
   puzzle: Puzzle,
   rated: [Entry],
   syndicate: Syndicate,
-  repeats: PaperRepeats,
+  repeat_table: RepeatTable,
   date: Date,
 ) -> List<Finding> {
   // Only `no_repeats` relies on the table, and `judge_edition` has to prove that it's right.
-  spec can_rely = check is not :no_repeats(_) or repeats.are_right(puzzle, syndicate.archive)
+  spec can_rely = check is not :no_repeats(_) or repeat_table.is_right(puzzle, syndicate.archive)
   claim if can_rely {
-    result.is_empty() == keeps(check, puzzle, rated, syndicate, repeats.paper, date)
+    result.is_empty() == keeps(check, puzzle, rated, syndicate, repeat_table.paper, date)
   }
 
   claim if can_rely {
-    reports(result, check, puzzle, rated, syndicate, repeats.paper, date)
+    reports(result, check, puzzle, rated, syndicate, repeat_table.paper, date)
   }
 
   claim if can_rely {
@@ -456,7 +429,7 @@ fn breaches(
     :no_giveaways(rule) => clue_text.giveaways(puzzle, rule)
     :max_clue_length(rule) => clue_text.long_clues(clues, rule.length)
     :no_repeats(rule) =>
-      repeats.found.get(rule)?.get(date) else panic("the rule applies on this date")
+      repeat_table.found.get(rule)?.get(date) else panic("the rule applies on this date")
     :theme(rule) => theming.wrong_size(puzzle, rule)
   }
 }
@@ -503,9 +476,9 @@ spec fn is_right_for(
 ) -> Bool {
   opaque
 
-  repeats = PaperRepeats.of(puzzle, syndicate.archive, paper, dates)
-  repeats.paper == paper.id()
-    and repeats.are_right(puzzle, syndicate.archive)
+  repeat_table = RepeatTable.of(puzzle, syndicate.archive, paper, dates)
+  repeat_table.paper == paper.id()
+    and repeat_table.is_right(puzzle, syndicate.archive)
     and any edition in paper.editions {
       is_accepted = is_theme_accepted(paper, edition, puzzle)
       rated = if is_accepted { theming.unthemed(puzzle) } else { puzzle.entries }
@@ -513,21 +486,9 @@ spec fn is_right_for(
       edition.days.has(Weekday.of_date(verdict.date))
         and verdict.suits
           == (cluing.is_faultless(puzzle)
-            and meets(puzzle, rated, syndicate, repeats, paper, edition, verdict.date, score))
-        and gives_reasons(verdict, puzzle, rated, syndicate, repeats, paper, edition, score)
+            and meets(puzzle, rated, syndicate, repeat_table, paper, edition, verdict.date, score))
+        and gives_reasons(verdict, puzzle, rated, syndicate, repeat_table, paper, edition, score)
     }
-}
-
-spec fn PaperRepeats.are_right(self, puzzle: Puzzle, archive: [Run]) -> Bool {
-  every rule, by_date in @found {
-    every date, found in by_date {
-      history.reports_repeats(found, puzzle.entries, puzzle.grid, archive, @paper, date, rule)
-    }
-  }
-}
-
-spec fn PaperRepeats.has(self, rule: Repeats, date: Date) -> Bool {
-  @found.get(rule) is some(by_date) and by_date.has(date)
 }
 
 spec fn is_theme_accepted(paper: Paper, edition: Edition, puzzle: Puzzle) -> Bool {
@@ -575,7 +536,7 @@ spec fn meets(
   puzzle: Puzzle,
   rated: [Entry],
   syndicate: Syndicate,
-  repeats: PaperRepeats,
+  repeat_table: RepeatTable,
   paper: Paper,
   edition: Edition,
   date: Date,
@@ -583,7 +544,8 @@ spec fn meets(
 ) -> Bool {
   rules = paper.rules_for(edition)
   keeps_mandatory(rules, puzzle, rated, syndicate, paper, date)
-    and score - total_penalty(rules, puzzle, rated, syndicate, repeats, date) >= edition.pass_mark
+    and score - total_penalty(rules, puzzle, rated, syndicate, repeat_table, date)
+      >= edition.pass_mark
 }
 
 spec fn keeps_mandatory(
@@ -632,7 +594,7 @@ spec fn keeps(
     :no_giveaways(rule) => clue_text.gives_nothing_away(puzzle, rule)
     :max_clue_length(rule) => every clue in clues { wording.length(clue.text) <= rule.length }
     :no_repeats(rule) => every entry in entries {
-      not history.is_repeat(entry.answer, grid, archive, paper, date, rule)
+      not no_repeats.is_repeat(entry.answer, grid, archive, paper, date, rule)
     }
     :theme(rule) => theming.has_allowed_size(puzzle, rule)
   }
@@ -666,7 +628,8 @@ spec fn reports(
     :no_duplicates => vocabulary.reports_duplicates(found, entries)
     :no_giveaways(rule) => clue_text.reports_giveaways(found, puzzle, rule)
     :max_clue_length(rule) => clue_text.reports_long_clues(found, clues, rule.length)
-    :no_repeats(rule) => history.reports_repeats(found, entries, grid, archive, paper, date, rule)
+    :no_repeats(rule) =>
+      no_repeats.reports_repeats(found, entries, grid, archive, paper, date, rule)
     :theme(rule) => theming.reports_size(found, puzzle, rule)
   }
 }
@@ -676,11 +639,12 @@ spec fn total_penalty(
   puzzle: Puzzle,
   rated: [Entry],
   syndicate: Syndicate,
-  repeats: PaperRepeats,
+  repeat_table: RepeatTable,
   date: Date,
 ) -> Int {
   rules.sum(rule => {
-    breaches(rule.check.value, puzzle, rated, syndicate, repeats, date).size * (rule.penalty else 0)
+    breaches(rule.check.value, puzzle, rated, syndicate, repeat_table, date).size
+      * (rule.penalty else 0)
   })
 }
 
@@ -690,7 +654,7 @@ spec fn gives_reasons(
   puzzle: Puzzle,
   rated: [Entry],
   syndicate: Syndicate,
-  repeats: PaperRepeats,
+  repeat_table: RepeatTable,
   paper: Paper,
   edition: Edition,
   score: Int,
@@ -699,9 +663,9 @@ spec fn gives_reasons(
 
   Verdict { date, blockers, warnings, .. } = verdict
   rules = paper.rules_for(edition)
-  broken = mandatory_findings(rules, puzzle, rated, syndicate, repeats, date)
-  penalties = total_penalty(rules, puzzle, rated, syndicate, repeats, date)
-  warnings == penalized_findings(rules, puzzle, rated, syndicate, repeats, date)
+  broken = mandatory_findings(rules, puzzle, rated, syndicate, repeat_table, date)
+  penalties = total_penalty(rules, puzzle, rated, syndicate, repeat_table, date)
+  warnings == penalized_findings(rules, puzzle, rated, syndicate, repeat_table, date)
     and if score - penalties >= edition.pass_mark {
       blockers == broken
     } else {
@@ -716,12 +680,12 @@ spec fn mandatory_findings(
   puzzle: Puzzle,
   rated: [Entry],
   syndicate: Syndicate,
-  repeats: PaperRepeats,
+  repeat_table: RepeatTable,
   date: Date,
 ) -> [Finding] {
   rules.flat_map(rule => {
     if rule.penalty is none {
-      breaches(rule.check.value, puzzle, rated, syndicate, repeats, date)
+      breaches(rule.check.value, puzzle, rated, syndicate, repeat_table, date)
     } else {
       []
     }
@@ -733,12 +697,12 @@ spec fn penalized_findings(
   puzzle: Puzzle,
   rated: [Entry],
   syndicate: Syndicate,
-  repeats: PaperRepeats,
+  repeat_table: RepeatTable,
   date: Date,
 ) -> [Warning] {
   rules.flat_map(rule => {
     if rule.penalty is some(penalty) {
-      breaches(rule.check.value, puzzle, rated, syndicate, repeats, date)
+      breaches(rule.check.value, puzzle, rated, syndicate, repeat_table, date)
         .map(finding => Warning { finding, penalty })
     } else {
       []

@@ -1,16 +1,15 @@
 import ./history { Printing }
-import ./puzzle_file
-import ./sample_json { edition_json, paper_json, rule_json, standards_json }
+import ./sample_json { edition_json, paper_json, standards_json }
 import ./samples { date, shown }
 import ./standards
 import ./word_list
 
 // Its entries are 1-Across AT and 2-Down TO, and it has two unchecked letters.
-const tiny = samples.puzzle("AT #O", ["A1. Located in", "D2. Toward"])
-const week = week_from(date("2027-01-08")) else panic("a week")
+pub const tiny = samples.puzzle("AT #O", ["A1. Located in", "D2. Toward"])
+pub const week = week_from(date("2027-01-08")) else panic("a week")
 
 // Two papers with the same rules, which both run a crossword on Mondays and Fridays.
-fn syndicate_with(rules: [Text], pass_mark: Int, words: Str = "AT;40\nTO;60") -> Syndicate {
+pub fn syndicate_with(rules: [Text], pass_mark: Int, words: Str = "AT;40\nTO;60") -> Syndicate {
   edition = edition_json(["monday", "friday"], pass_mark)
   papers = ["Gazette", "Herald"].map(name => paper_json(name, rules, [edition]))
   Syndicate {
@@ -123,119 +122,4 @@ test "a date that's given twice is judged once" {
   verdicts = judge(tiny, syndicate_with([], 50), dates).verdicts
   expect verdicts.map(verdict => "{verdict.paper} {verdict.date}")
     == ["Gazette 2027-01-11", "Gazette 2027-01-08", "Herald 2027-01-11", "Herald 2027-01-08"]
-}
-
-// Grids that are `tiny` or nearly so, and which of its answers each has.
-table Fill    | rows: Str   | is_tiny: Bool | shares: List<Text> {
-  same        | "AT #O"     | true          | ["AT", "TO"]
-  lower_case  | "at #o"     | true          | ["AT", "TO"]
-  bracketed   | "[A]T #[o]" | true          | ["AT", "TO"]
-  rebus       | "AT #[OP]"  | false         | ["AT"]
-  rebus_first | "[AT]O"     | false         | []
-  flipped     | "A# TO"     | false         | ["AT", "TO"]
-  wider       | "AT# #O#"   | false         | ["AT", "TO"]
-  taller      | "AT #O ##"  | false         | ["AT", "TO"]
-  unblocked   | "AT GO"     | false         | ["AT", "TO"]
-  last_letter | "AT #V"     | false         | ["AT"]
-  one_row     | "TO"        | false         | ["TO"]
-  unrelated   | "GO #X"     | false         | []
-}
-
-// Days are those of January 2027, around the Friday and the Monday that are judged.
-type Day = Int where 5 <= it <= 14
-type Window = Int where 0 <= it <= 4
-data Booking { fill: Fill, is_gazette: Bool, day: Day }
-type Bookings = List<Booking> where it.size <= 8
-
-fn january(day: Int) -> Date { date("2027-01-{day.zero_pad(2)}") }
-
-fn Booking.paper(self) -> Str {
-  if @is_gazette { "Gazette" } else { "Herald" }
-}
-
-fn Booking.runs(self) -> List<Run> {
-  rows = @fill.rows.replace(" ", "\n")
-  puzzle_file.parse("Published: {@paper()} {january(@day)}\n{rows}").runs()
-}
-
-// Looks outward from the judged day, earlier before later.
-fn day_to_name(answer: Text, bookings: [Booking], judged: Int, window: Int) -> Int? {
-  for distance in 0..=window {
-    for day in [judged - distance, judged + distance] {
-      uses = bookings.filter(booking => booking.day == day and booking.fill.shares.has(answer))
-      if uses.any(booking => distance > 0 or not booking.fill.is_tiny) { return day }
-    }
-  }
-
-  none
-}
-
-test "a puzzle's own booking is passed over on its date, and the nearest other run is named" (
-  bookings: Bookings,
-  window: Window,
-) {
-  var syndicate = syndicate_with([rule_json("no_repeats", [("days", window)])], 0)
-  syndicate.archive = bookings.flat_map(booking => booking.runs())
-
-  for verdict in judge(tiny, syndicate, week).verdicts {
-    own = bookings.filter(booking => booking.paper() == verdict.paper)
-    expect verdict.blockers == tiny.entries.filter_map(entry => {
-      day = try day_to_name(entry.answer, own, verdict.date.day, window)
-      Finding { problem: :repeat(entry.answer, january(day)), clues: [entry.label] }
-    })
-  }
-}
-
-// A rule on repeats. The Gazette may have one, and so may its Monday and its Friday.
-data Limit { window: Window, exempts_all: Bool, has_penalty: Bool }
-data Limits { paper: Limit?, monday: Limit?, friday: Limit? }
-type Days = List<Day> where it.size <= 8
-
-fn rules_with(limit: Limit?) -> List<Text> {
-  Limit { window, exempts_all, has_penalty } = limit else return []
-  fields = [("days", Int(window)), ("min_length", if exempts_all { 3 } else { 2 })]
-  [rule_json("no_repeats", fields, if has_penalty { 0 } else { none })]
-}
-
-fn Limits.standards(self) -> Standards {
-  editions = [
-    edition_json(["monday"], 0, rules_with(@monday)),
-    edition_json(["friday"], 0, rules_with(@friday)),
-    edition_json(["tuesday", "wednesday", "thursday", "saturday"], 0),
-  ]
-
-  gazette = paper_json("Gazette", rules_with(@paper), editions)
-  standards.parse(standards_json([gazette, paper_json("Herald")]))
-}
-
-test "each date gets its own repeats under each of its rules, whatever other dates are judged" (
-  bookings: Bookings,
-  limits: Limits,
-  days: Days,
-) {
-  archive = bookings.flat_map(booking => booking.runs())
-  syndicate = Syndicate { standards: limits.standards(), words: WordList.new(), archive }
-  verdicts = judge(tiny, syndicate, days.map(day => january(day))).verdicts
-  expect verdicts.map(verdict => Int(verdict.date.day))
-    == Set.of(days).keys().filter(day => day != 10).map(day => Int(day))
-
-  own = bookings.filter(booking => booking.is_gazette)
-  for verdict in verdicts {
-    judged = verdict.date.day
-    extra = if judged == 11 { limits.monday } else if judged == 8 { limits.friday } else { none }
-    var blockers = List<Finding>(), warnings = List<Finding>()
-    for rule in [limits.paper, extra] {
-      some(limit) = rule else continue
-      if limit.exempts_all { continue }
-      found = tiny.entries.filter_map(entry => {
-        day = try day_to_name(entry.answer, own, judged, limit.window)
-        Finding { problem: :repeat(entry.answer, january(day)), clues: [entry.label] }
-      })
-
-      if limit.has_penalty { warnings.append(found) } else { blockers.append(found) }
-    }
-
-    expect verdict.blockers == blockers
-    expect verdict.warnings.map(warning => warning.finding) == warnings
-  }
 }

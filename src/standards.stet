@@ -3,7 +3,8 @@ import format { Flat }
 import json { Json }
 import time { Date }
 import ./clue_text { Giveaways }
-import ./history { PaperId, Repeats }
+import ./history { PaperId }
+import ./no_repeats { Repeats }
 import ./shape { Dimensions, Percent, Symmetries }
 import ./theming { ThemeSize }
 import ./word_list { Rating }
@@ -95,13 +96,8 @@ pub fn Paper.rules_for(self, edition: Edition) -> List<Rule> {
   rules
 }
 
-// Returns the `no_repeats` rules of that date's edition and its paper, if there's an edition.
-pub fn Paper.repeat_rules_on(self, date: Date) -> List<Repeats> {
-  edition = @edition_on(Weekday.of_date(date)) else return []
-  @rules_for(edition).filter_map(rule => {
-    if rule.check.value is :no_repeats(limit) { limit } else { none }
-  })
-}
+// This is only for the library's callers, who can use any `pub` method of a Paper.
+pub fn Paper.repeat_rules_on(self, date: Date) -> List<Repeats> { no_repeats.rules_on(date, self) }
 
 pub spec fn Paper.mentions_rebus(self, edition: Edition) -> Bool {
   any rule in @rules + edition.rules { rule.check.value is :max_rebus(_) }

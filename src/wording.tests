@@ -1,8 +1,8 @@
 // Text that reads the same has to be judged the same, wherever a person may have typed it.
 import format { Flat }
 import ./clue_text { Giveaways }
-import ./history { Repeats }
 import ./judging { Syndicate }
+import ./no_repeats { Repeats }
 import ./puzzle_file
 import ./samples
 import ./standards { Check, Edition, Length, MinRating, Paper, Rule, Standards }
