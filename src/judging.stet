@@ -12,6 +12,7 @@ import ./puzzle { Puzzle }
 import ./regions
 import ./shape
 import ./standards { Check, Edition, Paper, Rule, Standards, Weekday }
+import ./submission { Scored, Submission }
 import ./theming
 import ./vocabulary
 import ./word_list { WordList }
@@ -60,6 +61,8 @@ pub fn judge(
   dates: [Date],
   choice: Choice = :every_paper,
 ) -> Judgment {
+  spec submitted = Submission.of(puzzle, syndicate.words, syndicate.archive)
+
   // A run whose paper isn't listed may be a chosen paper's, mistyped, and so hide a repeat.
   claim succeeds == every run in syndicate.archive { is_listed(run.paper, syndicate.standards) }
   claim if fails UnlistedPapers { names } {
@@ -68,7 +71,7 @@ pub fn judge(
 
   claim if succeeds {
     every verdict in result.verdicts {
-      is_right(verdict, puzzle, syndicate, dates, result.score, result.score_without_theme)
+      any paper in syndicate.standards.papers { is_right_for(paper, verdict, submitted, dates) }
     }
   }
 
@@ -87,7 +90,7 @@ pub fn judge(
   claim if succeeds {
     every paper in syndicate.standards.papers {
       if choice.has(paper.id()) {
-        verdicts_for(paper, result.verdicts) == judged_alone(paper, puzzle, syndicate, dates)
+        verdicts_for(paper, result.verdicts) == judge_paper(paper, submitted, dates)
       }
     }
   }
@@ -165,31 +168,27 @@ pub fn judge(
   unlisted = unlisted_papers(syndicate.archive, syndicate.standards)
   if not unlisted.is_empty() { fail UnlistedPapers { names: unlisted } }
 
-  whole = Scored.of(puzzle.entries, syndicate.words)
-  unthemed = Scored.of(puzzle.other_entries(), syndicate.words)
-  faults = cluing.faults(puzzle)
+  submission = Submission.of(puzzle, syndicate.words, syndicate.archive)
   papers = syndicate.standards.papers
   prove papers.all_distinct(paper => paper.name)
   var verdicts = List<Verdict>()
   for at, paper in papers {
     invariant every verdict in verdicts {
       any done in papers[..at] {
-        done.name == verdict.paper
-          and is_right_for(done, verdict, puzzle, syndicate, dates, whole.score, unthemed.score)
+        done.name == verdict.paper and is_right_for(done, verdict, submission, dates)
       }
     }
 
     invariant every done in papers[..at] {
       if choice.has(done.id()) {
-        verdicts_for(done, verdicts) == judged_alone(done, puzzle, syndicate, dates)
+        verdicts_for(done, verdicts) == judge_paper(done, submission, dates)
       }
     }
 
     invariant every verdict in verdicts { choice.has(PaperId.of(verdict.paper)) }
 
     if not choice.has(paper.id()) { continue }
-    own = judge_paper(puzzle, syndicate, paper, dates, whole, unthemed, faults)
-    prove own == judged_alone(paper, puzzle, syndicate, dates)
+    own = judge_paper(paper, submission, dates)
     prove verdicts_for(paper, verdicts + own) == own by {
       adds_to_one_paper(paper, paper, verdicts, own)
     }
@@ -204,11 +203,11 @@ pub fn judge(
   }
 
   Judgment {
-    score: whole.score,
-    score_without_theme: unthemed.score,
+    score: submission.whole.score,
+    score_without_theme: submission.unthemed.score,
     theme_entries: puzzle.theme_entries(),
     rebus_squares: puzzle.grid.rebus_squares(),
-    faults,
+    faults: submission.faults,
     verdicts,
   }
 }
@@ -238,44 +237,29 @@ proof fn adds_to_one_paper(asked: Paper, paper: Paper, before: [Verdict], own: [
     == if asked.name == paper.name { own } else { verdicts_for(asked, before) }
 }
 
-// Some of a puzzle's entries, with their vocabulary score.
-data Scored { entries: List<Entry>, score: Int }
-
-fn Scored.of(take entries: List<Entry>, words: WordList) -> Scored {
-  Scored { score: vocabulary.score(entries, words), entries }
-}
-
-fn judge_paper(
-  puzzle: Puzzle,
-  syndicate: Syndicate,
-  paper: Paper,
-  dates: [Date],
-  whole: Scored,
-  unthemed: Scored,
-  faults: [Finding],
-) -> List<Verdict> {
-  proved require whole.entries == puzzle.entries and unthemed.entries == theming.unthemed(puzzle)
-  proved require vocabulary.is_mean_rating(whole.score, whole.entries, syndicate.words)
-  proved require vocabulary.is_mean_rating(unthemed.score, unthemed.entries, syndicate.words)
-  proved require faults.is_empty() == cluing.is_faultless(puzzle)
+fn judge_paper(paper: Paper, submission: Submission, dates: [Date]) -> List<Verdict> {
+  spec rates_nothing = submission.unthemed.entries.is_empty()
   claim every verdict in result {
-    verdict.paper == paper.name
-      and is_right_for(paper, verdict, puzzle, syndicate, dates, whole.score, unthemed.score)
+    verdict.paper == paper.name and is_right_for(paper, verdict, submission, dates)
   }
 
   claim every verdict in result {
-    dates.has(verdict.date) and verdict.suits == (faults.is_empty() and verdict.blockers.is_empty())
+    dates.has(verdict.date)
+      and verdict.suits == (submission.faults.is_empty() and verdict.blockers.is_empty())
   }
 
-  claim every verdict in result { says_where(verdict, theming.unthemed(puzzle).is_empty()) }
+  claim every verdict in result { says_where(verdict, rates_nothing) }
   claim every verdict in result {
-    if verdict.suits { is_safe_on(verdict.date, paper, puzzle, syndicate.words) }
+    if verdict.suits {
+      is_safe_on(verdict.date, paper, submission.puzzle, submission.words)
+    }
   }
 
   claim answers_each_date(result, paper, dates)
   claim result.all_distinct(verdict => verdict.date)
 
-  repeat_table = RepeatTable.of(puzzle, syndicate.archive, paper, dates)
+  Submission { puzzle, archive, whole, unthemed, .. } = submission
+  repeat_table = RepeatTable.of(puzzle, archive, paper, dates)
   var verdicts = List<Verdict>(), seen = Set<Date>()
   for at, date in dates {
     invariant every each: Date { seen.has(each) == dates[..at].has(each) }
@@ -284,10 +268,8 @@ fn judge_paper(
 
     if not seen.add(date) { continue }
     edition = paper.edition_on(Weekday.of_date(date)) else continue
-    Scored { entries, score } = if accepts_theme(paper, edition, puzzle) { unthemed } else { whole }
-    verdicts.push(
-      judge_edition(puzzle, entries, syndicate, repeat_table, paper, edition, date, score, faults)
-    )
+    rated = if accepts_theme(paper, edition, puzzle) { unthemed } else { whole }
+    verdicts.push(judge_edition(submission, rated, repeat_table, paper, edition, date))
   }
 
   verdicts
@@ -304,57 +286,53 @@ fn accepts_theme(paper: Paper, edition: Edition, puzzle: Puzzle) -> Bool {
   not sizes.is_empty() and sizes.all(size => theming.wrong_size(puzzle, size).is_empty())
 }
 
-// `rated` is the entries whose ratings count for this edition, and `score` is theirs.
+// `rated` is the entries whose ratings count for this edition.
 fn judge_edition(
-  puzzle: Puzzle,
-  rated: [Entry],
-  syndicate: Syndicate,
+  submission: Submission,
+  rated: Scored,
   repeat_table: RepeatTable,
   paper: Paper,
   edition: Edition,
   date: Date,
-  score: Int,
-  faults: [Finding],
 ) -> Verdict {
   proved require repeat_table.paper == paper.id()
-    and repeat_table.is_right(puzzle, syndicate.archive)
+    and repeat_table.is_right(submission.puzzle, submission.archive)
   proved require every rule in paper.rules_for(edition) {
     if rule.check.value is :no_repeats(limit) { repeat_table.has(limit, date) }
   }
 
-  proved require vocabulary.is_mean_rating(score, rated, syndicate.words)
-  proved require every entry in puzzle.entries {
-    rated.has(entry) or is_excused(entry, paper, edition, puzzle)
+  proved require vocabulary.is_mean_rating(rated.score, rated.entries, submission.words)
+  proved require every entry in submission.puzzle.entries {
+    rated.entries.has(entry) or is_excused(entry, paper, edition, submission.puzzle)
   }
 
   claim result.paper == paper.name and result.date == date
-  claim result.suits == (faults.is_empty() and result.blockers.is_empty())
-  claim result.blockers.is_empty()
-    == meets(puzzle, rated, syndicate, repeat_table, paper, edition, date, score)
-  claim if result.suits { is_safe_for(paper, edition, puzzle, syndicate.words) }
-  claim gives_reasons(result, puzzle, rated, syndicate, repeat_table, paper, edition, score)
-  claim says_where(result, rated.is_empty())
+  claim result.suits == (submission.faults.is_empty() and result.blockers.is_empty())
+  claim result.blockers.is_empty() == meets(submission, rated, repeat_table, paper, edition, date)
+  claim if result.suits {
+    is_safe_for(paper, edition, submission.puzzle, submission.words)
+  }
+
+  claim gives_reasons(result, submission, rated, repeat_table, paper, edition)
+  claim says_where(result, rated.entries.is_empty())
 
   rules = paper.rules_for(edition)
   var blockers = List<Finding>(), warnings = List<Warning>(), penalties = 0
   for at, rule in rules {
-    invariant blockers.is_empty()
-      == keeps_mandatory(rules[..at], puzzle, rated, syndicate, paper, date)
-    invariant penalties == total_penalty(rules[..at], puzzle, rated, syndicate, repeat_table, date)
-    invariant blockers
-      == mandatory_findings(rules[..at], puzzle, rated, syndicate, repeat_table, date)
+    invariant blockers.is_empty() == keeps_mandatory(rules[..at], submission, rated, paper, date)
+    invariant penalties == total_penalty(rules[..at], submission, rated, repeat_table, date)
+    invariant blockers == mandatory_findings(rules[..at], submission, rated, repeat_table, date)
 
     // Whatever isn't a blocker is a warning, so no finding is dropped.
-    invariant warnings
-      == penalized_findings(rules[..at], puzzle, rated, syndicate, repeat_table, date)
+    invariant warnings == penalized_findings(rules[..at], submission, rated, repeat_table, date)
     invariant if warnings.is_empty() { penalties == 0 }
     invariant every done in rules[..at] {
       if blockers.is_empty() and done.penalty is none {
-        is_heeded(done.check.value, puzzle, rated, syndicate.words)
+        is_heeded(done.check.value, submission.puzzle, rated.entries, submission.words)
       }
     }
 
-    found = breaches(rule.check.value, puzzle, rated, syndicate, repeat_table, date)
+    found = breaches(rule.check.value, submission, rated, repeat_table, date)
     if rule.penalty is some(penalty) {
       penalties += found.size * penalty
       warnings.append(found.map(finding => Warning { finding, penalty }))
@@ -363,56 +341,53 @@ fn judge_edition(
     }
   }
 
-  if score - penalties < edition.pass_mark {
-    blockers.push(low_score(rated, syndicate.words, score, penalties, edition.pass_mark))
+  if rated.score - penalties < edition.pass_mark {
+    blockers.push(low_score(rated, submission.words, penalties, edition.pass_mark))
   }
 
-  suits = faults.is_empty() and blockers.is_empty()
+  suits = submission.faults.is_empty() and blockers.is_empty()
   Verdict { paper: paper.name, date, suits, blockers, warnings }
 }
 
-fn low_score(
-  entries: [Entry],
-  words: WordList,
-  score: Int,
-  penalties: Int,
-  pass_mark: Int,
-) -> Finding {
-  proved require vocabulary.is_mean_rating(score, entries, words)
-  claim reports_low_score(result, entries, words, score, penalties, pass_mark)
-  claim if score < pass_mark and not entries.is_empty() { not result.clues.is_empty() }
+fn low_score(rated: Scored, words: WordList, penalties: Int, pass_mark: Int) -> Finding {
+  proved require vocabulary.is_mean_rating(rated.score, rated.entries, words)
+  claim reports_low_score(result, rated, words, penalties, pass_mark)
+  claim if rated.score < pass_mark and not rated.entries.is_empty() { not result.clues.is_empty() }
 
-  weak = entries.filter(entry => words.rating(entry.answer) < pass_mark)
+  weak = rated.entries.filter(entry => words.rating(entry.answer) < pass_mark)
   Finding {
-    problem: :low_score(score, penalties, pass_mark),
+    problem: :low_score(rated.score, penalties, pass_mark),
     clues: weak.map(entry => entry.label),
   }
 }
 
 fn breaches(
   check: Check,
-  puzzle: Puzzle,
-  rated: [Entry],
-  syndicate: Syndicate,
+  submission: Submission,
+  rated: Scored,
   repeat_table: RepeatTable,
   date: Date,
 ) -> List<Finding> {
   // Only `no_repeats` relies on the table, and `judge_edition` has to prove that it's right.
-  spec can_rely = check is not :no_repeats(_) or repeat_table.is_right(puzzle, syndicate.archive)
+  spec can_rely =
+    check is not :no_repeats(_) or repeat_table.is_right(submission.puzzle, submission.archive)
   claim if can_rely {
-    result.is_empty() == keeps(check, puzzle, rated, syndicate, repeat_table.paper, date)
+    result.is_empty() == keeps(check, submission, rated, repeat_table.paper, date)
   }
 
   claim if can_rely {
-    reports(result, check, puzzle, rated, syndicate, repeat_table.paper, date)
+    reports(result, check, submission, rated, repeat_table.paper, date)
   }
 
   claim if can_rely {
     every finding in result { has_place(finding) }
   }
 
-  claim if result.is_empty() { is_heeded(check, puzzle, rated, syndicate.words) }
+  claim if result.is_empty() {
+    is_heeded(check, submission.puzzle, rated.entries, submission.words)
+  }
 
+  Submission { puzzle, words, .. } = submission
   Puzzle { grid, entries, clues, .. } = puzzle
   match check {
     :size(rule) => shape.wrong_size(grid, rule.allowed)
@@ -423,8 +398,8 @@ fn breaches(
     :max_entries(rule) => shape.too_many_entries(entries, rule.count)
     :max_rebus(rule) => shape.too_many_rebuses(grid, rule.count)
     :min_length(rule) => shape.short_entries(entries, rule.length)
-    :min_rating(rule) => vocabulary.low_rated(rated, syndicate.words, rule.rating)
-    :no_obscure_crossings(rule) => vocabulary.obscure_crossings(rated, syndicate.words, rule.below)
+    :min_rating(rule) => vocabulary.low_rated(rated.entries, words, rule.rating)
+    :no_obscure_crossings(rule) => vocabulary.obscure_crossings(rated.entries, words, rule.below)
     :no_duplicates => vocabulary.duplicate_answers(entries)
     :no_giveaways(rule) => clue_text.giveaways(puzzle, rule)
     :max_clue_length(rule) => clue_text.long_clues(clues, rule.length)
@@ -440,54 +415,26 @@ pub spec fn verdicts_for(paper: Paper, verdicts: [Verdict]) -> [Verdict] {
   verdicts.filter(verdict => verdict.paper == paper.name)
 }
 
-spec fn judged_alone(
-  paper: Paper,
-  puzzle: Puzzle,
-  syndicate: Syndicate,
-  dates: [Date],
-) -> [Verdict] {
-  whole = Scored.of(puzzle.entries, syndicate.words)
-  unthemed = Scored.of(puzzle.other_entries(), syndicate.words)
-  judge_paper(puzzle, syndicate, paper, dates, whole, unthemed, cluing.faults(puzzle))
-}
-
-spec fn is_right(
-  verdict: Verdict,
-  puzzle: Puzzle,
-  syndicate: Syndicate,
-  dates: [Date],
-  score: Int,
-  score_without_theme: Int,
-) -> Bool {
-  any paper in syndicate.standards.papers {
-    paper.name == verdict.paper
-      and is_right_for(paper, verdict, puzzle, syndicate, dates, score, score_without_theme)
-  }
-}
-
 spec fn is_right_for(
   paper: Paper,
   verdict: Verdict,
-  puzzle: Puzzle,
-  syndicate: Syndicate,
+  submission: Submission,
   dates: [Date],
-  whole_score: Int,
-  score_without_theme: Int,
 ) -> Bool {
   opaque
 
-  repeat_table = RepeatTable.of(puzzle, syndicate.archive, paper, dates)
-  repeat_table.paper == paper.id()
-    and repeat_table.is_right(puzzle, syndicate.archive)
+  Submission { puzzle, archive, whole, unthemed, .. } = submission
+  repeat_table = RepeatTable.of(puzzle, archive, paper, dates)
+  paper.name == verdict.paper
+    and repeat_table.paper == paper.id()
+    and repeat_table.is_right(submission.puzzle, archive)
     and any edition in paper.editions {
-      is_accepted = is_theme_accepted(paper, edition, puzzle)
-      rated = if is_accepted { theming.unthemed(puzzle) } else { puzzle.entries }
-      score = if is_accepted { score_without_theme } else { whole_score }
+      rated = if is_theme_accepted(paper, edition, puzzle) { unthemed } else { whole }
       edition.days.has(Weekday.of_date(verdict.date))
         and verdict.suits
           == (cluing.is_faultless(puzzle)
-            and meets(puzzle, rated, syndicate, repeat_table, paper, edition, verdict.date, score))
-        and gives_reasons(verdict, puzzle, rated, syndicate, repeat_table, paper, edition, score)
+            and meets(submission, rated, repeat_table, paper, edition, verdict.date))
+        and gives_reasons(verdict, submission, rated, repeat_table, paper, edition)
     }
 }
 
@@ -533,33 +480,28 @@ spec fn is_heeded(check: Check, puzzle: Puzzle, rated: [Entry], words: WordList)
 }
 
 spec fn meets(
-  puzzle: Puzzle,
-  rated: [Entry],
-  syndicate: Syndicate,
+  submission: Submission,
+  rated: Scored,
   repeat_table: RepeatTable,
   paper: Paper,
   edition: Edition,
   date: Date,
-  score: Int,
 ) -> Bool {
   rules = paper.rules_for(edition)
-  keeps_mandatory(rules, puzzle, rated, syndicate, paper, date)
-    and score - total_penalty(rules, puzzle, rated, syndicate, repeat_table, date)
+  keeps_mandatory(rules, submission, rated, paper, date)
+    and rated.score - total_penalty(rules, submission, rated, repeat_table, date)
       >= edition.pass_mark
 }
 
 spec fn keeps_mandatory(
   rules: [Rule],
-  puzzle: Puzzle,
-  rated: [Entry],
-  syndicate: Syndicate,
+  submission: Submission,
+  rated: Scored,
   paper: Paper,
   date: Date,
 ) -> Bool {
   every rule in rules {
-    if rule.penalty is none {
-      keeps(rule.check.value, puzzle, rated, syndicate, paper.id(), date)
-    }
+    if rule.penalty is none { keeps(rule.check.value, submission, rated, paper.id(), date) }
   }
 }
 
@@ -567,16 +509,15 @@ spec fn keeps_mandatory(
 // leave out the entries that aren't `rated`.
 spec fn keeps(
   check: Check,
-  puzzle: Puzzle,
-  rated: [Entry],
-  syndicate: Syndicate,
+  submission: Submission,
+  rated: Scored,
   paper: PaperId,
   date: Date,
 ) -> Bool {
   opaque
 
+  Submission { puzzle, words, archive, .. } = submission
   Puzzle { grid, entries, clues, .. } = puzzle
-  Syndicate { words, archive, .. } = syndicate
   match check {
     :size(rule) => shape.has_allowed_size(grid, rule.allowed)
     :symmetry(rule) => any symmetry in rule.any_of { shape.is_symmetric(grid, symmetry) }
@@ -586,9 +527,9 @@ spec fn keeps(
     :max_entries(rule) => entries.size <= rule.count
     :max_rebus(rule) => shape.has_few_rebuses(grid, rule.count)
     :min_length(rule) => every entry in entries { entry.length >= rule.length }
-    :min_rating(rule) => every entry in rated { words.rating(entry.answer) >= rule.rating }
+    :min_rating(rule) => every entry in rated.entries { words.rating(entry.answer) >= rule.rating }
     :no_obscure_crossings(rule) => every square: Square {
-      not vocabulary.is_guess(square, rated, words, rule.below)
+      not vocabulary.is_guess(square, rated.entries, words, rule.below)
     }
     :no_duplicates => entries.all_distinct(entry => entry.answer)
     :no_giveaways(rule) => clue_text.gives_nothing_away(puzzle, rule)
@@ -604,16 +545,15 @@ spec fn keeps(
 spec fn reports(
   found: [Finding],
   check: Check,
-  puzzle: Puzzle,
-  rated: [Entry],
-  syndicate: Syndicate,
+  submission: Submission,
+  rated: Scored,
   paper: PaperId,
   date: Date,
 ) -> Bool {
   opaque
 
+  Submission { puzzle, words, archive, .. } = submission
   Puzzle { grid, entries, clues, .. } = puzzle
-  Syndicate { words, archive, .. } = syndicate
   match check {
     :size(rule) => shape.reports_size(found, grid, rule.allowed)
     :symmetry(rule) => shape.reports_asymmetry(found, grid, rule.any_of)
@@ -623,8 +563,9 @@ spec fn reports(
     :max_entries(rule) => shape.reports_entry_count(found, entries, rule.count)
     :max_rebus(rule) => shape.reports_rebuses(found, grid, rule.count)
     :min_length(rule) => shape.reports_short_entries(found, entries, rule.length)
-    :min_rating(rule) => vocabulary.reports_low_rated(found, rated, words, rule.rating)
-    :no_obscure_crossings(rule) => vocabulary.reports_crossings(found, rated, words, rule.below)
+    :min_rating(rule) => vocabulary.reports_low_rated(found, rated.entries, words, rule.rating)
+    :no_obscure_crossings(rule) =>
+      vocabulary.reports_crossings(found, rated.entries, words, rule.below)
     :no_duplicates => vocabulary.reports_duplicates(found, entries)
     :no_giveaways(rule) => clue_text.reports_giveaways(found, puzzle, rule)
     :max_clue_length(rule) => clue_text.reports_long_clues(found, clues, rule.length)
@@ -636,56 +577,51 @@ spec fn reports(
 
 spec fn total_penalty(
   rules: [Rule],
-  puzzle: Puzzle,
-  rated: [Entry],
-  syndicate: Syndicate,
+  submission: Submission,
+  rated: Scored,
   repeat_table: RepeatTable,
   date: Date,
 ) -> Int {
   rules.sum(rule => {
-    breaches(rule.check.value, puzzle, rated, syndicate, repeat_table, date).size
-      * (rule.penalty else 0)
+    breaches(rule.check.value, submission, rated, repeat_table, date).size * (rule.penalty else 0)
   })
 }
 
 // The reasons are all that this paper's rules for this edition found, in their order, and no more.
 spec fn gives_reasons(
   verdict: Verdict,
-  puzzle: Puzzle,
-  rated: [Entry],
-  syndicate: Syndicate,
+  submission: Submission,
+  rated: Scored,
   repeat_table: RepeatTable,
   paper: Paper,
   edition: Edition,
-  score: Int,
 ) -> Bool {
   opaque
 
   Verdict { date, blockers, warnings, .. } = verdict
   rules = paper.rules_for(edition)
-  broken = mandatory_findings(rules, puzzle, rated, syndicate, repeat_table, date)
-  penalties = total_penalty(rules, puzzle, rated, syndicate, repeat_table, date)
-  warnings == penalized_findings(rules, puzzle, rated, syndicate, repeat_table, date)
-    and if score - penalties >= edition.pass_mark {
+  broken = mandatory_findings(rules, submission, rated, repeat_table, date)
+  penalties = total_penalty(rules, submission, rated, repeat_table, date)
+  warnings == penalized_findings(rules, submission, rated, repeat_table, date)
+    and if rated.score - penalties >= edition.pass_mark {
       blockers == broken
     } else {
       blockers.last() is some(last)
         and blockers == broken + [last]
-        and reports_low_score(last, rated, syndicate.words, score, penalties, edition.pass_mark)
+        and reports_low_score(last, rated, submission.words, penalties, edition.pass_mark)
     }
 }
 
 spec fn mandatory_findings(
   rules: [Rule],
-  puzzle: Puzzle,
-  rated: [Entry],
-  syndicate: Syndicate,
+  submission: Submission,
+  rated: Scored,
   repeat_table: RepeatTable,
   date: Date,
 ) -> [Finding] {
   rules.flat_map(rule => {
     if rule.penalty is none {
-      breaches(rule.check.value, puzzle, rated, syndicate, repeat_table, date)
+      breaches(rule.check.value, submission, rated, repeat_table, date)
     } else {
       []
     }
@@ -694,15 +630,14 @@ spec fn mandatory_findings(
 
 spec fn penalized_findings(
   rules: [Rule],
-  puzzle: Puzzle,
-  rated: [Entry],
-  syndicate: Syndicate,
+  submission: Submission,
+  rated: Scored,
   repeat_table: RepeatTable,
   date: Date,
 ) -> [Warning] {
   rules.flat_map(rule => {
     if rule.penalty is some(penalty) {
-      breaches(rule.check.value, puzzle, rated, syndicate, repeat_table, date)
+      breaches(rule.check.value, submission, rated, repeat_table, date)
         .map(finding => Warning { finding, penalty })
     } else {
       []
@@ -712,19 +647,19 @@ spec fn penalized_findings(
 
 spec fn reports_low_score(
   finding: Finding,
-  entries: [Entry],
+  rated: Scored,
   words: WordList,
-  score: Int,
   penalties: Int,
   pass_mark: Int,
 ) -> Bool {
   finding.problem is :low_score(earned, lost, needed)
-    and earned == score
+    and earned == rated.score
     and lost == penalties
     and needed == pass_mark
     and finding.squares.is_empty()
-    and finding.clues
-      == entries.filter(entry => words.rating(entry.answer) < pass_mark).map(entry => entry.label)
+    and finding.clues == rated.entries
+      .filter(entry => words.rating(entry.answer) < pass_mark)
+      .map(entry => entry.label)
 }
 
 // A low score may point nowhere if the warnings that lowered it do, or if no entry is rated.
