@@ -1,6 +1,5 @@
 // Decides which papers and days a puzzle suits.
 import time { Date }
-import ./clue_text
 import ./cluing
 import ./findings { Finding, has_place }
 import ./grid { Square }
@@ -9,14 +8,12 @@ import ./no_repeats { RepeatTable }
 import ./numbering { Entry }
 import ./paper_names { Choice, UnlistedPapers, are_the_unlisted, is_listed, unlisted_papers }
 import ./puzzle { Puzzle }
-import ./regions
-import ./shape
-import ./standards { Check, Edition, Paper, Rule, Standards, Weekday }
+import ./standards { Edition, Paper, Standards, Weekday }
 import ./submission { Scored, Submission }
 import ./theming
+import ./trial { Outcome, Trial, is_theme_accepted, keeps }
 import ./vocabulary
 import ./word_list { WordList }
-import ./wording
 
 // All that a puzzle is judged against.
 pub data Syndicate { standards: Standards, words: WordList, archive: List<Run> }
@@ -129,7 +126,7 @@ pub fn judge(
     every verdict in result.verdicts {
       if verdict.suits {
         any paper in syndicate.standards.papers {
-          paper.name == verdict.paper and is_safe_on(verdict.date, paper, puzzle, syndicate.words)
+          paper.name == verdict.paper and is_safe_on(verdict.date, paper, submitted)
         }
       }
     }
@@ -250,16 +247,13 @@ fn judge_paper(paper: Paper, submission: Submission, dates: [Date]) -> List<Verd
 
   claim every verdict in result { says_where(verdict, rates_nothing) }
   claim every verdict in result {
-    if verdict.suits {
-      is_safe_on(verdict.date, paper, submission.puzzle, submission.words)
-    }
+    if verdict.suits { is_safe_on(verdict.date, paper, submission) }
   }
 
   claim answers_each_date(result, paper, dates)
   claim result.all_distinct(verdict => verdict.date)
 
-  Submission { puzzle, archive, whole, unthemed, .. } = submission
-  repeat_table = RepeatTable.of(puzzle, archive, paper, dates)
+  repeat_table = RepeatTable.of(submission.puzzle, submission.archive, paper, dates)
   var verdicts = List<Verdict>(), seen = Set<Date>()
   for at, date in dates {
     invariant every each: Date { seen.has(each) == dates[..at].has(each) }
@@ -267,77 +261,39 @@ fn judge_paper(paper: Paper, submission: Submission, dates: [Date]) -> List<Verd
     invariant answers_each_date(verdicts, paper, dates[..at])
 
     if not seen.add(date) { continue }
-    edition = paper.edition_on(Weekday.of_date(date)) else continue
-    rated = if accepts_theme(paper, edition, puzzle) { unthemed } else { whole }
-    verdicts.push(judge_edition(submission, rated, repeat_table, paper, edition, date))
+    trial = Trial.on(date, paper, submission, repeat_table) else continue
+    verdicts.push(verdict_of(trial))
   }
 
   verdicts
 }
 
-// A theme rule with a penalty has to be kept too.
-fn accepts_theme(paper: Paper, edition: Edition, puzzle: Puzzle) -> Bool {
-  claim result == is_theme_accepted(paper, edition, puzzle)
+fn verdict_of(trial: Trial) -> Verdict {
+  claim is_verdict_of(result, trial)
+  claim result.paper == trial.paper.name and result.date == trial.date
+  claim result.suits == (trial.submission.faults.is_empty() and result.blockers.is_empty())
+  claim result.blockers.is_empty() == meets(trial)
+  claim if result.suits { is_safe_for(trial.paper, trial.edition, trial.submission) }
+  claim says_where(result, trial.rated.entries.is_empty())
 
-  sizes = (paper.rules + edition.rules).filter_map(rule => {
-    if rule.check.value is :theme(size) { size } else { none }
-  })
-
-  not sizes.is_empty() and sizes.all(size => theming.wrong_size(puzzle, size).is_empty())
-}
-
-// `rated` is the entries whose ratings count for this edition.
-fn judge_edition(
-  submission: Submission,
-  rated: Scored,
-  repeat_table: RepeatTable,
-  paper: Paper,
-  edition: Edition,
-  date: Date,
-) -> Verdict {
-  proved require repeat_table.paper == paper.id()
-    and repeat_table.is_right(submission.puzzle, submission.archive)
-  proved require every rule in paper.rules_for(edition) {
-    if rule.check.value is :no_repeats(limit) { repeat_table.has(limit, date) }
-  }
-
-  proved require vocabulary.is_mean_rating(rated.score, rated.entries, submission.words)
-  proved require every entry in submission.puzzle.entries {
-    rated.entries.has(entry) or is_excused(entry, paper, edition, submission.puzzle)
-  }
-
-  claim result.paper == paper.name and result.date == date
-  claim result.suits == (submission.faults.is_empty() and result.blockers.is_empty())
-  claim result.blockers.is_empty() == meets(submission, rated, repeat_table, paper, edition, date)
-  claim if result.suits {
-    is_safe_for(paper, edition, submission.puzzle, submission.words)
-  }
-
-  claim gives_reasons(result, submission, rated, repeat_table, paper, edition)
-  claim says_where(result, rated.entries.is_empty())
-
-  rules = paper.rules_for(edition)
+  Trial { submission, paper, edition, date, rated, .. } = trial
+  outcomes = trial.run_rules()
   var blockers = List<Finding>(), warnings = List<Warning>(), penalties = 0
-  for at, rule in rules {
-    invariant blockers.is_empty() == keeps_mandatory(rules[..at], submission, rated, paper, date)
-    invariant penalties == total_penalty(rules[..at], submission, rated, repeat_table, date)
-    invariant blockers == mandatory_findings(rules[..at], submission, rated, repeat_table, date)
+  for at, outcome in outcomes {
+    invariant blockers.is_empty()
+      == every done in outcomes[..at] { done.penalty is not none or done.found.is_empty() }
+    invariant penalties == total_penalty(outcomes[..at])
+    invariant blockers == mandatory_findings(outcomes[..at])
 
     // Whatever isn't a blocker is a warning, so no finding is dropped.
-    invariant warnings == penalized_findings(rules[..at], submission, rated, repeat_table, date)
+    invariant warnings == penalized_findings(outcomes[..at])
     invariant if warnings.is_empty() { penalties == 0 }
-    invariant every done in rules[..at] {
-      if blockers.is_empty() and done.penalty is none {
-        is_heeded(done.check.value, submission.puzzle, rated.entries, submission.words)
-      }
-    }
 
-    found = breaches(rule.check.value, submission, rated, repeat_table, date)
-    if rule.penalty is some(penalty) {
-      penalties += found.size * penalty
-      warnings.append(found.map(finding => Warning { finding, penalty }))
+    if outcome.penalty is some(penalty) {
+      penalties += outcome.found.size * penalty
+      warnings.append(outcome.found.map(finding => Warning { finding, penalty }))
     } else {
-      blockers.append(found)
+      blockers.extend(outcome.found)
     }
   }
 
@@ -361,54 +317,6 @@ fn low_score(rated: Scored, words: WordList, penalties: Int, pass_mark: Int) -> 
   }
 }
 
-fn breaches(
-  check: Check,
-  submission: Submission,
-  rated: Scored,
-  repeat_table: RepeatTable,
-  date: Date,
-) -> List<Finding> {
-  // Only `no_repeats` relies on the table, and `judge_edition` has to prove that it's right.
-  spec can_rely =
-    check is not :no_repeats(_) or repeat_table.is_right(submission.puzzle, submission.archive)
-  claim if can_rely {
-    result.is_empty() == keeps(check, submission, rated, repeat_table.paper, date)
-  }
-
-  claim if can_rely {
-    reports(result, check, submission, rated, repeat_table.paper, date)
-  }
-
-  claim if can_rely {
-    every finding in result { has_place(finding) }
-  }
-
-  claim if result.is_empty() {
-    is_heeded(check, submission.puzzle, rated.entries, submission.words)
-  }
-
-  Submission { puzzle, words, .. } = submission
-  Puzzle { grid, entries, clues, .. } = puzzle
-  match check {
-    :size(rule) => shape.wrong_size(grid, rule.allowed)
-    :symmetry(rule) => shape.asymmetry(grid, rule.any_of)
-    :connected => regions.cut_off(grid)
-    :all_checked => shape.unchecked_letters(puzzle)
-    :max_blocks(rule) => shape.too_many_blocks(grid, rule.percent)
-    :max_entries(rule) => shape.too_many_entries(entries, rule.count)
-    :max_rebus(rule) => shape.too_many_rebuses(grid, rule.count)
-    :min_length(rule) => shape.short_entries(entries, rule.length)
-    :min_rating(rule) => vocabulary.low_rated(rated.entries, words, rule.rating)
-    :no_obscure_crossings(rule) => vocabulary.obscure_crossings(rated.entries, words, rule.below)
-    :no_duplicates => vocabulary.duplicate_answers(entries)
-    :no_giveaways(rule) => clue_text.giveaways(puzzle, rule)
-    :max_clue_length(rule) => clue_text.long_clues(clues, rule.length)
-    :no_repeats(rule) =>
-      repeat_table.found.get(rule)?.get(date) else panic("the rule applies on this date")
-    :theme(rule) => theming.wrong_size(puzzle, rule)
-  }
-}
-
 // The rest of this file says what the right verdict is, for the claims above.
 
 pub spec fn verdicts_for(paper: Paper, verdicts: [Verdict]) -> [Verdict] {
@@ -423,43 +331,38 @@ spec fn is_right_for(
 ) -> Bool {
   opaque
 
-  Submission { puzzle, archive, whole, unthemed, .. } = submission
-  repeat_table = RepeatTable.of(puzzle, archive, paper, dates)
-  paper.name == verdict.paper
-    and repeat_table.paper == paper.id()
-    and repeat_table.is_right(submission.puzzle, archive)
-    and any edition in paper.editions {
-      rated = if is_theme_accepted(paper, edition, puzzle) { unthemed } else { whole }
-      edition.days.has(Weekday.of_date(verdict.date))
-        and verdict.suits
-          == (cluing.is_faultless(puzzle)
-            and meets(submission, rated, repeat_table, paper, edition, verdict.date))
-        and gives_reasons(verdict, submission, rated, repeat_table, paper, edition)
-    }
+  repeat_table = RepeatTable.of(submission.puzzle, submission.archive, paper, dates)
+  repeat_table.is_right(submission.puzzle, submission.archive, paper.id())
+    and repeat_table.covers(paper, verdict.date)
+    and Trial.on(verdict.date, paper, submission, repeat_table) is some(trial)
+    and is_verdict_of(verdict, trial)
 }
 
-spec fn is_theme_accepted(paper: Paper, edition: Edition, puzzle: Puzzle) -> Bool {
-  rules = paper.rules + edition.rules
-  (any rule in rules { rule.check.value is :theme(_) }) and every rule in rules {
-    if rule.check.value is :theme(size) { theming.has_allowed_size(puzzle, size) }
-  }
+spec fn is_verdict_of(verdict: Verdict, trial: Trial) -> Bool {
+  opaque
+
+  verdict.paper == trial.paper.name
+    and verdict.date == trial.date
+    and verdict.suits == (cluing.is_faultless(trial.submission.puzzle) and meets(trial))
+    and gives_reasons(verdict, trial)
 }
 
 spec fn is_excused(entry: Entry, paper: Paper, edition: Edition, puzzle: Puzzle) -> Bool {
   puzzle.theme.has(entry.label) and is_theme_accepted(paper, edition, puzzle)
 }
 
-spec fn is_safe_on(date: Date, paper: Paper, puzzle: Puzzle, words: WordList) -> Bool {
+spec fn is_safe_on(date: Date, paper: Paper, submission: Submission) -> Bool {
   any edition in paper.editions {
-    edition.days.has(Weekday.of_date(date)) and is_safe_for(paper, edition, puzzle, words)
+    edition.days.has(Weekday.of_date(date)) and is_safe_for(paper, edition, submission)
   }
 }
 
 // There's no rebus unless a rule speaks of them, and no entry below a mandatory rating unless it's
 // in a theme that the edition accepts.
-spec fn is_safe_for(paper: Paper, edition: Edition, puzzle: Puzzle, words: WordList) -> Bool {
+spec fn is_safe_for(paper: Paper, edition: Edition, submission: Submission) -> Bool {
   opaque
 
+  Submission { puzzle, words, .. } = submission
   (paper.mentions_rebus(edition) or every square: Square { not puzzle.grid.is_rebus(square) })
     and every rule in paper.rules + edition.rules {
       if rule.penalty is none and rule.check.value is :min_rating(least) {
@@ -470,139 +373,26 @@ spec fn is_safe_for(paper: Paper, edition: Edition, puzzle: Puzzle, words: WordL
     }
 }
 
-// What `is_safe_for` needs from a rule that found nothing.
-spec fn is_heeded(check: Check, puzzle: Puzzle, rated: [Entry], words: WordList) -> Bool {
-  match check {
-    :max_rebus(rule) => rule.count > 0 or every square: Square { not puzzle.grid.is_rebus(square) }
-    :min_rating(rule) => every entry in rated { words.rating(entry.answer) >= rule.rating }
-    else => true
-  }
+spec fn meets(trial: Trial) -> Bool {
+  (every rule in trial.rules() {
+    if rule.penalty is none { keeps(rule.check.value, trial) }
+  }) and trial.rated.score - total_penalty(trial.run_rules()) >= trial.edition.pass_mark
 }
 
-spec fn meets(
-  submission: Submission,
-  rated: Scored,
-  repeat_table: RepeatTable,
-  paper: Paper,
-  edition: Edition,
-  date: Date,
-) -> Bool {
-  rules = paper.rules_for(edition)
-  keeps_mandatory(rules, submission, rated, paper, date)
-    and rated.score - total_penalty(rules, submission, rated, repeat_table, date)
-      >= edition.pass_mark
-}
-
-spec fn keeps_mandatory(
-  rules: [Rule],
-  submission: Submission,
-  rated: Scored,
-  paper: Paper,
-  date: Date,
-) -> Bool {
-  every rule in rules {
-    if rule.penalty is none { keeps(rule.check.value, submission, rated, paper.id(), date) }
-  }
-}
-
-// What each rule asks, without reference to the code that checks it. Only the two rules on ratings
-// leave out the entries that aren't `rated`.
-spec fn keeps(
-  check: Check,
-  submission: Submission,
-  rated: Scored,
-  paper: PaperId,
-  date: Date,
-) -> Bool {
-  opaque
-
-  Submission { puzzle, words, archive, .. } = submission
-  Puzzle { grid, entries, clues, .. } = puzzle
-  match check {
-    :size(rule) => shape.has_allowed_size(grid, rule.allowed)
-    :symmetry(rule) => any symmetry in rule.any_of { shape.is_symmetric(grid, symmetry) }
-    :connected => regions.is_connected(grid)
-    :all_checked => every square: Square { not shape.is_unchecked(square, puzzle) }
-    :max_blocks(rule) => shape.has_few_blocks(grid, rule.percent)
-    :max_entries(rule) => entries.size <= rule.count
-    :max_rebus(rule) => shape.has_few_rebuses(grid, rule.count)
-    :min_length(rule) => every entry in entries { entry.length >= rule.length }
-    :min_rating(rule) => every entry in rated.entries { words.rating(entry.answer) >= rule.rating }
-    :no_obscure_crossings(rule) => every square: Square {
-      not vocabulary.is_guess(square, rated.entries, words, rule.below)
-    }
-    :no_duplicates => entries.all_distinct(entry => entry.answer)
-    :no_giveaways(rule) => clue_text.gives_nothing_away(puzzle, rule)
-    :max_clue_length(rule) => every clue in clues { wording.length(clue.text) <= rule.length }
-    :no_repeats(rule) => every entry in entries {
-      not no_repeats.is_repeat(entry.answer, grid, archive, paper, date, rule)
-    }
-    :theme(rule) => theming.has_allowed_size(puzzle, rule)
-  }
-}
-
-// Which problems, squares and clues each rule reports.
-spec fn reports(
-  found: [Finding],
-  check: Check,
-  submission: Submission,
-  rated: Scored,
-  paper: PaperId,
-  date: Date,
-) -> Bool {
-  opaque
-
-  Submission { puzzle, words, archive, .. } = submission
-  Puzzle { grid, entries, clues, .. } = puzzle
-  match check {
-    :size(rule) => shape.reports_size(found, grid, rule.allowed)
-    :symmetry(rule) => shape.reports_asymmetry(found, grid, rule.any_of)
-    :connected => regions.reports_regions(found, grid)
-    :all_checked => shape.reports_unchecked(found, puzzle)
-    :max_blocks(_) => shape.reports_blocks(found, grid)
-    :max_entries(rule) => shape.reports_entry_count(found, entries, rule.count)
-    :max_rebus(rule) => shape.reports_rebuses(found, grid, rule.count)
-    :min_length(rule) => shape.reports_short_entries(found, entries, rule.length)
-    :min_rating(rule) => vocabulary.reports_low_rated(found, rated.entries, words, rule.rating)
-    :no_obscure_crossings(rule) =>
-      vocabulary.reports_crossings(found, rated.entries, words, rule.below)
-    :no_duplicates => vocabulary.reports_duplicates(found, entries)
-    :no_giveaways(rule) => clue_text.reports_giveaways(found, puzzle, rule)
-    :max_clue_length(rule) => clue_text.reports_long_clues(found, clues, rule.length)
-    :no_repeats(rule) =>
-      no_repeats.reports_repeats(found, entries, grid, archive, paper, date, rule)
-    :theme(rule) => theming.reports_size(found, puzzle, rule)
-  }
-}
-
-spec fn total_penalty(
-  rules: [Rule],
-  submission: Submission,
-  rated: Scored,
-  repeat_table: RepeatTable,
-  date: Date,
-) -> Int {
-  rules.sum(rule => {
-    breaches(rule.check.value, submission, rated, repeat_table, date).size * (rule.penalty else 0)
-  })
+spec fn total_penalty(outcomes: [Outcome]) -> Int {
+  outcomes.sum(outcome => outcome.found.size * (outcome.penalty else 0))
 }
 
 // The reasons are all that this paper's rules for this edition found, in their order, and no more.
-spec fn gives_reasons(
-  verdict: Verdict,
-  submission: Submission,
-  rated: Scored,
-  repeat_table: RepeatTable,
-  paper: Paper,
-  edition: Edition,
-) -> Bool {
+spec fn gives_reasons(verdict: Verdict, trial: Trial) -> Bool {
   opaque
 
-  Verdict { date, blockers, warnings, .. } = verdict
-  rules = paper.rules_for(edition)
-  broken = mandatory_findings(rules, submission, rated, repeat_table, date)
-  penalties = total_penalty(rules, submission, rated, repeat_table, date)
-  warnings == penalized_findings(rules, submission, rated, repeat_table, date)
+  Trial { submission, edition, rated, .. } = trial
+  Verdict { blockers, warnings, .. } = verdict
+  outcomes = trial.run_rules()
+  broken = mandatory_findings(outcomes)
+  penalties = total_penalty(outcomes)
+  warnings == penalized_findings(outcomes)
     and if rated.score - penalties >= edition.pass_mark {
       blockers == broken
     } else {
@@ -612,33 +402,14 @@ spec fn gives_reasons(
     }
 }
 
-spec fn mandatory_findings(
-  rules: [Rule],
-  submission: Submission,
-  rated: Scored,
-  repeat_table: RepeatTable,
-  date: Date,
-) -> [Finding] {
-  rules.flat_map(rule => {
-    if rule.penalty is none {
-      breaches(rule.check.value, submission, rated, repeat_table, date)
-    } else {
-      []
-    }
-  })
+spec fn mandatory_findings(outcomes: [Outcome]) -> [Finding] {
+  outcomes.flat_map(outcome => if outcome.penalty is none { outcome.found } else { [] })
 }
 
-spec fn penalized_findings(
-  rules: [Rule],
-  submission: Submission,
-  rated: Scored,
-  repeat_table: RepeatTable,
-  date: Date,
-) -> [Warning] {
-  rules.flat_map(rule => {
-    if rule.penalty is some(penalty) {
-      breaches(rule.check.value, submission, rated, repeat_table, date)
-        .map(finding => Warning { finding, penalty })
+spec fn penalized_findings(outcomes: [Outcome]) -> [Warning] {
+  outcomes.flat_map(outcome => {
+    if outcome.penalty is some(penalty) {
+      outcome.found.map(finding => Warning { finding, penalty })
     } else {
       []
     }

@@ -17,13 +17,11 @@ pub data Repeats {
 
 // What each of one paper's rules on repeats finds, on each date that the rule applies to. It's
 // filled before any date is judged, so that each rule searches the history only once.
-pub data RepeatTable { paper: PaperId, found: Map<Repeats, Map<Date, List<Finding>>> }
+pub type RepeatTable { found: Map<Repeats, Map<Date, List<Finding>>> }
 
 pub fn RepeatTable.of(puzzle: Puzzle, archive: [Run], paper: Paper, dates: [Date]) -> RepeatTable {
-  claim result.paper == paper.id() and result.is_right(puzzle, archive)
-  claim every date in dates {
-    every rule in rules_on(date, paper) { result.has(rule, date) }
-  }
+  claim result.is_right(puzzle, archive, paper.id())
+  claim every date in dates { result.covers(paper, date) }
 
   id = paper.id()
   rules = Set.of(dates.flat_map(date => rules_on(date, paper))).keys()
@@ -31,9 +29,9 @@ pub fn RepeatTable.of(puzzle: Puzzle, archive: [Run], paper: Paper, dates: [Date
     every rule in rules_on(date, paper) { rules.has(rule) }
   }
 
-  var filled = RepeatTable { paper: id, found: Map() }
+  var filled = RepeatTable { found: Map() }
   for at, rule in rules {
-    invariant filled.paper == id and filled.is_right(puzzle, archive)
+    invariant filled.is_right(puzzle, archive, id)
     invariant every done in rules[..at] {
       every date in dates {
         if rules_on(date, paper).has(done) { filled.has(done, date) }
@@ -45,6 +43,12 @@ pub fn RepeatTable.of(puzzle: Puzzle, archive: [Run], paper: Paper, dates: [Date
   }
 
   filled
+}
+
+pub fn RepeatTable.findings(self, rule: Repeats, date: Date) -> List<Finding> {
+  proved require @has(rule, date)
+
+  @found[rule][date]
 }
 
 // Returns the `no_repeats` rules of that date's edition and its paper, if there's an edition.
@@ -67,9 +71,7 @@ fn find_by_date(
 ) -> Map<Date, List<Finding>> {
   claim every date in dates { result.has(date) }
   claim every date, found in result {
-    found.is_empty() == every entry in puzzle.entries {
-      not is_repeat(entry.answer, puzzle.grid, archive, paper, date, rule)
-    }
+    found.is_empty() == is_fresh(puzzle, archive, paper, date, rule)
   }
 
   claim every date, found in result {
@@ -231,10 +233,11 @@ fn days_apart(first: Date, second: Date) -> Int { (first.day_number() - second.d
 
 // The rest of this file says what a repeat is, for the claims above. `grid` is the submitted one.
 
-pub spec fn RepeatTable.is_right(self, puzzle: Puzzle, archive: [Run]) -> Bool {
+pub spec fn RepeatTable.is_right(self, puzzle: Puzzle, archive: [Run], paper: PaperId) -> Bool {
   every rule, by_date in @found {
     every date, found in by_date {
-      reports_repeats(found, puzzle.entries, puzzle.grid, archive, @paper, date, rule)
+      found.is_empty() == is_fresh(puzzle, archive, paper, date, rule)
+        and reports_repeats(found, puzzle.entries, puzzle.grid, archive, paper, date, rule)
     }
   }
 }
@@ -243,7 +246,23 @@ pub spec fn RepeatTable.has(self, rule: Repeats, date: Date) -> Bool {
   @found.get(rule) is some(by_date) and by_date.has(date)
 }
 
-pub spec fn is_repeat(
+pub spec fn RepeatTable.covers(self, paper: Paper, date: Date) -> Bool {
+  every rule in rules_on(date, paper) { @has(rule, date) }
+}
+
+pub spec fn is_fresh(
+  puzzle: Puzzle,
+  archive: [Run],
+  paper: PaperId,
+  date: Date,
+  rule: Repeats,
+) -> Bool {
+  every entry in puzzle.entries {
+    not is_repeat(entry.answer, puzzle.grid, archive, paper, date, rule)
+  }
+}
+
+spec fn is_repeat(
   answer: Text,
   grid: Grid,
   archive: [Run],
