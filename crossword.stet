@@ -8,7 +8,7 @@ import ./src/clue_text
 import ./src/findings
 import ./src/grid
 import ./src/history
-import ./src/judging { answers_each_date, verdicts_for }
+import ./src/judging { verdicts_for }
 import ./src/no_repeats
 import ./src/numbering
 import ./src/paper_names { Choice, are_the_unknown, is_listed, is_named }
@@ -18,6 +18,7 @@ import ./src/report as reporting
 import ./src/shape
 import ./src/standards
 import ./src/theming
+import ./src/verdicts { answers_each_date }
 import ./src/word_list
 
 // Reads a puzzle's file, and numbers its entries, which are in the result's `puzzle.entries`.
@@ -170,8 +171,8 @@ pub type ThemeSize = theming.ThemeSize
 
 // What was found.
 pub type Judgment = judging.Judgment
-pub type Verdict = judging.Verdict
-pub type Warning = judging.Warning
+pub type Verdict = verdicts.Verdict
+pub type Warning = verdicts.Warning
 pub type Finding = findings.Finding
 pub type Problem = findings.Problem
 

@@ -3,7 +3,7 @@
 import random
 import ./findings { Finding }
 import ./grid { Square }
-import ./judging { Syndicate, Verdict }
+import ./judging { Syndicate }
 import ./numbering { Label }
 import ./sample_json {
   edition_json, paper_json, rule_json, standards_json, symmetry_json, theme_json,
@@ -11,6 +11,7 @@ import ./sample_json {
 import ./samples
 import ./shape { Symmetry }
 import ./standards
+import ./verdicts { Verdict }
 import ./word_list
 
 // With only two letters, answers often repeat, and often appear in clues.

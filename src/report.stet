@@ -1,8 +1,9 @@
 // Writes the library's answers for an editor to read.
 import printf
-import ./judging { Judgment, Verdict }
+import ./judging { Judgment }
 import ./puzzle { Puzzle }
 import ./standards { Weekday }
+import ./verdicts { Verdict }
 
 pub fn entries(puzzle: Puzzle) -> Text {
   puzzle.entries.map(entry => "{entry.label} {entry.answer} at {entry.start}\n").join("")

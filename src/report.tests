@@ -1,9 +1,9 @@
 import time { Date }
 import ./findings { Finding, Problem }
 import ./grid { Square }
-import ./judging { Warning }
 import ./numbering { Label }
 import ./samples
+import ./verdicts { Warning }
 
 // With few papers and few reasons, days often share a paragraph, or just fail to.
 type Name = gazette | herald
