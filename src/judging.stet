@@ -46,30 +46,18 @@ pub fn judge(
 ) -> Judgment {
   spec submitted = Submission.of(puzzle, syndicate.words, syndicate.archive)
 
-  // A run whose paper isn't listed may be a chosen paper's, mistyped, and so hide a repeat.
+  // Refusals. A run whose paper isn't listed may be a chosen paper's, mistyped, and hide a repeat.
   claim succeeds == every run in syndicate.archive { is_listed(run.paper, syndicate.standards) }
   claim if fails UnlistedPapers { names } {
     are_the_unlisted(names, syndicate.archive, syndicate.standards)
   }
 
-  claim if succeeds {
-    every verdict in result.verdicts {
-      any paper in syndicate.standards.papers { is_right_for(paper, verdict, submitted, dates) }
-    }
-  }
-
-  claim if succeeds {
-    every paper in syndicate.standards.papers {
-      if choice.has(paper.id()) { answers_each_date(result.verdicts, paper, dates) }
-    }
-  }
-
-  // A paper that wasn't chosen gets no verdict, so it can't make the puzzle seem to suit.
+  // Choosing. A paper that wasn't chosen gets no verdict, so it can't make the puzzle seem to suit,
+  // and each chosen paper is judged without knowing what else was chosen.
   claim if succeeds {
     every verdict in result.verdicts { choice.has(PaperId.of(verdict.paper)) }
   }
 
-  // Each chosen paper is judged without knowing what else was chosen.
   claim if succeeds {
     every paper in syndicate.standards.papers {
       if choice.has(paper.id()) {
@@ -78,25 +66,41 @@ pub fn judge(
     }
   }
 
-  // Nor does the rest of the judgment depend on it.
+  // Dates. A chosen paper gets one answer for each of its dates, and none that wasn't asked for.
   claim if succeeds {
-    result.score == vocabulary.score(puzzle.entries, syndicate.words)
-      and result.score_without_theme == vocabulary.score(puzzle.other_entries(), syndicate.words)
-      and result.rebus_squares == puzzle.grid.rebus_squares()
-      and result.faults == cluing.faults(puzzle)
+    every paper in syndicate.standards.papers {
+      if choice.has(paper.id()) { answers_each_date(result.verdicts, paper, dates) }
+    }
   }
 
-  // No paper gets two answers for one date, or an answer for a date that wasn't asked about.
   claim if succeeds {
     result.verdicts.all_distinct(verdict => (verdict.paper, verdict.date))
+      and every verdict in result.verdicts { dates.has(verdict.date) }
+  }
+
+  // Verdicts. Each follows its own paper's rules. A puzzle is never turned away without a reason,
+  // nor is the constructor left to guess which squares or clues to mend.
+  claim if succeeds {
+    every verdict in result.verdicts {
+      any paper in syndicate.standards.papers { is_right_for(paper, verdict, submitted, dates) }
+    }
   }
 
   claim if succeeds {
-    every verdict in result.verdicts { dates.has(verdict.date) }
+    every verdict in result.verdicts {
+      verdict.suits == (result.faults.is_empty() and verdict.blockers.is_empty())
+        and says_where(verdict, theming.unthemed(puzzle).is_empty())
+    }
   }
 
-  // No paper is sent a puzzle with a clue that's missing, doubled or misnumbered, a letter that
-  // no clue leads to, or a theme entry that isn't there.
+  // Faults. No paper is sent a puzzle with a clue that's missing, doubled or misnumbered, a letter
+  // that no clue leads to, or a theme entry that isn't there.
+  claim if succeeds {
+    result.faults == cluing.faults(puzzle)
+      and cluing.are_the_faults(result.faults, puzzle)
+      and every fault in result.faults { has_place(fault) }
+  }
+
   claim if succeeds {
     every verdict in result.verdicts {
       if verdict.suits {
@@ -107,7 +111,28 @@ pub fn judge(
     }
   }
 
-  // No paper is sent a rebus that it can't print, or a word that it hasn't agreed to overlook.
+  // Scores, with the theme and without it.
+  claim if succeeds {
+    result.score == vocabulary.score(puzzle.entries, syndicate.words)
+      and vocabulary.is_mean_rating(result.score, puzzle.entries, syndicate.words)
+  }
+
+  claim if succeeds {
+    result.theme_entries == puzzle.entries.filter(entry => puzzle.theme.has(entry.label))
+      and result.score_without_theme == vocabulary.score(puzzle.other_entries(), syndicate.words)
+      and vocabulary.is_mean_rating(
+        result.score_without_theme,
+        theming.unthemed(puzzle),
+        syndicate.words,
+      )
+  }
+
+  // Rebuses. No paper is sent one that it can't print, or a word that it hasn't agreed to overlook.
+  claim if succeeds {
+    result.rebus_squares == puzzle.grid.rebus_squares()
+      and puzzle.grid.are_the_rebuses(result.rebus_squares)
+  }
+
   claim if succeeds {
     every verdict in result.verdicts {
       if verdict.suits {
@@ -116,36 +141,6 @@ pub fn judge(
         }
       }
     }
-  }
-
-  claim if succeeds { puzzle.grid.are_the_rebuses(result.rebus_squares) }
-  claim if succeeds { cluing.are_the_faults(result.faults, puzzle) }
-  claim if succeeds {
-    vocabulary.is_mean_rating(result.score, puzzle.entries, syndicate.words)
-  }
-
-  claim if succeeds {
-    result.theme_entries == puzzle.entries.filter(entry => puzzle.theme.has(entry.label))
-  }
-
-  claim if succeeds {
-    vocabulary.is_mean_rating(result.score_without_theme, theming.unthemed(puzzle), syndicate.words)
-  }
-
-  // A puzzle is never turned away without a reason.
-  claim if succeeds {
-    every verdict in result.verdicts {
-      verdict.suits == (result.faults.is_empty() and verdict.blockers.is_empty())
-    }
-  }
-
-  // Nor is the constructor left to guess which squares or clues to mend.
-  claim if succeeds {
-    every verdict in result.verdicts { says_where(verdict, theming.unthemed(puzzle).is_empty()) }
-  }
-
-  claim if succeeds {
-    every fault in result.faults { has_place(fault) }
   }
 
   unlisted = unlisted_papers(syndicate.archive, syndicate.standards)

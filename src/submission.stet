@@ -30,6 +30,10 @@ pub type Submission {
   claim @faults.is_empty() == cluing.is_faultless(@puzzle)
 
 pub fn Submission.of(puzzle: Puzzle, words: WordList, archive: [Run]) -> Submission {
+  claim identical(result.puzzle, puzzle)
+    and identical(result.words, words)
+    and identical(result.archive, archive)
+
   Submission {
     puzzle,
     words,

@@ -70,22 +70,23 @@ fn verdict_of(trial: Trial) -> Verdict {
 
   Trial { submission, paper, edition, date, rated, .. } = trial
   outcomes = trial.run_rules()
+  spec all = outcomes
   var blockers = List<Finding>(), warnings = List<Warning>(), penalties = 0
-  for at, outcome in outcomes {
+  for at, outcome in take outcomes {
     invariant blockers.is_empty()
-      == every done in outcomes[..at] { done.penalty is not none or done.found.is_empty() }
-    invariant penalties == total_penalty(outcomes[..at])
-    invariant blockers == mandatory_findings(outcomes[..at])
+      == every done in all[..at] { done.penalty is not none or done.found.is_empty() }
+    invariant penalties == total_penalty(all[..at])
+    invariant blockers == mandatory_findings(all[..at])
 
     // Whatever isn't a blocker is a warning, so no finding is dropped.
-    invariant warnings == penalized_findings(outcomes[..at])
+    invariant warnings == penalized_findings(all[..at])
     invariant if warnings.is_empty() { penalties == 0 }
 
     if outcome.penalty is some(penalty) {
       penalties += outcome.found.size * penalty
       warnings.append(outcome.found.map(finding => Warning { finding, penalty }))
     } else {
-      blockers.extend(outcome.found)
+      blockers.append(outcome.found)
     }
   }
 
