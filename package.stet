@@ -3,8 +3,9 @@ stet 55 sha384:26ddffcae810c9e652173bd82c143449b901fbec22662ef3d37be99e9c436ea6b
 // All that this program may access. If its code needs more, stet check says what to add.
 limits src/main.stet
   // It reads only what the command line names. But it has to ask where any link in the past folder
-  // ends, and under `may read args` that prints advice about this file if the link leads out.
+  // ends. Under `may read args`, one that leads outside can't be told from one that leads nowhere,
+  // and asking prints advice about this file. test/links.py tries both kinds.
   may read anything
   nobody may use other opt-outs
-  only src/main may use Path.any_links
-  only src/main may use files
+  only src/command/past_folder may use Path.any_links
+  only src/command/ may use files

@@ -1,9 +1,11 @@
 // The command, which reads the editor's files and prints what the library makes of them.
 import cli
-import crossword { PuzzleFile, Run, Syndicate, UnknownPapers, UnlistedPapers }
+import crossword { PuzzleFile, Syndicate, UnknownPapers, UnlistedPapers }
 import io
 import system
 import time { Date }
+import ./command/input { BadInput, load }
+import ./command/past_folder { PastFolder }
 
 // Judges a crossword against each newspaper's standards.
 type Command =
@@ -25,76 +27,16 @@ Sources is cli.Cli {
 }
 
 data Outcome { output: Text, exit_code: u8 = 0 }
-data BadInput { message: Text }
-
-fn load<T: Owned, E: Shown>(path: Path, parse: fn(Str) -> T fails E) -> T {
-  load_as("{path}", path, parse)
-}
-
-// Reads a file, and puts `name` on any failure to read or parse it.
-fn load_as<T: Owned, E: Shown>(name: Str, path: Path, parse: fn(Str) -> T fails E) -> T {
-  text = io.read_text(path) catch e {
-    fail BadInput { message: io.Error { ..e, path: name }.unquoted() }
-  }
-
-  parse(text) catch e { fail BadInput { message: "{name}: {e}" } }
-}
 
 fn load_puzzle(path: Path) -> PuzzleFile { load(path, text => crossword.parse_puzzle(text)) }
 
-// Returns the file in `past` that a link ends at, however it gets there. The link is only followed
-// to learn that. The result is confined to `past`, so changing a link meanwhile can't lead it out.
-fn linked_file(link: Path, past: Path) -> Path {
-  {
-    end = io.real_path(link.any_links())
-    top = io.real_path(past)
-    if end == top { fail bad_link(link, "leads to a folder") }
-    below = end.strip_prefix("{top.trim_suffix("/")}/")
-      else fail bad_link(link, "leads outside the past folder")
-    file = past.inside(below) else panic("a real path has only plain names")
-    if io.stat(file)?.kind == :folder { fail bad_link(link, "leads to a folder") }
-    file
-  } catch io.Error(e) {
-    // A loop of links is `invalid`.
-    if e.reason is :missing | :not_folder | :invalid { fail bad_link(link, "leads nowhere") }
-    fail bad_link(link, "can't be followed: {e.reason}")
-  }
-}
-
-fn bad_link(link: Path, why: Str) -> BadInput { BadInput { message: "{link}: this link {why}" } }
-
-// Reads every file in `folder`, which is in `past`, and in those below it, apart from hidden ones.
-// `files` gets the first file that has each way of writing a paper's name.
-fn load_archive(past: Path, folder: Path, edit files: Map<Text, Text>) -> List<Run> {
-  listing = io.list(folder) catch e { fail BadInput { message: "{e.unquoted()}" } }
-  var archive = List<Run>()
-  for item in listing {
-    if item.name.starts_with(".") { continue }
-    path: Path = "{folder}/{item.name}"
-    if item.stat.kind is :folder {
-      // allow(may-not-terminate): a link isn't listed as a folder, so this only goes down the tree.
-      archive.append(load_archive(past, path, edit files))
-    } else {
-      file = if item.stat.kind is :link { linked_file(path, past) } else { path }
-      runs = load_as("{path}", file, text => crossword.parse_past_puzzle(text))
-      for run in runs { _ = files.get_or_insert_by(run.paper_name, () => "{path}") }
-      archive.append(runs)
-    }
-  }
-
-  archive
-}
-
 fn judge(path: Path, sources: Sources) -> Outcome {
-  week = crossword.week_from(sources.from) else fail BadInput { message: "--from is too late" }
+  week = crossword.week_from(sources.from) else fail BadInput("--from is too late")
   file = load_puzzle(path)
-  var files = Map<Text, Text>()
-  syndicate = Syndicate {
-    standards: load(sources.standards.path(), text => crossword.parse_standards(text)),
-    words: load(sources.words.path(), text => crossword.parse_word_list(text)),
-    archive: load_archive(sources.past.path(), sources.past.path(), edit files),
-  }
-
+  standards = load(sources.standards.path(), text => crossword.parse_standards(text))
+  words = load(sources.words.path(), text => crossword.parse_word_list(text))
+  PastFolder { runs, file_by_paper_name } = PastFolder.load(sources.past.path())
+  syndicate = Syndicate { standards, words, archive: runs }
   judgment = {
     if sources.papers.is_empty() {
       crossword.judge(file, syndicate, week)
@@ -103,17 +45,8 @@ fn judge(path: Path, sources: Sources) -> Outcome {
     }
   } catch e {
     match e {
-      UnknownPapers(unknown) => fail BadInput { message: "--paper: {unknown}" }
-      UnlistedPapers(unlisted) => {
-        for name in unlisted.names {
-          // A name that no past puzzle has is from the submitted one.
-          found_in = files.get(name) else "{path}"
-          line = "{found_in}: the standards don't list \"{name}\""
-          Log.line("crossword: {system.unquoted_line(line)}")
-        }
-
-        fail BadInput { message: unlisted.advice() }
-      }
+      UnknownPapers(unknown) => fail BadInput("--paper: {unknown}")
+      UnlistedPapers(unlisted) => fail unlisted_refusal(unlisted, file_by_paper_name, path)
     }
   }
 
@@ -121,6 +54,19 @@ fn judge(path: Path, sources: Sources) -> Outcome {
     output: crossword.report(file.title, judgment),
     exit_code: if judgment.verdicts.any(verdict => verdict.suits) { 0 } else { 1 },
   }
+}
+
+// A name that no past puzzle has is from the submitted one.
+fn unlisted_refusal(
+  unlisted: UnlistedPapers,
+  file_by_paper_name: Map<Text, Text>,
+  submitted: Path,
+) -> BadInput {
+  lines = unlisted.names.map(name => {
+    "{file_by_paper_name.get(name) else "{submitted}"}: the standards don't list \"{name}\""
+  })
+
+  BadInput { lines: lines + [unlisted.advice()] }
 }
 
 fn run(command: Command) -> Outcome {
@@ -135,7 +81,8 @@ fn run(command: Command) -> Outcome {
 fn main() -> u8 {
   command = cli.read<Command>("crossword", reject_repeats: true) catch e { return cli.report(e) }
   outcome = run(command) catch e {
-    return io.report(2, "crossword: {system.unquoted_line(e.message)}")
+    for line in e.lines { Log.line("crossword: {system.unquoted_line(line)}") }
+    return 2
   }
 
   io.write_stdout(outcome.output) catch e { return io.report(3, "crossword: output was lost: {e}") }
