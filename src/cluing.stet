@@ -1,23 +1,10 @@
-// The rules that no paper can waive: each entry has exactly one clue, under the right number, and
-// the theme names only entries that are there.
-import ./findings { Finding, Problem, blames_clue, blames_square }
-import ./grid { Direction, Square }
-import ./numbering { Entry, Label, is_entered }
+// Checks that each entry has exactly one clue, under the right number.
+import ./findings { Finding, Problem, blames_clue }
+import ./numbering { Entry, Label }
 import ./puzzle { Clue, Puzzle }
 import ./wording
 
-pub fn faults(puzzle: Puzzle) -> List<Finding> {
-  claim result.is_empty() == is_faultless(puzzle)
-  claim are_the_faults(result, puzzle)
-  claim every fault in result { findings.has_place(fault) }
-
-  entries_without_one_clue(puzzle.entries, puzzle.clues)
-    + clues_that_do_not_fit(puzzle.entries, puzzle.clues)
-    + stray_letters(puzzle)
-    + missing_theme_entries(puzzle)
-}
-
-fn entries_without_one_clue(entries: [Entry], clues: [Clue]) -> List<Finding> {
+pub fn entries_without_one_clue(entries: [Entry], clues: [Clue]) -> List<Finding> {
   claim result.is_empty() == every entry in entries { clue_count(clues, entry) == 1 }
   claim every finding in result { is_miscount(finding, entries, clues) }
   claim every entry in entries {
@@ -40,7 +27,7 @@ fn entries_without_one_clue(entries: [Entry], clues: [Clue]) -> List<Finding> {
   })
 }
 
-fn clues_that_do_not_fit(entries: [Entry], clues: [Clue]) -> List<Finding> {
+pub fn clues_that_do_not_fit(entries: [Entry], clues: [Clue]) -> List<Finding> {
   proved require entries.all_distinct(entry => entry.label)
   claim result.is_empty() == every clue in clues { has_entry(clue, entries) }
   claim every finding in result { is_misfit(finding, entries, clues) }
@@ -70,48 +57,7 @@ fn misfit(clue: Clue, answers: Map<Label, Text>, labels: Map<Text, Label>) -> Pr
   }
 }
 
-// Finds the letters that no clue could lead a solver to.
-fn stray_letters(puzzle: Puzzle) -> List<Finding> {
-  claim result.is_empty() == has_no_strays(puzzle)
-  claim every finding in result { lists_strays(finding, puzzle) }
-
-  grid = puzzle.grid
-  prove every square: Square, direction: Direction {
-    is_entered(puzzle.entries, square, direction) == grid.is_in_run(square, direction)
-  } by {
-    numbering.entered_if_beside_a_letter(grid, puzzle.entries, square, direction)
-  }
-
-  squares = grid.letter_squares().filter(square => {
-    not grid.is_in_entry(square, :across) and not grid.is_in_entry(square, :down)
-  })
-
-  prove every square in squares { is_stray(square, puzzle) }
-  prove every square: Square {
-    if is_stray(square, puzzle) { squares.has(square) }
-  }
-
-  findings.at_squares(:in_no_entry, squares)
-}
-
-fn missing_theme_entries(puzzle: Puzzle) -> List<Finding> {
-  claim result.is_empty() == has_its_theme(puzzle)
-  claim every finding in result { names_missing_entry(finding, puzzle) }
-  claim every label in puzzle.theme {
-    has_label(puzzle.entries, label) or blames_clue(result, label)
-  }
-
-  in_grid = Set.of(puzzle.theme_entries().map(entry => entry.label))
-  puzzle.theme.keys()
-    .filter(label => not in_grid.has(label))
-    .map(label => Finding { problem: :no_such_theme_entry, clues: [label] })
-}
-
-// The rest of this file says what the faults are, for the claims above.
-
-pub spec fn is_faultless(puzzle: Puzzle) -> Bool {
-  is_fully_clued(puzzle) and has_no_strays(puzzle) and has_its_theme(puzzle)
-}
+// The rest of this file says what the faults in clues are, for the claims above.
 
 pub spec fn is_fully_clued(puzzle: Puzzle) -> Bool {
   (every entry in puzzle.entries { clue_count(puzzle.clues, entry) == 1 })
@@ -124,52 +70,15 @@ spec fn fits(clue: Clue, entry: Entry) -> Bool {
     and (clue.answer is none or clue.answer == entry.answer)
 }
 
-spec fn has_entry(clue: Clue, entries: [Entry]) -> Bool {
+pub spec fn has_entry(clue: Clue, entries: [Entry]) -> Bool {
   any entry in entries { fits(clue, entry) }
 }
 
-spec fn clue_count(clues: [Clue], entry: Entry) -> Int {
+pub spec fn clue_count(clues: [Clue], entry: Entry) -> Int {
   clues.count(clue => clue.label == entry.label)
 }
 
-pub spec fn has_no_strays(puzzle: Puzzle) -> Bool {
-  every square: Square { not is_stray(square, puzzle) }
-}
-
-spec fn is_stray(square: Square, puzzle: Puzzle) -> Bool {
-  puzzle.grid.is_open(square.row, square.column)
-    and not is_entered(puzzle.entries, square, :across)
-    and not is_entered(puzzle.entries, square, :down)
-}
-
-pub spec fn has_its_theme(puzzle: Puzzle) -> Bool {
-  every label in puzzle.theme { has_label(puzzle.entries, label) }
-}
-
-spec fn has_label(entries: [Entry], label: Label) -> Bool {
-  any entry in entries { entry.label == label }
-}
-
-// Each finding is true, and each entry, clue, letter or label that's at fault is pointed to.
-pub spec fn are_the_faults(found: [Finding], puzzle: Puzzle) -> Bool {
-  opaque
-
-  Puzzle { entries, clues, .. } = puzzle
-  (every finding in found {
-    is_miscount(finding, entries, clues)
-      or is_misfit(finding, entries, clues)
-      or lists_strays(finding, puzzle)
-      or names_missing_entry(finding, puzzle)
-  })
-    and (every entry in entries {
-      clue_count(clues, entry) == 1 or blames_clue(found, entry.label)
-    })
-    and (every clue in clues { has_entry(clue, entries) or blames_clue(found, clue.label) })
-    and (every label in puzzle.theme { has_label(entries, label) or blames_clue(found, label) })
-    and (every square: Square { blames_square(found, square) == is_stray(square, puzzle) })
-}
-
-spec fn is_miscount(finding: Finding, entries: [Entry], clues: [Clue]) -> Bool {
+pub spec fn is_miscount(finding: Finding, entries: [Entry], clues: [Clue]) -> Bool {
   finding.squares.is_empty() and any entry in entries {
     finding.clues == [entry.label] and match finding.problem {
       :no_clue(answer) => answer == entry.answer and clue_count(clues, entry) == 0
@@ -179,7 +88,7 @@ spec fn is_miscount(finding: Finding, entries: [Entry], clues: [Clue]) -> Bool {
   }
 }
 
-spec fn is_misfit(finding: Finding, entries: [Entry], clues: [Clue]) -> Bool {
+pub spec fn is_misfit(finding: Finding, entries: [Entry], clues: [Clue]) -> Bool {
   finding.squares.is_empty() and any clue in clues {
     finding.clues == [clue.label] and is_wrong_with(finding.problem, clue, entries)
   }
@@ -200,18 +109,4 @@ spec fn is_wrong_with(problem: Problem, clue: Clue, entries: [Entry]) -> Bool {
 
 spec fn is_at(entries: [Entry], label: Label, answer: Text) -> Bool {
   any entry in entries { entry.label == label and entry.answer == answer }
-}
-
-spec fn lists_strays(finding: Finding, puzzle: Puzzle) -> Bool {
-  finding.problem is :in_no_entry
-    and finding.clues.is_empty()
-    and every square: Square { finding.squares.has(square) == is_stray(square, puzzle) }
-}
-
-spec fn names_missing_entry(finding: Finding, puzzle: Puzzle) -> Bool {
-  finding.problem is :no_such_theme_entry
-    and finding.squares.is_empty()
-    and finding.clues is [label]
-    and puzzle.theme.has(label)
-    and not has_label(puzzle.entries, label)
 }

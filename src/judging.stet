@@ -1,12 +1,14 @@
 // Decides which papers and days a puzzle suits.
 import time { Date }
 import ./cluing
+import ./faults
 import ./findings { Finding, has_place }
 import ./grid { Square }
 import ./history { PaperId, Run }
 import ./numbering { Entry }
 import ./paper_names { Choice, UnlistedPapers, are_the_unlisted, is_listed, unlisted_papers }
 import ./puzzle { Puzzle }
+import ./shape
 import ./standards { Paper, Standards }
 import ./submission { Submission }
 import ./theming
@@ -96,8 +98,8 @@ pub fn judge(
   // Faults. No paper is sent a puzzle with a clue that's missing, doubled or misnumbered, a letter
   // that no clue leads to, or a theme entry that isn't there.
   claim if succeeds {
-    result.faults == cluing.faults(puzzle)
-      and cluing.are_the_faults(result.faults, puzzle)
+    result.faults == faults.find(puzzle)
+      and faults.are_the_faults(result.faults, puzzle)
       and every fault in result.faults { has_place(fault) }
   }
 
@@ -105,8 +107,8 @@ pub fn judge(
     every verdict in result.verdicts {
       if verdict.suits {
         cluing.is_fully_clued(puzzle)
-          and cluing.has_no_strays(puzzle)
-          and cluing.has_its_theme(puzzle)
+          and shape.has_no_strays(puzzle)
+          and theming.has_its_theme(puzzle)
       }
     }
   }

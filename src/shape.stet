@@ -76,6 +76,23 @@ pub fn unchecked_letters(puzzle: Puzzle) -> List<Finding> {
   claim result.is_empty() == every square: Square { not is_unchecked(square, puzzle) }
   claim reports_unchecked(result, puzzle)
 
+  findings.at_squares(:unchecked, letters_in_fewer_entries(puzzle, 2))
+}
+
+// Finds the letters that no clue could lead a solver to.
+pub fn stray_letters(puzzle: Puzzle) -> List<Finding> {
+  claim result.is_empty() == has_no_strays(puzzle)
+  claim every finding in result { lists_strays(finding, puzzle) }
+
+  findings.at_squares(:in_no_entry, letters_in_fewer_entries(puzzle, 1))
+}
+
+fn letters_in_fewer_entries(puzzle: Puzzle, least: Int) -> List<Square> {
+  claim every square: Square {
+    result.has(square)
+      == (puzzle.grid.is_open(square.row, square.column) and entry_count(square, puzzle) < least)
+  }
+
   grid = puzzle.grid
   prove every square: Square, direction: Direction {
     is_entered(puzzle.entries, square, direction) == grid.is_in_run(square, direction)
@@ -83,16 +100,9 @@ pub fn unchecked_letters(puzzle: Puzzle) -> List<Finding> {
     numbering.entered_if_beside_a_letter(grid, puzzle.entries, square, direction)
   }
 
-  squares = grid.letter_squares().filter(square => {
-    not (grid.is_in_entry(square, :across) and grid.is_in_entry(square, :down))
+  grid.letter_squares().filter(square => {
+    Int(grid.is_in_entry(square, :across)) + Int(grid.is_in_entry(square, :down)) < least
   })
-
-  prove every square in squares { is_unchecked(square, puzzle) }
-  prove every square: Square {
-    if is_unchecked(square, puzzle) { squares.has(square) }
-  }
-
-  findings.at_squares(:unchecked, squares)
 }
 
 pub type Percent = Int where 0 <= it <= 100
@@ -201,6 +211,26 @@ pub spec fn reports_unchecked(found: [Finding], puzzle: Puzzle) -> Bool {
       and finding.clues.is_empty()
       and every square: Square { finding.squares.has(square) == is_unchecked(square, puzzle) }
   }
+}
+
+pub spec fn has_no_strays(puzzle: Puzzle) -> Bool {
+  every square: Square { not is_stray(square, puzzle) }
+}
+
+pub spec fn is_stray(square: Square, puzzle: Puzzle) -> Bool {
+  puzzle.grid.is_open(square.row, square.column)
+    and not is_entered(puzzle.entries, square, :across)
+    and not is_entered(puzzle.entries, square, :down)
+}
+
+pub spec fn lists_strays(finding: Finding, puzzle: Puzzle) -> Bool {
+  finding.problem is :in_no_entry
+    and finding.clues.is_empty()
+    and every square: Square { finding.squares.has(square) == is_stray(square, puzzle) }
+}
+
+spec fn entry_count(square: Square, puzzle: Puzzle) -> Int {
+  Int(is_entered(puzzle.entries, square, :across)) + Int(is_entered(puzzle.entries, square, :down))
 }
 
 pub spec fn has_few_blocks(grid: Grid, max_percent: Int) -> Bool {

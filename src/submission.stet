@@ -1,5 +1,5 @@
 // What's worked out once about a puzzle, whichever papers judge it.
-import ./cluing
+import ./faults
 import ./findings { Finding }
 import ./history { Run }
 import ./numbering { Entry }
@@ -27,7 +27,7 @@ pub type Submission {
   claim @whole.entries == @puzzle.entries and @unthemed.entries == theming.unthemed(@puzzle)
   claim vocabulary.is_mean_rating(@whole.score, @whole.entries, @words)
   claim vocabulary.is_mean_rating(@unthemed.score, @unthemed.entries, @words)
-  claim @faults.is_empty() == cluing.is_faultless(@puzzle)
+  claim @faults.is_empty() == faults.is_faultless(@puzzle)
 
 pub fn Submission.of(puzzle: Puzzle, words: WordList, archive: [Run]) -> Submission {
   claim identical(result.puzzle, puzzle)
@@ -40,6 +40,6 @@ pub fn Submission.of(puzzle: Puzzle, words: WordList, archive: [Run]) -> Submiss
     archive,
     whole: Scored.of(puzzle.entries, words),
     unthemed: Scored.of(puzzle.other_entries(), words),
-    faults: cluing.faults(puzzle),
+    faults: faults.find(puzzle),
   }
 }

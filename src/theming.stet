@@ -1,6 +1,6 @@
-// The rule about how many entries a puzzle's theme has.
-import ./findings { Finding, Problem }
-import ./numbering { Entry }
+// The rules about a puzzle's theme: how many entries it has, and that the grid has them all.
+import ./findings { Finding, Problem, blames_clue }
+import ./numbering { Entry, Label }
 import ./puzzle { Puzzle }
 
 pub data ThemeSize { min: Size, max: Size } where min <= max, "has a min above its max"
@@ -19,7 +19,20 @@ pub fn wrong_size(puzzle: Puzzle, rule: ThemeSize) -> List<Finding> {
   }
 }
 
-// The rest of this file says what the rule asks and what it reports, for the claims above.
+pub fn missing_entries(puzzle: Puzzle) -> List<Finding> {
+  claim result.is_empty() == has_its_theme(puzzle)
+  claim every finding in result { names_missing_entry(finding, puzzle) }
+  claim every label in puzzle.theme {
+    has_label(puzzle.entries, label) or blames_clue(result, label)
+  }
+
+  in_grid = Set.of(puzzle.theme_entries().map(entry => entry.label))
+  puzzle.theme.keys()
+    .filter(label => not in_grid.has(label))
+    .map(label => Finding { problem: :no_such_theme_entry, clues: [label] })
+}
+
+// The rest of this file says what each rule asks and what it reports, for the claims above.
 
 pub spec fn unthemed(puzzle: Puzzle) -> [Entry] {
   puzzle.entries.filter(entry => not puzzle.theme.has(entry.label))
@@ -40,4 +53,20 @@ pub spec fn reports_size(found: [Finding], puzzle: Puzzle, rule: ThemeSize) -> B
         else => false
       }
   }
+}
+
+pub spec fn has_its_theme(puzzle: Puzzle) -> Bool {
+  every label in puzzle.theme { has_label(puzzle.entries, label) }
+}
+
+pub spec fn has_label(entries: [Entry], label: Label) -> Bool {
+  any entry in entries { entry.label == label }
+}
+
+pub spec fn names_missing_entry(finding: Finding, puzzle: Puzzle) -> Bool {
+  finding.problem is :no_such_theme_entry
+    and finding.squares.is_empty()
+    and finding.clues is [label]
+    and puzzle.theme.has(label)
+    and not has_label(puzzle.entries, label)
 }

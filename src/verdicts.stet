@@ -1,6 +1,6 @@
 // Builds one paper's verdicts from what its rules find.
 import time { Date }
-import ./cluing
+import ./faults
 import ./findings { Finding, has_place }
 import ./grid { Square }
 import ./no_repeats { RepeatTable }
@@ -132,7 +132,7 @@ spec fn is_verdict_of(verdict: Verdict, trial: Trial) -> Bool {
 
   verdict.paper == trial.paper.name
     and verdict.date == trial.date
-    and verdict.suits == (cluing.is_faultless(trial.submission.puzzle) and meets(trial))
+    and verdict.suits == (faults.is_faultless(trial.submission.puzzle) and meets(trial))
     and gives_reasons(verdict, trial)
 }
 

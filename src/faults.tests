@@ -1,7 +1,7 @@
 import ./samples
 
 // The entries are 1-Across AT and 2-Down TO.
-fn faults_of(clues: [Str]) -> List<Text> { samples.shown(faults(samples.puzzle("AT #O", clues))) }
+fn faults_of(clues: [Str]) -> List<Text> { samples.shown(find(samples.puzzle("AT #O", clues))) }
 
 test "one clue for each entry passes, in any order and with or without its answer" {
   expect faults_of(["D2. Toward ~ to", "A1. Located in"]).is_empty()
@@ -35,13 +35,13 @@ test "clues that are swapped, or were written for an older fill, are caught by t
 }
 
 test "a letter that's in no entry is a fault, so a grid with no entries can't pass" {
-  expect samples.shown(faults(samples.puzzle("A# #B")))
+  expect samples.shown(find(samples.puzzle("A# #B")))
     == ["a letter that's in no entry can't be clued [r1c1, r2c2]"]
 }
 
 test "each theme label that the grid lacks is one fault, as written and after the others" {
   expect samples.shown(
-    faults(samples.puzzle("AT# #O# ##X", ["A1. x"], theme: "A99, A1, D1, a99, A0"))
+    find(samples.puzzle("AT# #O# ##X", ["A1. x"], theme: "A99, A1, D1, a99, A0"))
   )
     == [
       "TO has no clue [2-Down]",
