@@ -1,8 +1,9 @@
 // The rules about what clues say.
+import ./clue_words { ClueWord }
 import ./findings { Finding }
 import ./numbering { Entry }
 import ./puzzle { Clue, Puzzle }
-import ./wording { ClueWord }
+import ./wording
 
 pub type Scope = own_clue | any_clue
 
@@ -28,11 +29,11 @@ pub fn giveaways(puzzle: Puzzle, rule: Giveaways) -> List<Finding> {
   for at, clue in puzzle.clues {
     invariant reports_clues(found, puzzle.clues[..at], puzzle.entries, rule)
 
-    given = spelled_entries(wording.clue_words(clue.text), forms)
+    given = spelled_entries(clue_words.split(clue.text), forms)
     prove every index, entry in puzzle.entries {
       given.has(index)
         == (entry.answer.size >= rule.min_length
-          and has_answer(wording.clue_words(clue.text), entry.answer, endings))
+          and has_answer(clue_words.split(clue.text), entry.answer, endings))
     }
 
     more = clue_findings(clue, given, puzzle.entries, rule.scope)
@@ -103,7 +104,7 @@ fn forms_of(answer: Text, endings: [Text]) -> List<Text> {
 }
 
 // Finds the entries that some run of these words spells. A run may have tails in it, but never
-// begins at one, or "reader's aid" would have SAID. Nor does it cross a blank.
+// begins at one, or "reader's aid" would have SAID. Nor does it cross an underscore.
 fn spelled_entries(words: [ClueWord], forms: Forms) -> Set<Size> {
   proved require forms.knows_longest()
   claim every index: Size {
@@ -141,7 +142,7 @@ fn add_leading_entries(edit given: Set<Size>, words: [ClueWord], forms: Forms) {
           or any count in 1..=at { forms.spells(spelling(words, count), index) })
     }
 
-    if at > 0 and word.follows_blank { break }
+    if at > 0 and word.follows_underscore { break }
     phrase.add(word.letters)
     if phrase.size > forms.longest {
       prove every count in at + 1..=words.size {
@@ -192,7 +193,7 @@ pub fn long_clues(clues: [Clue], limit: Size) -> List<Finding> {
 }
 
 // The rest of this file says what a giveaway is, for the claims above. It takes a clue's words, and
-// which of them are tails or follow a blank, from `wording`.
+// which of them are tails or follow an underscore, from `clue_words`.
 
 pub spec fn gives_nothing_away(puzzle: Puzzle, rule: Giveaways) -> Bool {
   every clue in puzzle.clues {
@@ -204,7 +205,7 @@ spec fn is_giveaway(clue: Clue, entry: Entry, rule: Giveaways) -> Bool {
   is_in_scope(clue, entry, rule.scope)
     and entry.answer.size >= rule.min_length
     and has_answer(
-      wording.clue_words(clue.text),
+      clue_words.split(clue.text),
       entry.answer,
       rule.endings.map(ending => wording.as_answer(ending)),
     )
@@ -214,7 +215,7 @@ spec fn is_in_scope(clue: Clue, entry: Entry, scope: Scope) -> Bool {
   scope is :any_clue or clue.label == entry.label
 }
 
-// Some run of words spells the answer. It begins anywhere but at a tail, and has no blank inside.
+// Some run of words spells the answer. It begins anywhere but at a tail, and crosses no underscore.
 spec fn has_answer(words: [ClueWord], answer: Text, endings: [Text]) -> Bool {
   any first in 0..words.size {
     not words[first].is_tail and any count in 1..=words.size - first {
@@ -224,10 +225,10 @@ spec fn has_answer(words: [ClueWord], answer: Text, endings: [Text]) -> Bool {
   }
 }
 
-// No blank comes between the first `count` words.
+// No underscore comes between the first `count` words.
 spec fn are_in_a_row(words: [ClueWord], count: Int) -> Bool {
   every at, word in words {
-    if 0 < at < count { not word.follows_blank }
+    if 0 < at < count { not word.follows_underscore }
   }
 }
 

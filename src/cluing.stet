@@ -50,7 +50,7 @@ fn misfit(clue: Clue, answers: Map<Label, Text>, labels: Map<Text, Label>) -> Pr
 
   if in_grid is none {
     :no_such_entry
-  } else if wording.is_blank(clue.text) {
+  } else if wording.shows_nothing(clue.text) {
     :blank_clue
   } else {
     none
@@ -66,7 +66,7 @@ pub spec fn is_fully_clued(puzzle: Puzzle) -> Bool {
 
 spec fn fits(clue: Clue, entry: Entry) -> Bool {
   clue.label == entry.label
-    and not wording.is_blank(clue.text)
+    and not wording.shows_nothing(clue.text)
     and (clue.answer is none or clue.answer == entry.answer)
 }
 
@@ -96,7 +96,7 @@ pub spec fn is_misfit(finding: Finding, entries: [Entry], clues: [Clue]) -> Bool
 
 spec fn is_wrong_with(problem: Problem, clue: Clue, entries: [Entry]) -> Bool {
   match problem {
-    :blank_clue => wording.is_blank(clue.text)
+    :blank_clue => wording.shows_nothing(clue.text)
     :no_such_entry => every entry in entries { entry.label != clue.label }
     :misnumbered(answer, belongs_at) => clue.answer == answer
       and is_at(entries, belongs_at, answer)

@@ -11,6 +11,7 @@
 //     D2. Toward
 import time { Date }
 import unicode
+import ./file_lines
 import ./grid { Direction, Grid }
 import ./history { Printing, Run }
 import ./numbering { Label }
@@ -40,7 +41,7 @@ type Section = headers | grid | clues
 pub fn parse(text: Str) -> PuzzleFile {
   var section = Section.headers, title: Text? = none, printings = List<Printing>()
   var rows = List<Str>(), clues = List<Clue>(), theme = Set<Label>()
-  for index, line in wording.trimmed_lines(text) {
+  for index, line in file_lines.trimmed(text) {
     line_number = index + 1
     if line.is_empty() {
       if section is :grid { section = :clues }
@@ -103,7 +104,10 @@ fn parse_clue(line: Str) -> Clue? {
 
   // A tilde with no word after it is part of the clue, unless there's nothing else to see.
   if body.cut_last('~') is (text, some(written)) {
-    if wording.is_blank(text) and wording.is_blank(written) { return Clue { label, text: "" } }
+    if wording.shows_nothing(text) and wording.shows_nothing(written) {
+      return Clue { label, text: "" }
+    }
+
     answer = wording.as_answer(written)
     if not answer.is_empty() { return Clue { label, text: unicode.trim(text), answer } }
   }

@@ -17,7 +17,7 @@ pub data Standards { papers: List<Paper> }
 pub data Paper { name: Name, rules: List<Rule> = [], editions: List<Edition> }
   where are_distinct(editions.flat_map(edition => edition.days)), "lists a day twice"
 
-pub type Name = Text where not wording.is_blank(it), "can't be blank"
+pub type Name = Text where not wording.shows_nothing(it), "can't be blank"
 
 // `pass_mark` is the lowest vocabulary score that passes, after penalties.
 pub data Edition { days: List<Weekday>, pass_mark: Int, rules: List<Rule> = [] }

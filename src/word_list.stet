@@ -1,4 +1,5 @@
 // The editor's ratings of words. A higher rating is a better or more familiar word.
+import ./file_lines
 import ./wording
 
 // The scale is the list's own, though 0 to 100 is usual.
@@ -42,7 +43,7 @@ pub BadLine is Shown {
 // so is a line that begins with #.
 pub fn parse(text: Str) -> WordList {
   var words = WordList.new()
-  for index, line in wording.trimmed_lines(text) {
+  for index, line in file_lines.trimmed(text) {
     if line.is_empty() or wording.first_visible(line) == '#' { continue }
     (word, rating) = parse_line(line) else fail BadLine { line_number: index + 1 }
     words.add(word, rating)
