@@ -102,17 +102,22 @@ fn parse_clue(line: Str) -> Clue? {
   label = try parse_label(name)
   body = try rest
 
-  // A tilde with no word after it is part of the clue, unless there's nothing else to see.
-  if body.cut_last('~') is (text, some(written)) {
-    if wording.shows_nothing(text) and wording.shows_nothing(written) {
-      return Clue { label, text: "" }
-    }
+  // A template may leave just the tilde, on a line whose clue and answer aren't written yet.
+  if shows_only_a_tilde(body) { return Clue { label, text: "" } }
 
+  // The answer follows the last tilde. If no word does, as in "Name for ~", it's all the clue.
+  if body.cut_last('~') is (text, some(written)) {
     answer = wording.as_answer(written)
     if not answer.is_empty() { return Clue { label, text: unicode.trim(text), answer } }
   }
 
   Clue { label, text: unicode.trim(body) }
+}
+
+fn shows_only_a_tilde(text: Str) -> Bool {
+  text.cut('~') is (before, some(after))
+    and wording.shows_nothing(before)
+    and wording.shows_nothing(after)
 }
 
 fn parse_label(name: Str) -> Label? {
