@@ -31,7 +31,7 @@
 
 ### Entries, clues and words
 - An entry has at least two squares, so a rebus alone isn't one.
-- A clue that shows nothing, only one `~`, or only `~ ANSWER` is blank.
+- A clue that shows nothing, only one `~`, or only `~ ANSWER` is reported as blank.
 - A clue's answer is what follows its last `~`, if that has a letter or a digit. So `Name for ~` and `~ ?` are clues with no answer, and `~ ~ SCENT` is the clue `~`.
 - A clue's references aren't checked, so a stale "See 17-Across" can pass.
 - Words are compared without case, accents, spaces or punctuation. A word that isn't in the list is rated 0, and one that's there twice, in any spelling, gets the higher rating.
@@ -52,6 +52,6 @@
 - A low score points to the entries that the edition rates below its pass mark.
 
 ### Papers' names
-- Papers' names are compared without case or extra spaces in the standards and the history too. An unlisted paper is named as it's first written, in the past folder and then in the submitted puzzle.
+- An unlisted paper is named as it's first written, in the past folder and then in the submitted puzzle.
 - Chosen names that match no paper are given as they're first typed, in that order. They're refused only after every file has been read.
 - A program that gives the library an empty list of names has chosen no paper, and gets no verdicts.
