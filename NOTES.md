@@ -46,6 +46,7 @@
 
 ### Verdicts
 - An edition can't relax its paper's rule.
+- The faults that block every paper come in this order: entries without one clue, clues that don't fit, stray letters, and a theme's missing labels as they're written.
 - A repeat window runs both ways from the judged date and includes its last day, so a puzzle that's booked for later counts too.
 - A label that the grid doesn't have isn't counted by a `theme` rule.
 - An asymmetric grid is reported against the allowed symmetry that it's closest to.
