@@ -66,21 +66,21 @@ fn accepts_theme(paper: Paper, edition: Edition, puzzle: Puzzle) -> Bool {
   not sizes.is_empty() and sizes.all(size => theming.wrong_size(puzzle, size).is_empty())
 }
 
-pub fn Trial.rules(self) -> List<Rule> { @paper.rules_for(@edition) }
-
 // What one rule found, and what each finding costs if the rule isn't mandatory.
 pub data Outcome { found: List<Finding>, penalty: u32? }
 
 pub fn Trial.run_rules(self) -> List<Outcome> {
-  claim result.size == @rules().size and every i, rule in @rules() {
+  spec rules = @paper.rules_for(@edition)
+  claim result.size == rules.size and every i, rule in rules {
     result[i].penalty == rule.penalty and are_the_breaches(result[i].found, rule.check.value, self)
   }
 
-  @rules().map(rule => Outcome { found: breaches(rule.check.value, self), penalty: rule.penalty })
+  @paper.rules_for(@edition)
+    .map(rule => Outcome { found: breaches(rule.check.value, self), penalty: rule.penalty })
 }
 
 fn breaches(check: Check, trial: Trial) -> List<Finding> {
-  proved require any rule in trial.rules() { rule.check.value == check }
+  proved require any rule in trial.paper.rules_for(trial.edition) { rule.check.value == check }
   claim result.is_empty() == keeps(check, trial)
   claim reports(result, check, trial)
   claim every finding in result { has_place(finding) }

@@ -163,7 +163,7 @@ spec fn is_safe_for(paper: Paper, edition: Edition, submission: Submission) -> B
 }
 
 spec fn meets(trial: Trial) -> Bool {
-  (every rule in trial.rules() {
+  (every rule in trial.paper.rules_for(trial.edition) {
     if rule.penalty is none { keeps(rule.check.value, trial) }
   }) and trial.rated.score - total_penalty(trial.run_rules()) >= trial.edition.pass_mark
 }
